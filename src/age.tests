@@ -1,4 +1,4 @@
-fn day(text: Str) -> Date { Date.parse(text) else panic("that isn't a date") }
+import ./fixtures { day }
 
 test "an age goes up on the day, and not before" {
   born = day("2020-03-15")

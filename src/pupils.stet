@@ -4,7 +4,8 @@ import time { Date }
 import server/http { Created, Reply, Request, Response, SignedIn }
 import server/private_rows { Private }
 import server/verbs { Verbs }
-import ./state { database, Name, Pupil }
+import ./state { database, Pupil }
+import ./text { Name }
 
 pub fn add_routes(edit router: http.Router<Text>) { router.write("POST /pupils", add) }
 

@@ -1,15 +1,12 @@
 // The stored data, and the rules that every change to it has to pass.
 import time { Date }
-import unicode
 import server/private_rows { Private }
 import server/saved_state { Tx }
 import server/store
+import ./text { Name }
 
 // Every other member is a teacher.
 pub const coordinator_role = 1
-
-pub type Name = Text
-  where it.size <= 200 and not unicode.trim(it).is_empty(), "must be 1 to 200 bytes, and not blank"
 
 pub data Pupil { name: Name, born: Date }
 
