@@ -1,0 +1,35 @@
+import server/scenarios { anonymous }
+import ./school { accept, hire, refusal, with_server }
+
+with scenarios
+
+test "an invitation works once" {
+  with_server(() => {
+    invitation = school.invite("ann")
+    expect accept(invitation, "ann password").status() == 204
+    expect refusal(accept(invitation, "another password")) == "403 bad_code"
+    expect refusal(school.invite("ann")) == "409 taken"
+    expect school.log_in("cora").get("/teachers").text_at("items.1.name") == "ann"
+  })
+}
+
+test "only a coordinator invites and dismisses" {
+  with_server(() => {
+    (ann, ann_id) = hire("ann")
+    expect ann.post("/teachers", `{"name":"bo"}`).status() == 403
+    expect ann.delete("/teachers/{ann_id}").status() == 403
+    expect school.log_in("cora").delete("/teachers/{ann_id}").status() == 204
+    expect ann.post("/pupils", `{"name":"Pip","born":"2020-03-02"}`).status() == 401
+  })
+}
+
+test "a new password replaces the old one" {
+  with_server(() => {
+    (ann, _) = hire("ann")
+    expect ann.put("/password", `{"old_password":"ann password","new_password":"a better one"}`)
+        .status()
+      == 200
+    expect anonymous().post("/login", `{"name":"ann","password":"ann password"}`).status() == 401
+    expect anonymous().post("/login", `{"name":"ann","password":"a better one"}`).status() == 200
+  })
+}

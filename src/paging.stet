@@ -1,0 +1,16 @@
+// How lists are asked for and sent.
+import json { Json }
+import server/http
+import server/store
+
+pub type PageSize = Int where 1 <= it <= 200
+
+// `from` is the previous page's `next`.
+pub data PageWanted is http.Query { from: Text = "", limit: PageSize = 50 }
+
+pub data Page<T> { items: List<T>, next: Text? }
+pub Page<T: Json> is Json { writes_null = true }
+
+pub fn Page.new<T: Owned>(take found: store.Page<T>) -> Page<T> {
+  Page { items: take found.items, next: take found.next }
+}

@@ -1,0 +1,37 @@
+// Helpers for the tests that run the real server, on a simulated network, disk and clock. Each
+// begins on 2027-03-01, with Cora as the coordinator.
+import json
+import server/scenarios { Reply, TestClient, anonymous, as_user }
+import ./main as service
+
+pub fn with_server(scene: fn()) {
+  scenarios.run(
+    service.main,
+    settings: ["COORDINATOR_NAME=cora", "COORDINATOR_PASSWORD=cora password"],
+    scene,
+  )
+}
+
+pub fn log_in(name: Str) -> TestClient {
+  as_user(name)
+    .with_login(anonymous().post("/login", "name={name}&password={name}+password", :form))
+}
+
+pub fn invite(name: Str) -> Reply {
+  log_in("cora").post("/teachers", json.object().put("name", name).finish())
+}
+
+pub fn accept(invitation: Reply, password: Str) -> Reply {
+  code = invitation.text_at("code")
+  anonymous().post("/join", json.object().put("code", code).put("password", password).finish())
+}
+
+// Returns a new teacher, logged in, and their id.
+pub fn hire(name: Str) -> (TestClient, Text) {
+  invitation = invite(name)
+  expect accept(invitation, "{name} password").status() == 204
+  (log_in(name), invitation.text_at("id"))
+}
+
+// Returns the status and the error's code, as in "409 not_next".
+pub fn refusal(reply: Reply) -> Text { "{reply.status()} {reply.text_at("error")}" }
