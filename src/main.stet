@@ -8,10 +8,15 @@ import server/auth
 import server/config
 import server/http
 import server/members
+import server/private_rows
 import server/saved_state
+import ./access
 import ./accounts
 import ./pupils
 import ./state { coordinator_role, database }
+
+// A pupil's records can only be read through access.stet, whose claims say who by.
+claim never uses private_rows.read_as except [access.pupil_file]
 
 fn add_routes(edit router: http.Router<Text>) {
   accounts.add_routes(edit router)

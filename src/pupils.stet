@@ -1,21 +1,92 @@
 // The routes for pupils.
+import error
 import json { Json }
 import time { Date }
-import server/http { Created, Reply, Request, Response, SignedIn }
+import server/http { Request, Response, SignedIn, Staff }
 import server/private_rows { Private }
 import server/verbs { Verbs }
-import ./state { database, Pupil }
+import ./access { Viewer }
+import ./age
+import ./paging { Page, PageWanted }
+import ./state { database, Pupil, State }
 import ./text { Name }
 
-pub fn add_routes(edit router: http.Router<Text>) { router.write("POST /pupils", add) }
+pub fn add_routes(edit router: http.Router<Text>) {
+  router.read("GET /pupils", list)
+  router.read("GET /pupils/:id", show)
+  router.write("POST /pupils", add)
+  router.write("PUT /pupils/:id", amend)
+  router.write("PUT /pupils/:id/teacher", hand_over)
+}
+
+data PupilView is Json { id: Text, name: Text, born: Date, teacher_id: Text }
+
+fn view_of(state: State, viewer: Viewer, id: Str) -> PupilView {
+  file = access.pupil_file(state, viewer, id)
+  PupilView { id, name: file.pupil.name, born: file.pupil.born, teacher_id: file.teacher_id }
+}
+
+fn list(caller: SignedIn<Text>, request: Request, wanted: PageWanted) -> Page<PupilView> {
+  database.read(request, state => {
+    viewer = access.viewer_for(caller)
+    if viewer.is_coordinator {
+      Page(
+        state.pupils.all().page(wanted.from, wanted.limit, (id, _) => view_of(state, viewer, id))
+      )
+    } else {
+      own = state.pupils.all_with_key(it => it.teacher, viewer.id)
+      Page(own.page(wanted.from, wanted.limit, (id, _) => view_of(state, viewer, id)))
+    }
+  })
+}
+
+fn show(caller: SignedIn<Text>, request: Request, id: Str) -> PupilView {
+  database.read(request, state => view_of(state, access.viewer_for(caller), id))
+}
 
 data PupilForm is Json { name: Name, born: Date }
-data PupilView is Json { id: Text, name: Text, born: Date, teacher_id: Text }
+
+fn PupilForm.checked(self, now: Moment) -> Pupil {
+  error.check(
+    not age.is_in_future(@born, now),
+    "that birth date is in the future",
+    code: "future_date",
+  )
+  Pupil { name: @name, born: @born }
+}
 
 fn add(caller: SignedIn<Text>, request: Request, form: PupilForm) -> Response {
   database.write(request, caller, (state, tx) => {
     id = tx.new_id()
-    state.pupils.insert(id, Private(tx.user_id, Pupil { name: form.name, born: form.born }))
-    Created(PupilView { id, name: form.name, born: form.born, teacher_id: tx.user_id }).respond()
+    state.pupils.insert(id, Private(tx.user_id, form.checked(tx.now)))
+    http.json_of(201, view_of(state, access.writer_for(tx), id))
+  })
+}
+
+fn amend(caller: SignedIn<Text>, request: Request, id: Str, form: PupilForm) -> Response {
+  database.write(request, caller, (state, tx) => {
+    viewer = access.writer_for(tx)
+    file = access.pupil_file(state, viewer, id)
+    state.pupils.put(id, Private(file.teacher_id, form.checked(tx.now)))
+    http.json_of(200, view_of(state, viewer, id))
+  })
+}
+
+data Handover is Json { teacher_id: Text }
+
+fn hand_over(caller: Staff<Text>, request: Request, id: Str, form: Handover) -> Response {
+  database.write(request, caller, (state, tx) => {
+    viewer = access.writer_for(tx)
+    file = access.pupil_file(state, viewer, id)
+
+    // Until an invitation is accepted, anyone who has its code could become that teacher.
+    is_active = tx.members.get(form.teacher_id) is some(teacher)
+      and not teacher.disabled
+      and not teacher.invited
+    error.check(is_active, "no active teacher has that id", code: "no_such_teacher")
+
+    state.pupils.put(id, Private(form.teacher_id, file.pupil))
+    tx.withhold_stored_responses(file.teacher_id)
+    http.json_of(200, view_of(state, viewer, id))
   })
 }

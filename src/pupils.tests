@@ -1,5 +1,5 @@
 import server/scenarios { anonymous }
-import ./school { log_in, with_server }
+import ./school { enroll, hire, invite, log_in, refusal, with_server }
 
 with scenarios
 
@@ -8,5 +8,51 @@ test "it takes a login to add a pupil" {
     pupil = `{"name":"Pip","born":"2020-03-02"}`
     expect anonymous().post("/pupils", pupil).status() == 401
     expect log_in("cora").post("/pupils", pupil).text_at("born") == "2020-03-02"
+  })
+}
+
+test "a pupil needs a name and a real birth date, and both can be mended" {
+  with_server(() => {
+    (ann, _) = hire("ann")
+    expect ann.post("/pupils", `{"name":" ","born":"2020-03-02"}`).status() == 400
+    expect ann.post("/pupils", `{"name":"Pip","born":"2021-02-29"}`).status() == 400
+    expect refusal(ann.post("/pupils", `{"name":"Pip","born":"2027-03-02"}`)) == "400 future_date"
+
+    pupil = enroll(ann, "2020-03-02")
+    expect refusal(ann.put(pupil, `{"name":"Pip","born":"9999-12-31"}`)) == "400 future_date"
+    expect log_in("cora").put(pupil, `{"name":"Pip","born":"2020-02-03"}`).status() == 200
+    expect ann.get(pupil).text_at("born") == "2020-02-03"
+  })
+}
+
+test "a teacher sees their own pupils, and a coordinator sees them all" {
+  with_server(() => {
+    (ann, bo, cora) = (hire("ann").0, hire("bo").0, log_in("cora"))
+    pupil = enroll(ann, "2020-03-02")
+    _ = enroll(bo, "2020-03-02")
+    expect bo.get(pupil).status() == 404
+    expect bo.get("/pupils").int_at("items.size") == 1
+
+    first = cora.get("/pupils?limit=1")
+    second = cora.get("/pupils?limit=1&from={first.text_at("next")}")
+    expect first.text_at("items.0.name") == "pupil of ann"
+    expect second.text_at("items.0.name") == "pupil of bo" and second.json_at("next") == "null"
+  })
+}
+
+fn handover(teacher_id: Str) -> Text { json.encode(Handover { teacher_id }) }
+
+test "a coordinator hands a pupil over, but only to an active teacher" {
+  with_server(() => {
+    ((ann, ann_id), (bo, bo_id), cora) = (hire("ann"), hire("bo"), log_in("cora"))
+    pupil = enroll(ann, "2020-03-02")
+    expect ann.put("{pupil}/teacher", handover(bo_id)).status() == 403
+    expect cora.put("{pupil}/teacher", handover(bo_id)).status() == 200
+    expect ann.get(pupil).status() == 404 and bo.get(pupil).status() == 200
+
+    expect cora.delete("/teachers/{ann_id}").status() == 204
+    for id in [ann_id, invite("cy").text_at("id"), "nobody"] {
+      expect refusal(cora.put("{pupil}/teacher", handover(id))) == "400 no_such_teacher"
+    }
   })
 }

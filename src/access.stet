@@ -1,0 +1,42 @@
+// Who may see and change a pupil's records: their teacher, and any coordinator. Handlers can look
+// inside those rows only through these functions.
+
+import error
+import server/http
+import server/private_rows { Private }
+import server/saved_state { Tx }
+import ./state { coordinator_role, Pupil, State }
+
+// Who is asking.
+pub check Viewer { pub readonly id: Text, pub readonly is_coordinator: Bool }
+
+pub fn viewer_for(caller: http.SignedIn<Text>) -> Viewer {
+  claim result.id == caller.id and result.is_coordinator == (caller.role >= coordinator_role)
+
+  Viewer { id: caller.id, is_coordinator: caller.role >= coordinator_role }
+}
+
+// Who a change is for, which a handler can't set.
+pub fn writer_for(tx: Tx) -> Viewer {
+  claim result.id == tx.user_id and result.is_coordinator == (tx.role >= coordinator_role)
+
+  Viewer { id: tx.user_id, is_coordinator: tx.role >= coordinator_role }
+}
+
+// A pupil whom the viewer may work with. It's the key to the rest of that pupil's records.
+pub check PupilFile {
+  pub readonly id: Text,
+  pub readonly teacher_id: Text,
+  pub readonly pupil: Pupil,
+}
+
+// Another teacher's pupil gets 404, as if they didn't exist.
+pub fn pupil_file(state: State, viewer: Viewer, id: Str) -> PupilFile {
+  claim succeeds
+    == (state.pupils.get(id) is some(row) and (viewer.is_coordinator or row.owner == viewer.id))
+  claim if succeeds { result.id == id }
+
+  stored = error.found(state.pupils.get(id))
+  reader = private_rows.read_as(if viewer.is_coordinator { stored.owner } else { viewer.id })
+  PupilFile { id, teacher_id: stored.owner, pupil: error.found(stored.read(reader)) }
+}
