@@ -12,6 +12,7 @@ import server/private_rows
 import server/saved_state
 import ./access
 import ./accounts
+import ./catalog
 import ./pupils
 import ./state { coordinator_role, database }
 
@@ -20,6 +21,7 @@ claim never uses private_rows.read_as except [access.pupil_file]
 
 fn add_routes(edit router: http.Router<Text>) {
   accounts.add_routes(edit router)
+  catalog.add_routes(edit router)
   pupils.add_routes(edit router)
   router.health("/healthz", () => true)
 }

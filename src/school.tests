@@ -2,6 +2,7 @@
 // begins on 2027-03-01, with Cora as the coordinator.
 import json
 import server/scenarios { Reply, TestClient, anonymous, as_user }
+import ./fixtures { opposites_json }
 import ./main as service
 
 pub fn with_server(scene: fn()) {
@@ -41,3 +42,6 @@ pub fn enroll(teacher: TestClient, born: Str) -> Text {
   pupil = json.object().put("name", "pupil of {teacher.name}").put("born", born).finish()
   "/pupils/{teacher.post("/pupils", pupil).text_at("id")}"
 }
+
+// Returns the test's id.
+pub fn publish_opposites() -> Text { log_in("cora").post("/tests", opposites_json).text_at("id") }

@@ -3,10 +3,14 @@ import time { Date }
 import server/private_rows { Private }
 import server/saved_state { Tx }
 import server/store
+import ./instrument { Instrument }
 import ./text { Name }
 
 // Every other member is a teacher.
 pub const coordinator_role = 1
+
+// No new assessment may use a retired test.
+pub data Published { instrument: Frozen<Instrument>, is_retired: Bool = false }
 
 pub data Pupil { name: Name, born: Date }
 
@@ -17,6 +21,8 @@ pub PupilIndexes is store.Indexes<Text, Private<Pupil>> {
 }
 
 pub type State {
+  pub catalog: store.Table<Text, Published> = store.Table(),
+
   // A pupil's owner is their teacher.
   pub pupils: store.Table<Text, Private<Pupil>, store.InMemory, PupilIndexes> = store.Table(),
 }
@@ -29,8 +35,18 @@ pub State is saved_state.Stored {
   keeps_members = true
 
   fn rules(before: State, after: State, edit tx: Tx) {
-    State { pupils } = after  // A new table won't compile until it's listed here.
+    State { catalog, pupils } = after  // A new table won't compile until it's listed here.
     is_coordinator = tx.role >= coordinator_role
+
+    by_coordinator = catalog.all_changes(before.catalog, (_, _, _) => is_coordinator)
+    tx.guard_rule("only a coordinator changes the catalog", by_coordinator)
+
+    // Scores are worked out afresh from the test, so an edit would change old reports.
+    tests_are_fixed = catalog.all_changes(
+      before.catalog,
+      (_, was, now) => was is none or was?.instrument == now?.instrument,
+    )
+    tx.guard_rule("a published test never changes", tests_are_fixed)
 
     own_pupils = pupils.all_old_rows(before.pupils, row => row.owner == tx.user_id)
       and pupils.all_new_values(before.pupils, row => row.owner, teacher => teacher == tx.user_id)

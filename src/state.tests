@@ -1,11 +1,13 @@
 // These tests break each rule in `State.rules` on purpose. The routes never do, so nothing else
 // would notice if a rule were weakened or removed.
+import ./fixtures { opposites }
 
 // Returns whether the rules let `user_id` make this edit, starting from a State in which Ann
 // teaches Pip. Cora is the coordinator.
 fn is_allowed(user_id: Str, make_edit: fn(edit State)) -> Bool {
   var before = State {}
   put_pupil(edit before, "pip", "ann")
+  before.catalog.put("opposites", Published { instrument: Frozen.of(opposites()) })
   role = if user_id == "cora" { coordinator_role } else { 0 }
   var after = copy before, tx = saved_state.fake_tx(user_id, Moment.epoch(), role)
   make_edit(edit after)
@@ -29,4 +31,20 @@ test "a teacher changes only their own pupils" {
 test "a teacher has at most 10,000 pupils" {
   expect is_allowed("ann", state => for i in 1..10_000 { put_pupil(edit state, "{i}", "ann") })
   expect not is_allowed("ann", state => for i in 0..10_000 { put_pupil(edit state, "{i}", "ann") })
+}
+
+fn retire(edit state: State) {
+  _ = state.catalog.update("opposites", row => { row.is_retired = true })
+}
+
+test "only a coordinator changes the catalog" {
+  expect is_allowed("cora", retire)
+  expect not is_allowed("ann", retire)
+}
+
+test "a published test never changes" {
+  easier = Published { instrument: Frozen.of(Instrument { ..opposites(), floor_run: 1 }) }
+  expect is_allowed("cora", state => state.catalog.put("easier", easier))
+  expect not is_allowed("cora", state => state.catalog.put("opposites", easier))
+  expect not is_allowed("cora", state => state.catalog.remove("opposites"))
 }
