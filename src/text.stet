@@ -7,3 +7,6 @@ pub type Name = Text
 pub type Passage = Text
   where it.size <= 2000 and not unicode.trim(it).is_empty(),
     "must be 1 to 2,000 bytes, and not blank"
+
+pub type Remark = Text
+  where it.size <= 500 and not unicode.trim(it).is_empty(), "must be 1 to 500 bytes, and not blank"

@@ -1,0 +1,105 @@
+// One child's way through one test: the samples, then the items, over one or more sittings.
+import time { Date }
+import ./instrument { Instrument, Positive }
+import ./routing { Mark, Progress, Rules }
+import ./text { Remark }
+
+// Samples and items are each numbered from 1.
+pub type Kind = sample | item
+pub data Question { kind: Kind, number: Int }
+
+// Which member recorded something, and when.
+pub data Signature { by: Text, at: Moment }
+
+// A question that was given. A sitting is the steps that share a date.
+pub data Step { question: Question, date: Date, first_mark: Mark, note: Remark?, signed: Signature }
+
+pub fn Step.mark(self) -> Mark { @first_mark }
+
+// Methods that take an Instrument need the one that `instrument_id` names.
+pub type Assessment {
+  pub readonly instrument_id: Text,
+  pub readonly first_sitting: Date,
+  pub readonly start: Positive,
+  pub readonly path: List<Step> = [],
+}
+  // Nothing is given twice.
+  claim every later in 0..@path.size {
+    every earlier in 0..later { @path[earlier].question != @path[later].question }
+  }
+
+pub fn Assessment.new(instrument_id: Str, first_sitting: Date, start: Positive) -> Assessment {
+  Assessment { instrument_id, first_sitting, start }
+}
+
+fn Assessment.has_given(self, question: Question) -> Bool {
+  @path.any(step => step.question == question)
+}
+
+// Returns each item's mark as it stands. Samples have no part in it.
+fn Assessment.marks(self, item_count: Size) -> List<Mark?> {
+  claim result.size == item_count
+  claim every step in @path {
+    if step.question.kind is :item {
+      1 <= step.question.number <= item_count and result[step.question.number - 1] == step.mark()
+    }
+  }
+
+  claim every at in 0..item_count {
+    if result[at] is not none { @has_given(Question { kind: :item, number: at + 1 }) }
+  }
+
+  var marks = List<Mark?>.filled(item_count, none)
+  for step in @path {
+    if step.question.kind is :item { marks[step.question.number - 1] = step.mark() }
+  }
+
+  marks
+}
+
+pub fn Assessment.progress(self, instrument: Instrument) -> Progress {
+  rules = Rules {
+    start: @start,
+    floor_run: instrument.floor_run,
+    ceiling_run: instrument.ceiling_run,
+  }
+
+  routing.progress(@marks(instrument.items.size), rules)
+}
+
+// Returns none when testing is over.
+pub fn Assessment.next(self, instrument: Instrument) -> Question? {
+  claim if result is some(question) { not @has_given(question) }
+
+  for number in 1..=instrument.samples.size {
+    sample = Question { kind: :sample, number }
+    if not @has_given(sample) { return sample }
+  }
+
+  match @progress(instrument) {
+    :seeking_floor(number) | :seeking_ceiling(_, number) => Question { kind: :item, number }
+    :complete(_) => none
+  }
+}
+
+pub type Refusal =
+  | finished
+  | not_next(Question)
+  | not_first_sitting(Date)
+  | before_last_sitting(Date)
+
+pub fn Assessment.record(edit self, instrument: Instrument, step: Step) {
+  claim @path == if succeeds { old @path + [step] } else { old @path }
+  claim if succeeds { (old self).next(instrument) == step.question }
+
+  next = @next(instrument) else fail Refusal.finished
+  if step.question != next { fail Refusal.not_next(next) }
+  if @path.last() is some(last) {
+    if step.date < last.date { fail Refusal.before_last_sitting(last.date) }
+  } else if step.date != @first_sitting {
+    // The starting item was chosen for the child's age on that day.
+    fail Refusal.not_first_sitting(@first_sitting)
+  }
+
+  @path.push(step)
+}
