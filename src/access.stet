@@ -6,6 +6,8 @@ import server/http
 import server/private_rows { Private }
 import server/saved_state { Tx }
 import ./state { coordinator_role, Pupil, State }
+import ./assessment { Assessment }
+import ./instrument { Instrument }
 
 // Who is asking.
 pub check Viewer { pub readonly id: Text, pub readonly is_coordinator: Bool }
@@ -39,4 +41,33 @@ pub fn pupil_file(state: State, viewer: Viewer, id: Str) -> PupilFile {
   stored = error.found(state.pupils.get(id))
   reader = private_rows.read_as(if viewer.is_coordinator { stored.owner } else { viewer.id })
   PupilFile { id, teacher_id: stored.owner, pupil: error.found(stored.read(reader)) }
+}
+
+// An assessment, with its pupil and its test.
+pub data AssessmentFile {
+  id: Text,
+  assessment: Assessment,
+  pupil_id: Text,
+  pupil: Pupil,
+  instrument: Frozen<Instrument>,
+}
+
+pub fn assessment_file(state: State, viewer: Viewer, id: Str) -> AssessmentFile {
+  claim if succeeds {
+    state.assessments.get(id) is some(row)
+      and state.pupils.get(row.owner) is some(pupil)
+      and (viewer.is_coordinator or pupil.owner == viewer.id)
+  }
+
+  stored = error.found(state.assessments.get(id))
+  file = pupil_file(state, viewer, stored.owner)
+  assessment = stored.read(private_rows.read_as(file.id)) else panic("it's that pupil's")
+  published = state.catalog.get(assessment.instrument_id) else panic("a test is never removed")
+  AssessmentFile {
+    id,
+    assessment,
+    pupil_id: file.id,
+    pupil: file.pupil,
+    instrument: published.instrument,
+  }
 }

@@ -1,5 +1,6 @@
 // One child's way through one test: the samples, then the items, over one or more sittings.
 import time { Date }
+import server/store
 import ./instrument { Instrument, Positive }
 import ./routing { Mark, Progress, Rules }
 import ./text { Remark }
@@ -24,9 +25,12 @@ pub type Assessment {
   pub readonly path: List<Step> = [],
 }
   // Nothing is given twice.
+  // allow(slow-guard): A test has at most 1,100 questions.
   claim every later in 0..@path.size {
     every earlier in 0..later { @path[earlier].question != @path[later].question }
   }
+
+pub Assessment is store.Row
 
 pub fn Assessment.new(instrument_id: Str, first_sitting: Date, start: Positive) -> Assessment {
   Assessment { instrument_id, first_sitting, start }
@@ -82,11 +86,7 @@ pub fn Assessment.next(self, instrument: Instrument) -> Question? {
   }
 }
 
-pub type Refusal =
-  | finished
-  | not_next(Question)
-  | not_first_sitting(Date)
-  | before_last_sitting(Date)
+pub type Refusal = finished | not_next(Question) | not_first_sitting | before_last_sitting
 
 pub fn Assessment.record(edit self, instrument: Instrument, step: Step) {
   claim @path == if succeeds { old @path + [step] } else { old @path }
@@ -95,10 +95,10 @@ pub fn Assessment.record(edit self, instrument: Instrument, step: Step) {
   next = @next(instrument) else fail Refusal.finished
   if step.question != next { fail Refusal.not_next(next) }
   if @path.last() is some(last) {
-    if step.date < last.date { fail Refusal.before_last_sitting(last.date) }
+    if step.date < last.date { fail Refusal.before_last_sitting }
   } else if step.date != @first_sitting {
     // The starting item was chosen for the child's age on that day.
-    fail Refusal.not_first_sitting(@first_sitting)
+    fail Refusal.not_first_sitting
   }
 
   @path.push(step)

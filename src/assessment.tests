@@ -54,9 +54,9 @@ test "only the next question can be marked" {
 
 test "sittings begin on the first day, and only go forward" {
   var taken = fresh()
-  expect taken.give(sample, :correct, each("2027-02-28", "2027-03-02")) fails :not_first_sitting(_)
+  expect taken.give(sample, :correct, each("2027-02-28", "2027-03-02")) fails :not_first_sitting
   taken.give(sample, :correct)
   taken.give(item(6), :correct, "2027-03-04")
-  expect taken.give(item(5), :correct, "2027-03-03") fails :before_last_sitting(_)
+  expect taken.give(item(5), :correct, "2027-03-03") fails :before_last_sitting
   taken.give(item(5), :correct, "2027-03-04")
 }

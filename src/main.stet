@@ -13,16 +13,18 @@ import server/saved_state
 import ./access
 import ./accounts
 import ./catalog
+import ./examining
 import ./pupils
 import ./state { coordinator_role, database }
 
 // A pupil's records can only be read through access.stet, whose claims say who by.
-claim never uses private_rows.read_as except [access.pupil_file]
+claim never uses private_rows.read_as except [access.pupil_file, access.assessment_file]
 
 fn add_routes(edit router: http.Router<Text>) {
   accounts.add_routes(edit router)
   catalog.add_routes(edit router)
   pupils.add_routes(edit router)
+  examining.add_routes(edit router)
   router.health("/healthz", () => true)
 }
 

@@ -67,7 +67,14 @@ fn amend(caller: SignedIn<Text>, request: Request, id: Str, form: PupilForm) -> 
   database.write(request, caller, (state, tx) => {
     viewer = access.writer_for(tx)
     file = access.pupil_file(state, viewer, id)
-    state.pupils.put(id, Private(file.teacher_id, form.checked(tx.now)))
+    pupil = form.checked(tx.now)
+    for taken in state.assessments.all_with_key(it => it.pupil, id).keys() {
+      if access.assessment_file(state, viewer, taken).assessment.first_sitting < pupil.born {
+        fail error.conflict("the pupil was assessed before that date", code: "before_birth")
+      }
+    }
+
+    state.pupils.put(id, Private(file.teacher_id, pupil))
     http.json_of(200, view_of(state, viewer, id))
   })
 }

@@ -45,3 +45,44 @@ pub fn enroll(teacher: TestClient, born: Str) -> Text {
 
 // Returns the test's id.
 pub fn publish_opposites() -> Text { log_in("cora").post("/tests", opposites_json).text_at("id") }
+
+pub fn begin(teacher: TestClient, pupil: Str, test_id: Str, date: Str = "2027-03-01") -> Reply {
+  teacher.post(
+    "{pupil}/assessments",
+    json.object().put("test_id", test_id).put("date", date).finish(),
+  )
+}
+
+// A teacher, and the paths of the pupil and the assessment that they're working on.
+pub data Desk { teacher: TestClient, pupil: Text, path: Text, date: Text = "2027-03-01" }
+
+// Begins to assess a new pupil. By default it's their seventh birthday, so they start at item 6.
+pub fn Desk.new(teacher: TestClient, born: Str = "2020-03-01") -> Desk {
+  pupil = enroll(teacher, born)
+  id = begin(teacher, pupil, publish_opposites()).text_at("id")
+  Desk { teacher, pupil, path: "/assessments/{id}" }
+}
+
+pub fn Desk.status(self) -> Reply { @teacher.get(@path) }
+
+pub fn Desk.mark(self, number: Int, mark: Str, kind: Str = "item") -> Reply {
+  body = json.object().put("kind", kind).put("number", number).put("mark", mark).put("date", @date)
+  @teacher.post("{@path}/marks", body.finish())
+}
+
+// Gives these marks to whatever comes next: + is correct, - is incorrect and s is spoiled.
+pub fn Desk.follow(self, marks: Str) -> Reply {
+  var reply = @status()
+  for letter in marks.bytes {
+    mark = match letter {
+      '+' => "correct"
+      '-' => "incorrect"
+      else => "spoiled"
+    }
+
+    reply = @mark(reply.int_at("next.number"), mark, reply.text_at("next.kind"))
+    expect reply.status() == 200
+  }
+
+  reply
+}

@@ -3,6 +3,7 @@ import time { Date }
 import server/private_rows { Private }
 import server/saved_state { Tx }
 import server/store
+import ./assessment { Assessment }
 import ./instrument { Instrument }
 import ./text { Name }
 
@@ -20,11 +21,21 @@ pub PupilIndexes is store.Indexes<Text, Private<Pupil>> {
   fn add_keys(edit self, _id: Text, row: Private<Pupil>) { @teacher.add(row.owner) }
 }
 
+pub data AssessmentIndexes { pupil: store.Index<Text> }
+
+pub AssessmentIndexes is store.Indexes<Text, Private<Assessment>> {
+  fn add_keys(edit self, _id: Text, row: Private<Assessment>) { @pupil.add(row.owner) }
+}
+
 pub type State {
   pub catalog: store.Table<Text, Published> = store.Table(),
 
   // A pupil's owner is their teacher.
   pub pupils: store.Table<Text, Private<Pupil>, store.InMemory, PupilIndexes> = store.Table(),
+
+  // An assessment's owner is its pupil, so it follows them to a new teacher.
+  pub assessments: store.Table<Text, Private<Assessment>, store.InMemory, AssessmentIndexes> =
+    store.Table(),
 }
 
 pub State is store.Tables
@@ -35,7 +46,8 @@ pub State is saved_state.Stored {
   keeps_members = true
 
   fn rules(before: State, after: State, edit tx: Tx) {
-    State { catalog, pupils } = after  // A new table won't compile until it's listed here.
+    // A new table won't compile until it's listed here.
+    State { catalog, pupils, assessments: _ } = after
     is_coordinator = tx.role >= coordinator_role
 
     by_coordinator = catalog.all_changes(before.catalog, (_, _, _) => is_coordinator)

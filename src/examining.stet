@@ -1,0 +1,101 @@
+// The routes by which a teacher assesses a pupil.
+import error
+import json { Json }
+import time { Date }
+import server/http { Request, Response, SignedIn }
+import server/private_rows { Private }
+import server/verbs { Verbs }
+import ./access
+import ./age
+import ./assessment { Assessment, Kind, Question, Refusal, Signature, Step }
+import ./instrument { Instrument }
+import ./routing { Mark }
+import ./state { database }
+import ./status { Status }
+import ./text { Remark }
+
+pub fn add_routes(edit router: http.Router<Text>) {
+  router.write("POST /pupils/:id/assessments", begin)
+  router.read("GET /assessments/:id", show)
+  router.write("POST /assessments/:id/marks", add_mark)
+}
+
+fn refuse_future(date: Date, now: Moment) {
+  error.check(not age.is_in_future(date, now), "that date is in the future", code: "future_date")
+}
+
+data Opening is Json { test_id: Text, date: Date }
+
+fn begin(caller: SignedIn<Text>, request: Request, id: Str, form: Opening) -> Response {
+  database.write(request, caller, (state, tx) => {
+    viewer = access.writer_for(tx)
+    file = access.pupil_file(state, viewer, id)
+    published = state.catalog.get(form.test_id)
+      else fail error.bad_request("no test has that id", code: "no_such_test")
+    if published.is_retired {
+      fail error.conflict("that test has been retired", code: "retired")
+    }
+
+    refuse_future(form.date, tx.now)
+    months = age.in_months(file.pupil.born, form.date)
+      else fail error.conflict("the pupil wasn't born yet", code: "before_birth")
+    start = published.instrument.value.starting_item(months) else fail error.conflict(
+      "that test has no starting point for {months} months",
+      code: "age_out_of_range",
+    )
+
+    new_id = tx.new_id()
+    state.assessments.insert(new_id, Private(id, Assessment(form.test_id, form.date, start)))
+    http.json_of(201, Status.of(access.assessment_file(state, viewer, new_id)))
+  })
+}
+
+fn show(caller: SignedIn<Text>, request: Request, id: Str) -> Status {
+  database.read(request, state => {
+    Status.of(access.assessment_file(state, access.viewer_for(caller), id))
+  })
+}
+
+// A mark names its question, so one that's sent twice can't land on the question after.
+data NewMark is Json { kind: Kind = :item, number: Int, mark: Mark, date: Date, note: Remark? }
+
+fn add_mark(caller: SignedIn<Text>, request: Request, id: Str, form: NewMark) -> Response {
+  NewMark { kind, number, mark, date, note } = form
+  revise(caller, request, id, (assessment, instrument, signed) => {
+    refuse_future(date, signed.at)
+    question = Question { kind, number }
+    assessment.record(instrument, Step { question, date, first_mark: mark, note, signed })
+  })
+}
+
+// Edits an assessment in one change, and replies with where it then stands.
+fn revise(
+  caller: SignedIn<Text>,
+  request: Request,
+  id: Str,
+  change: pure fn(edit Assessment, Instrument, Signature) fails Refusal | error.Error,
+) -> Response {
+  database.write(request, caller, (state, tx) => {
+    var file = access.assessment_file(state, access.writer_for(tx), id)
+    signed = Signature { by: tx.user_id, at: tx.now }
+    change(edit file.assessment, file.instrument.value, signed) catch Refusal(why) {
+      fail explain(why)
+    }
+
+    state.assessments.put(id, Private(file.pupil_id, file.assessment))
+    http.json_of(200, Status.of(file))
+  })
+}
+
+fn explain(refusal: Refusal) -> error.Error {
+  match refusal {
+    :finished => error.conflict("testing is over", code: "finished")
+    :not_next(next) => error.conflict("{next.kind} {next.number} comes next", code: "not_next")
+    :not_first_sitting => error.conflict(
+      "the first mark needs the date that the assessment began with",
+      code: "wrong_date",
+    )
+    :before_last_sitting =>
+      error.conflict("there has been a sitting after that date", code: "wrong_date")
+  }
+}

@@ -1,0 +1,82 @@
+import server/scenarios { day, wait }
+import ./school { Desk, enroll, hire, log_in, publish_opposites, refusal, with_server }
+
+with scenarios
+
+test "a teacher is led from the sample to the floor, the ceiling and the scores" {
+  with_server(() => {
+    desk = Desk(hire("ann").0)
+    expect desk.status().text_at("stage") == "samples"
+
+    first = desk.follow("+")
+    expect first.text_at("stage") == "seeking_floor"
+    expect first.json_at("next") == `{"kind":"item","number":6,"prompt":"early","answer":"late"}`
+    expect desk.mark(7, "correct").text_at("message") == "item 6 comes next"
+
+    climbing = desk.follow("-+++")
+    expect climbing.text_at("stage") == "seeking_ceiling" and climbing.int_at("next.number") == 7
+    expect climbing.json_at("floor") == `{"item":3,"is_established":true}`
+    expect climbing.json_at("scores") == "null"
+
+    done = desk.follow("+-s--")
+    expect done.text_at("stage") == "complete" and done.json_at("next") == "null"
+    expect done.int_at("floor.item") == 3 and done.int_at("ceiling.item") == 11
+    expect done.json_at("scores")
+      == `{"credited":2,"correct":4,"spoiled":1,"raw":6,"standard_score":85,"percentile":16.0}`
+    expect refusal(desk.mark(12, "correct")) == "409 finished"
+  })
+}
+
+test "a child who turns seven between sittings is started and scored as six" {
+  with_server(() => {
+    var desk = Desk(hire("ann").0, born: "2020-03-02")
+    expect desk.follow("++++").int_at("starting_item") == 4
+
+    desk.date = "2027-03-03"
+    expect refusal(desk.mark(5, "incorrect")) == "400 future_date"
+    wait(day * 2)
+    done = desk.follow("---")
+    expect done.json_at("age") == `{"years":6,"months":11}`
+    expect done.int_at("scores.raw") == 4 and done.int_at("scores.standard_score") == 100
+  })
+}
+
+test "an assessment needs a test that's in use, and a day on which the pupil was of its age" {
+  with_server(() => {
+    (ann, id) = (hire("ann").0, publish_opposites())
+    pupil = enroll(ann, "2022-03-01")
+    expect refusal(school.begin(ann, pupil, "nothing")) == "400 no_such_test"
+    expect refusal(school.begin(ann, pupil, id, "2027-03-02")) == "400 future_date"
+    expect refusal(school.begin(ann, pupil, id, "2022-02-28")) == "409 before_birth"
+    expect refusal(school.begin(ann, pupil, id, "2027-02-28")) == "409 age_out_of_range"
+
+    desk = Desk {
+      teacher: ann,
+      pupil,
+      path: "/assessments/{school.begin(ann, pupil, id).text_at("id")}",
+    }
+
+    expect log_in("cora").post("/tests/{id}/retire", "").status() == 200
+    expect refusal(school.begin(ann, pupil, id)) == "409 retired"
+    expect desk.follow("++++---").text_at("stage") == "complete"
+  })
+}
+
+test "mending a birth date changes the scoring table, and not the path" {
+  with_server(() => {
+    desk = Desk(hire("ann").0)
+    expect desk.follow("++++---").int_at("scores.standard_score") == 85
+
+    expect desk.teacher.put(desk.pupil, `{"name":"Pip","born":"2021-03-01"}`).status() == 200
+    expect desk.status().int_at("scores.standard_score") == 100
+    expect desk.status().int_at("starting_item") == 6
+
+    expect desk.teacher.put(desk.pupil, `{"name":"Pip","born":"2027-03-01"}`).status() == 200
+    expect desk.status().json_at("scores.standard_score") == "null"
+    expect desk.status().int_at("scores.raw") == 6
+
+    wait(day)
+    unborn = desk.teacher.put(desk.pupil, `{"name":"Pip","born":"2027-03-02"}`)
+    expect refusal(unborn) == "409 before_birth"
+  })
+}
