@@ -5,6 +5,8 @@ import ./instrument { Instrument, Positive }
 import ./routing { Mark, Progress, Rules }
 import ./text { Remark }
 
+pub const max_corrections = 1000
+
 // Samples and items are each numbered from 1.
 pub type Kind = sample | item
 pub data Question { kind: Kind, number: Int }
@@ -12,10 +14,19 @@ pub data Question { kind: Kind, number: Int }
 // Which member recorded something, and when.
 pub data Signature { by: Text, at: Moment }
 
-// A question that was given. A sitting is the steps that share a date.
-pub data Step { question: Question, date: Date, first_mark: Mark, note: Remark?, signed: Signature }
+pub data Correction { mark: Mark, reason: Remark?, signed: Signature }
 
-pub fn Step.mark(self) -> Mark { @first_mark }
+// A question that was given. A sitting is the steps that share a date.
+pub data Step {
+  question: Question,
+  date: Date,
+  first_mark: Mark,
+  note: Remark?,
+  signed: Signature,
+  corrections: List<Correction> = [],
+}
+
+pub fn Step.mark(self) -> Mark { @corrections.last()?.mark else @first_mark }
 
 // Methods that take an Instrument need the one that `instrument_id` names.
 pub type Assessment {
@@ -86,7 +97,14 @@ pub fn Assessment.next(self, instrument: Instrument) -> Question? {
   }
 }
 
-pub type Refusal = finished | not_next(Question) | not_first_sitting | before_last_sitting
+pub type Refusal =
+  | finished
+  | not_next(Question)
+  | not_first_sitting
+  | before_last_sitting
+  | not_given
+  | same_mark
+  | too_many_corrections
 
 pub fn Assessment.record(edit self, instrument: Instrument, step: Step) {
   claim @path == if succeeds { old @path + [step] } else { old @path }
@@ -102,4 +120,24 @@ pub fn Assessment.record(edit self, instrument: Instrument, step: Step) {
   }
 
   @path.push(step)
+}
+
+// The path stays as it was given, and the earlier mark stays on record.
+pub fn Assessment.correct(edit self, question: Question, correction: Correction) {
+  claim @path.size == (old @path).size
+  claim every at, was in old @path {
+    if succeeds and was.question == question {
+      @path[at].question == question and @path[at].mark() == correction.mark
+    } else {
+      @path[at] == was
+    }
+  }
+
+  at = @path.find_where(step => step.question == question) else fail Refusal.not_given
+  if @path[at].mark() == correction.mark { fail Refusal.same_mark }
+  if @path.sum(step => step.corrections.size) >= max_corrections {
+    fail Refusal.too_many_corrections
+  }
+
+  @path[at].corrections.push(correction)
 }

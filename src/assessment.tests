@@ -60,3 +60,73 @@ test "sittings begin on the first day, and only go forward" {
   expect taken.give(item(5), :correct, "2027-03-03") fails :before_last_sitting
   taken.give(item(5), :correct, "2027-03-04")
 }
+
+fn Assessment.change(edit self, question: Question, mark: Mark) {
+  @correct(question, Correction { mark, reason: none, signed: by_ann() })
+}
+
+test "a correction that breaks the floor reopens testing below it" {
+  var taken = finished()
+  taken.change(item(each(4..=6)), each(:incorrect, :spoiled))
+  expect taken.next(opposites()) == item(3) and taken.raw() is none
+}
+
+test "a correction that breaks the ceiling reopens testing above it" {
+  var taken = finished()
+  taken.change(item(each(7..=9)), each(:correct, :spoiled))
+  expect taken.next(opposites()) == item(10) and taken.raw() is none
+}
+
+test "with both runs broken, the floor is mended first" {
+  var taken = finished()
+  taken.change(item(7), :correct)
+  taken.change(item(6), :incorrect)
+  taken.follow([:correct, :incorrect])
+  expect taken.path.last_items(2).map(step => step.question) == [item(3), item(10)]
+  expect taken.raw() == 6
+}
+
+test "a correction outside the runs only changes the score" {
+  var taken = fresh()
+  taken.follow([:correct, :correct, :correct, :correct, :incorrect, :correct])
+  taken.follow([:incorrect, :incorrect, :incorrect])
+  taken.change(sample, :incorrect)
+  expect taken.raw() == 7
+  taken.change(item(7), :correct)
+  expect taken.raw() == 8
+}
+
+test "a correction that completes a run of misses ends testing" {
+  var taken = fresh()
+  taken.follow([:correct, :correct, :correct, :correct, :incorrect, :correct, :incorrect, :correct])
+  taken.change(item(8), :incorrect)
+  expect taken.next(opposites()) is none and taken.raw() == 6
+}
+
+test "a broken ceiling needs no more items if those already given make another" {
+  var taken = Assessment("opposites", day("2027-03-01"), 8)
+  taken.follow([
+    :correct,
+    :incorrect,
+    :incorrect,
+    :incorrect,
+    :incorrect,
+    :correct,
+    :correct,
+    :correct,
+  ])
+  expect taken.raw() == 4
+  taken.change(item(5), :correct)
+  expect taken.raw() == 5
+}
+
+test "a correction has to change a mark that was given, and has a quota" {
+  var taken = finished()
+  expect taken.change(item(each(-1, 0, 3, 13)), :correct) fails :not_given
+  expect taken.change(item(6), :correct) fails :same_mark
+  for i in 0..1000 {
+    taken.change(item(6), if i % 2 == 0 { :incorrect } else { :correct })
+  }
+
+  expect taken.change(item(7), :correct) fails :too_many_corrections
+}

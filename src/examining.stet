@@ -7,7 +7,9 @@ import server/private_rows { Private }
 import server/verbs { Verbs }
 import ./access
 import ./age
-import ./assessment { Assessment, Kind, Question, Refusal, Signature, Step }
+import ./assessment {
+  Assessment, Correction, Kind, max_corrections, Question, Refusal, Signature, Step,
+}
 import ./instrument { Instrument }
 import ./routing { Mark }
 import ./state { database }
@@ -18,6 +20,7 @@ pub fn add_routes(edit router: http.Router<Text>) {
   router.write("POST /pupils/:id/assessments", begin)
   router.read("GET /assessments/:id", show)
   router.write("POST /assessments/:id/marks", add_mark)
+  router.write("POST /assessments/:id/corrections", correct)
 }
 
 fn refuse_future(date: Date, now: Moment) {
@@ -68,6 +71,15 @@ fn add_mark(caller: SignedIn<Text>, request: Request, id: Str, form: NewMark) ->
   })
 }
 
+data NewCorrection is Json { kind: Kind = :item, number: Int, mark: Mark, reason: Remark? }
+
+fn correct(caller: SignedIn<Text>, request: Request, id: Str, form: NewCorrection) -> Response {
+  NewCorrection { kind, number, mark, reason } = form
+  revise(caller, request, id, (assessment, _, signed) => {
+    assessment.correct(Question { kind, number }, Correction { mark, reason, signed })
+  })
+}
+
 // Edits an assessment in one change, and replies with where it then stands.
 fn revise(
   caller: SignedIn<Text>,
@@ -97,5 +109,11 @@ fn explain(refusal: Refusal) -> error.Error {
     )
     :before_last_sitting =>
       error.conflict("there has been a sitting after that date", code: "wrong_date")
+    :not_given => error.conflict("that hasn't been given", code: "not_given")
+    :same_mark => error.conflict("it already has that mark", code: "same_mark")
+    :too_many_corrections => error.conflict(
+      "an assessment can have at most {max_corrections} corrections",
+      code: "too_many_corrections",
+    )
   }
 }

@@ -80,3 +80,17 @@ test "mending a birth date changes the scoring table, and not the path" {
     expect refusal(unborn) == "409 before_birth"
   })
 }
+
+test "a correction that breaks a run withdraws the scores until testing ends again" {
+  with_server(() => {
+    desk = Desk(hire("ann").0)
+    expect desk.follow("++++---").int_at("scores.raw") == 6
+    expect refusal(desk.correct(10, "correct")) == "409 not_given"
+
+    reopened = desk.correct(7, "correct")
+    expect reopened.text_at("stage") == "seeking_ceiling" and reopened.int_at("next.number") == 10
+    expect reopened.json_at("scores") == "null" and reopened.json_at("ceiling") == "null"
+    expect refusal(desk.correct(7, "correct")) == "409 same_mark"
+    expect desk.follow("-").int_at("scores.raw") == 7
+  })
+}

@@ -195,3 +195,30 @@ pub fn progress(marks: [Mark?], rules: Rules) -> Progress {
   spoiled = counted.count(mark => mark == :spoiled)
   :complete(Score { floor, ceiling, credited, correct, spoiled, raw: credited + correct })
 }
+
+// If a correction leaves no run of successes, testing goes on below the old floor.
+pub proof fn broken_floor_reopens(marks: [Mark?], rules: Rules, item: Int, mark: Mark) {
+  require rules.start <= marks.size <= 1000, all_given(marks, item, item)
+
+  spec corrected = marks.with_item_at(item - 1, mark)
+  claim if progress(marks, rules) is :complete(Score { floor, .. })
+      and floor.item > 1
+      and marks[floor.item - 2] is none
+      and not has_run(corrected, floor.item, rules.start, :correct, rules.floor_run) {
+    progress(corrected, rules) is :seeking_floor(next) and next == floor.item - 1
+  }
+}
+
+// If a correction leaves no run of misses, and the item above the old ceiling is still to give,
+// testing isn't over.
+pub proof fn broken_ceiling_reopens(marks: [Mark?], rules: Rules, item: Int, mark: Mark) {
+  require rules.start <= marks.size <= 1000, all_given(marks, item, item)
+
+  spec corrected = marks.with_item_at(item - 1, mark)
+  claim if progress(marks, rules) is :complete(Score { ceiling, .. })
+      and ceiling.item < marks.size
+      and marks[ceiling.item] is none
+      and not has_run(corrected, 1, ceiling.item, :incorrect, rules.ceiling_run) {
+    progress(corrected, rules) is not :complete(_)
+  }
+}

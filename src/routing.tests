@@ -94,3 +94,18 @@ test "every child on a test of seven items gets what the paper form gives" {
     }
   }
 }
+
+test "a right answer in place of any other never lowers the score" {
+  for code in 0..3.pow(7) {
+    answers = List.filled_by(7, at => some(Mark.all[code / 3.pow(at) % 3]))
+    for start in 1..=7 {
+      rules = Rules { start, floor_run: 2, ceiling_run: 2 }
+      raw = examine(answers, rules).raw
+      for at in 0..7 {
+        var better = copy answers
+        better[at] = :correct
+        expect examine(better, rules).raw >= raw
+      }
+    }
+  }
+}

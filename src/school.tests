@@ -70,6 +70,11 @@ pub fn Desk.mark(self, number: Int, mark: Str, kind: Str = "item") -> Reply {
   @teacher.post("{@path}/marks", body.finish())
 }
 
+pub fn Desk.correct(self, number: Int, mark: Str) -> Reply {
+  body = json.object().put("number", number).put("mark", mark).put("reason", "misheard")
+  @teacher.post("{@path}/corrections", body.finish())
+}
+
 // Gives these marks to whatever comes next: + is correct, - is incorrect and s is spoiled.
 pub fn Desk.follow(self, marks: Str) -> Reply {
   var reply = @status()
