@@ -15,6 +15,7 @@ import ./accounts
 import ./catalog
 import ./examining
 import ./pupils
+import ./reports
 import ./state { coordinator_role, database }
 
 // A pupil's records can only be read through access.stet, whose claims say who by.
@@ -25,6 +26,7 @@ fn add_routes(edit router: http.Router<Text>) {
   catalog.add_routes(edit router)
   pupils.add_routes(edit router)
   examining.add_routes(edit router)
+  reports.add_routes(edit router)
   router.health("/healthz", () => true)
 }
 

@@ -1,0 +1,61 @@
+import server/scenarios { day, Reply, wait }
+import ./school { begin, Desk, hire, log_in, publish_opposites, with_server }
+
+with scenarios
+
+// Returns one line for each sitting.
+fn paths(reply: Reply) -> List<Text> {
+  json.decode<List<Sitting>>(reply.json_at("sittings")).map(sitting => {
+    steps = sitting.path.map(step => "{step.kind} {step.number} {step.mark}")
+    "{sitting.date}: {steps.join(", ")}"
+  })
+}
+
+test "a report has each sitting's path, with who marked and who corrected" {
+  with_server(() => {
+    (bo, bo_id) = hire("bo")
+    var desk = Desk(hire("ann").0)
+    _ = desk.follow("-+")
+    spoiled = `{"number":5,"mark":"spoiled","date":"2027-03-01","note":"fire bell"}`
+    expect desk.teacher.post("{desk.path}/marks", spoiled).status() == 200
+
+    wait(day * 3)
+    handover = json.object().put("teacher_id", bo_id).finish()
+    expect log_in("cora").put("{desk.pupil}/teacher", handover).status() == 200
+    expect desk.teacher.get("{desk.path}/report").status() == 404
+
+    desk = Desk { ..desk, teacher: bo, date: "2027-03-04" }
+    _ = desk.follow("++---")
+    expect desk.correct(6, "incorrect").status() == 200
+    _ = desk.follow("+")
+
+    shown = bo.get("{desk.path}/report")
+    expect paths(shown) == [
+      "2027-03-01: sample 1 incorrect, item 6 incorrect, item 5 spoiled",
+      "2027-03-04: item 4 correct, item 3 correct, item 7 incorrect, item 8 incorrect, "
+        + "item 9 incorrect, item 2 correct",
+    ]
+    expect shown.int_at("floor.item") == 2 and shown.int_at("ceiling.item") == 8
+    expect shown.int_at("scores.raw") == 4 and shown.text_at("test_name") == "Opposites"
+    expect shown.text_at("sittings.0.path.2.note") == "fire bell"
+
+    corrected = "sittings.0.path.1"
+    expect shown.text_at("{corrected}.first_mark") == "correct"
+    expect shown.text_at("{corrected}.recorded.by") == "ann"
+    expect shown.text_at("{corrected}.corrections.0.reason") == "misheard"
+    expect shown.text_at("{corrected}.corrections.0.recorded.by") == "bo"
+  })
+}
+
+test "a pupil's list has their own assessments, oldest first" {
+  with_server(() => {
+    desk = Desk(hire("ann").0)
+    _ = desk.follow("++++---")
+    _ = begin(desk.teacher, desk.pupil, publish_opposites())
+    _ = Desk(desk.teacher)
+
+    listed = desk.teacher.get("{desk.pupil}/assessments")
+    expect listed.int_at("items.size") == 2
+    expect listed.int_at("items.0.scores.raw") == 6 and listed.text_at("items.1.stage") == "samples"
+  })
+}
