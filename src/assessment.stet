@@ -141,3 +141,16 @@ pub fn Assessment.correct(edit self, question: Question, correction: Correction)
 
   @path[at].corrections.push(correction)
 }
+
+// Whether this is `earlier` with nothing but steps and corrections added.
+pub fn Assessment.continues(self, earlier: Assessment) -> Bool {
+  @instrument_id == earlier.instrument_id
+    and @first_sitting == earlier.first_sitting
+    and @start == earlier.start
+    and @path.size >= earlier.path.size
+    and every at, step in earlier.path { @path[at].continues(step) }
+}
+
+fn Step.continues(self, earlier: Step) -> Bool {
+  earlier == Step { ..self, corrections: @corrections.first_items(earlier.corrections.size) }
+}

@@ -18,8 +18,12 @@ import ./pupils
 import ./reports
 import ./state { coordinator_role, database }
 
-// A pupil's records can only be read through access.stet, whose claims say who by.
-claim never uses private_rows.read_as except [access.pupil_file, access.assessment_file]
+// Handlers can only read a pupil's records through access.stet, whose claims say for whom.
+claim never uses private_rows.read_as except [
+  access.pupil_file,
+  access.assessment_file,
+  state.State.rules,
+]
 
 fn add_routes(edit router: http.Router<Text>) {
   accounts.add_routes(edit router)

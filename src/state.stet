@@ -47,7 +47,7 @@ pub State is saved_state.Stored {
 
   fn rules(before: State, after: State, edit tx: Tx) {
     // A new table won't compile until it's listed here.
-    State { catalog, pupils, assessments: _ } = after
+    State { catalog, pupils, assessments } = after
     is_coordinator = tx.role >= coordinator_role
 
     by_coordinator = catalog.all_changes(before.catalog, (_, _, _) => is_coordinator)
@@ -73,6 +73,43 @@ pub State is saved_state.Stored {
       "the quota of pupils",
       few_pupils,
       message: "A teacher can have at most 10,000 pupils.",
+    )
+
+    own_assessments = assessments.all_changes(before.assessments, (_, was, now) => {
+      (now else was) is some(row) and pupils.get(row.owner)?.owner == tx.user_id
+    })
+
+    tx.guard_rule("a teacher assesses only their own pupils", is_coordinator or own_assessments)
+
+    nothing_lost = assessments.all_changes(before.assessments, (_, was, now) => {
+      row = was else return true
+      reader = private_rows.read_as(row.owner)
+      earlier = row.read(reader) else panic("the reader is its owner's")
+      now is some(kept) and kept.read(reader) is some(later) and later.continues(earlier)
+    })
+
+    tx.guard_rule("no mark is lost or rewritten", nothing_lost)
+
+    has_pupil = assessments.all_new_values(
+      before.assessments,
+      row => row.owner,
+      id => pupils.has(id),
+    )
+      and pupils.all_changes(
+        before.pupils,
+        (id, _, now) => now is not none or assessments.count_by(it => it.pupil, id) == 0,
+      )
+    tx.guard_rule("every assessment has a pupil", has_pupil)
+
+    few_assessments = assessments.all_new_values(
+      before.assessments,
+      row => row.owner,
+      id => assessments.count_by(it => it.pupil, id) <= 1000,
+    )
+    tx.guard_rule(
+      "the quota of assessments",
+      few_assessments,
+      message: "A pupil can have at most 1,000 assessments.",
     )
   }
 }

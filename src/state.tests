@@ -1,13 +1,16 @@
 // These tests break each rule in `State.rules` on purpose. The routes never do, so nothing else
 // would notice if a rule were weakened or removed.
-import ./fixtures { opposites }
+import ./assessment { Correction, Question, Signature, Step }
+import ./fixtures { day, opposites }
+import ./routing { Mark }
 
 // Returns whether the rules let `user_id` make this edit, starting from a State in which Ann
-// teaches Pip. Cora is the coordinator.
+// teaches Pip, and has marked one answer. Cora is the coordinator.
 fn is_allowed(user_id: Str, make_edit: fn(edit State)) -> Bool {
   var before = State {}
   put_pupil(edit before, "pip", "ann")
   before.catalog.put("opposites", Published { instrument: Frozen.of(opposites()) })
+  put_assessment(edit before, "pip", marked([:correct]))
   role = if user_id == "cora" { coordinator_role } else { 0 }
   var after = copy before, tx = saved_state.fake_tx(user_id, Moment.epoch(), role)
   make_edit(edit after)
@@ -18,6 +21,23 @@ fn is_allowed(user_id: Str, make_edit: fn(edit State)) -> Bool {
 fn put_pupil(edit state: State, id: Str, teacher: Str) {
   born = Date { year: 2020, month: 3, day: 2 }
   state.pupils.put(id, Private(teacher, Pupil { name: "Pip", born }))
+}
+
+fn put_assessment(edit state: State, pupil: Str, taken: Assessment, id: Str = "first") {
+  state.assessments.put(id, Private(pupil, taken))
+}
+
+const signed = Signature { by: "ann", at: Moment.epoch() }
+
+fn marked(marks: [Mark]) -> Assessment {
+  date = day("2027-03-01")
+  var taken = Assessment("opposites", date, 4)
+  for first_mark in marks {
+    question = taken.next(opposites()) else panic("testing is over")
+    taken.record(opposites(), Step { question, date, first_mark, note: none, signed })
+  }
+
+  taken
 }
 
 test "a teacher changes only their own pupils" {
@@ -47,4 +67,41 @@ test "a published test never changes" {
   expect is_allowed("cora", state => state.catalog.put("easier", easier))
   expect not is_allowed("cora", state => state.catalog.put("opposites", easier))
   expect not is_allowed("cora", state => state.catalog.remove("opposites"))
+}
+
+test "a teacher assesses only their own pupils" {
+  further = marked([:correct, :incorrect])
+  expect is_allowed(each("ann", "cora"), state => put_assessment(edit state, "pip", further))
+  expect not is_allowed("bo", state => put_assessment(edit state, "pip", further))
+  expect not is_allowed("bo", state => put_assessment(edit state, "pip", further, "second"))
+}
+
+test "no mark is lost or rewritten" {
+  var corrected = marked([:correct])
+  corrected.correct(
+    Question { kind: :sample, number: 1 },
+    Correction { mark: :spoiled, reason: none, signed },
+  )
+  expect is_allowed("ann", state => put_assessment(edit state, "pip", corrected))
+  expect not marked([:correct]).continues(corrected)
+
+  expect not is_allowed("cora", state => put_assessment(edit state, "pip", marked([:spoiled])))
+  expect not is_allowed("cora", state => put_assessment(edit state, "pip", marked([])))
+  expect not is_allowed("cora", state => state.assessments.remove("first"))
+  expect not is_allowed("cora", state => {
+    put_pupil(edit state, "other", "ann")
+    put_assessment(edit state, "other", marked([:correct]))
+  })
+}
+
+test "every assessment has a pupil" {
+  expect not is_allowed("cora", state => put_assessment(edit state, "nobody", marked([]), "second"))
+  expect not is_allowed("cora", state => state.pupils.remove("pip"))
+}
+
+test "a pupil has at most 1,000 assessments" {
+  (added, fits) = each((999, true), (1000, false))
+  expect fits == is_allowed("ann", state => {
+    for i in 0..added { put_assessment(edit state, "pip", marked([]), "{i}") }
+  })
 }
