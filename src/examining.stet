@@ -19,6 +19,7 @@ import ./text { Remark }
 pub fn add_routes(edit router: http.Router<Text>) {
   router.write("POST /pupils/:id/assessments", begin)
   router.read("GET /assessments/:id", show)
+  router.write("DELETE /assessments/:id", discard)
   router.write("POST /assessments/:id/marks", add_mark)
   router.write("POST /assessments/:id/corrections", correct)
 }
@@ -56,6 +57,19 @@ fn begin(caller: SignedIn<Text>, request: Request, id: Str, form: Opening) -> Re
 fn show(caller: SignedIn<Text>, request: Request, id: Str) -> Status {
   database.read(request, state => {
     Status.of(access.assessment_file(state, access.viewer_for(caller), id))
+  })
+}
+
+// For an assessment that was begun by mistake, or for a day on which the child was away.
+fn discard(caller: SignedIn<Text>, request: Request, id: Str) -> Response {
+  database.write(request, caller, (state, tx) => {
+    file = access.assessment_file(state, access.writer_for(tx), id)
+    if not file.assessment.path.is_empty() {
+      fail error.conflict("an assessment that has marks is kept", code: "has_marks")
+    }
+
+    state.assessments.remove(id)
+    http.empty(204)
   })
 }
 

@@ -94,3 +94,13 @@ test "a correction that breaks a run withdraws the scores until testing ends aga
     expect desk.follow("-").int_at("scores.raw") == 7
   })
 }
+
+test "an assessment can be discarded until it has a mark" {
+  with_server(() => {
+    ann = hire("ann").0
+    (unused, used) = (Desk(ann), Desk(ann))
+    _ = used.follow("+")
+    expect refusal(ann.delete(used.path)) == "409 has_marks"
+    expect ann.delete(unused.path).status() == 204 and ann.get(unused.path).status() == 404
+  })
+}

@@ -17,6 +17,7 @@ pub fn add_routes(edit router: http.Router<Text>) {
   router.write("POST /pupils", add)
   router.write("PUT /pupils/:id", amend)
   router.write("PUT /pupils/:id/teacher", hand_over)
+  router.write("DELETE /pupils/:id", erase)
 }
 
 data PupilView is Json { id: Text, name: Text, born: Date, teacher_id: Text }
@@ -95,5 +96,18 @@ fn hand_over(caller: Staff<Text>, request: Request, id: Str, form: Handover) -> 
     state.pupils.put(id, Private(form.teacher_id, file.pupil))
     tx.withhold_stored_responses(file.teacher_id)
     http.json_of(200, view_of(state, viewer, id))
+  })
+}
+
+fn erase(caller: Staff<Text>, request: Request, id: Str) -> Response {
+  database.write(request, caller, (state, tx) => {
+    file = access.pupil_file(state, access.writer_for(tx), id)
+    for taken in state.assessments.all_with_key(it => it.pupil, id).keys() {
+      state.assessments.remove(taken)
+    }
+
+    state.pupils.remove(id)
+    tx.withhold_stored_responses(file.teacher_id)
+    http.empty(204)
   })
 }

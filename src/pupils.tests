@@ -1,5 +1,5 @@
 import server/scenarios { anonymous }
-import ./school { enroll, hire, invite, log_in, refusal, with_server }
+import ./school { Desk, enroll, hire, invite, log_in, refusal, with_server }
 
 with scenarios
 
@@ -54,5 +54,17 @@ test "a coordinator hands a pupil over, but only to an active teacher" {
     for id in [ann_id, invite("cy").text_at("id"), "nobody"] {
       expect refusal(cora.put("{pupil}/teacher", handover(id))) == "400 no_such_teacher"
     }
+  })
+}
+
+test "a coordinator erases a pupil with their assessments, and nobody else's" {
+  with_server(() => {
+    (ann, cora) = (hire("ann").0, log_in("cora"))
+    (leaving, staying) = (Desk(ann), Desk(ann))
+    _ = leaving.follow("++")
+    expect ann.delete(leaving.pupil).status() == 403
+    expect cora.delete(leaving.pupil).status() == 204
+    expect cora.get(leaving.pupil).status() == 404 and cora.get(leaving.path).status() == 404
+    expect staying.status().status() == 200
   })
 }

@@ -64,6 +64,9 @@ pub State is saved_state.Stored {
       and pupils.all_new_values(before.pupils, row => row.owner, teacher => teacher == tx.user_id)
     tx.guard_rule("a teacher changes only their own pupils", is_coordinator or own_pupils)
 
+    may_erase = pupils.all_changes(before.pupils, (_, _, now) => now is not none or is_coordinator)
+    tx.guard_rule("only a coordinator erases a pupil", may_erase)
+
     few_pupils = pupils.all_new_values(
       before.pupils,
       row => row.owner,
@@ -85,7 +88,8 @@ pub State is saved_state.Stored {
       row = was else return true
       reader = private_rows.read_as(row.owner)
       earlier = row.read(reader) else panic("the reader is its owner's")
-      now is some(kept) and kept.read(reader) is some(later) and later.continues(earlier)
+      kept = now else return earlier.path.is_empty() or not pupils.has(row.owner)
+      kept.read(reader) is some(later) and later.continues(earlier)
     })
 
     tx.guard_rule("no mark is lost or rewritten", nothing_lost)

@@ -105,3 +105,11 @@ test "a pupil has at most 1,000 assessments" {
     for i in 0..added { put_assessment(edit state, "pip", marked([]), "{i}") }
   })
 }
+
+test "only a coordinator erases a pupil" {
+  (user_id, may) = each(("cora", true), ("ann", false))
+  expect may == is_allowed(user_id, state => {
+    state.assessments.remove("first")
+    state.pupils.remove("pip")
+  })
+}
