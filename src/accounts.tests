@@ -13,6 +13,14 @@ test "an invitation works once" {
   })
 }
 
+test "dismissing someone withdraws their invitation" {
+  with_server(() => {
+    invitation = school.invite("ann")
+    expect school.log_in("cora").delete("/teachers/{invitation.text_at("id")}").status() == 204
+    expect refusal(accept(invitation, "ann password")) == "403 bad_code"
+  })
+}
+
 test "only a coordinator invites and dismisses" {
   with_server(() => {
     (ann, ann_id) = hire("ann")

@@ -1,0 +1,93 @@
+// Tests of the whole server: races, failures, and who may send each request.
+import json
+import tasks
+import server/access_test { Customer }
+import server/request_search
+import server/scenarios { anonymous }
+import server/two_worlds
+import ./school { Desk, hire, log_in, with_server }
+
+with scenarios
+
+test "when two people mark the same item at once, only one mark is taken" {
+  with_server(() => {
+    ann = Desk(hire("ann").0)
+    desks = [ann, Desk { ..ann, teacher: log_in("cora") }]
+    _ = ann.follow("+")
+    statuses =
+      simulate(only: [], () => tasks.map_index(2, i => desks[i].mark(6, "correct").status()))
+    expect statuses.sorted() == [200, 409] and ann.status().int_at("next.number") == 5
+  })
+}
+
+test "a mark and a correction at the same time are both kept" {
+  with_server(() => {
+    desk = Desk(hire("ann").0)
+    _ = desk.follow("++++--")
+    replies = simulate(only: [], () => tasks.map_index(2, i => {
+      if i == 0 { desk.mark(9, "incorrect") } else { desk.correct(7, "correct") }
+    }))
+
+    expect replies.all(reply => reply.status() == 200) and desk.status().int_at("next.number") == 10
+  })
+}
+
+test "whatever fails, an acknowledged mark is kept and a retry doesn't add another" {
+  with_server(() => {
+    desk = Desk(hire("ann").0)
+    _ = desk.follow("+")
+    keyed = Desk { ..desk, teacher: desk.teacher.with_header("idempotency-key", "item-6") }
+    reply = simulate(() => keyed.mark(6, "correct"))
+    if reply.end is :status(200) { expect desk.status().int_at("next.number") == 5 }
+
+    expect keyed.mark(6, "correct").status() == 200
+    expect desk.teacher.get("{desk.path}/report").int_at("sittings.0.path.size") == 2
+  })
+}
+
+// What the server keeps apart is teachers. The next three tests find each route by themselves.
+fn set_up_teacher(name: Str) -> Customer {
+  (teacher, spare) = (hire(name).0, log_in(name))
+  desk = Desk(teacher)
+  _ = desk.follow("++++---")
+  _ = desk.correct(9, "correct")
+  spoiled = json.object().put("number", 10).put("mark", "spoiled").put("date", desk.date)
+  _ = teacher.post("{desk.path}/marks", spoiled.put("note", "{name} misread it").finish())
+  _ = teacher.delete(Desk(teacher).path)
+  Customer {
+    people: [teacher],
+    staff: [log_in("cora")],
+    staff_only: ["/teachers/*", "POST /tests/*", "PUT /pupils/:id/teacher", "DELETE /pupils/:id"],
+    leavers: [(spare, spare.new_request("POST", "/logout", ""))],
+  }
+}
+
+test "each route keeps teachers apart" {
+  set_time_limit(5m)
+
+  // Every teacher may read and use every published test. An invitation needs no session, and works
+  // for whoever was handed it until it's withdrawn, which accounts.tests tries.
+  access_test.run(with_server, set_up_teacher, [
+    :shared_reply("GET /tests"),
+    :shared("GET /tests/:id"),
+    :shared_input("POST /pupils/:id/assessments", "test_id"),
+    :shared_input("POST /join", "code"),
+    :outlives_removal("POST /join"),
+  ])
+}
+
+test "no sequence of requests breaks a rule" (seed: request_search.Seed) {
+  request_search.run(with_server, seed, set_up_teacher)
+}
+
+test "no other teacher can tell that Ann has a new pupil" {
+  set_time_limit(5m)
+  two_worlds.run(with_server, worlds => {
+    (ann, bo) = (set_up_teacher("ann").people[0], set_up_teacher("bo").people[0])
+    _ = worlds.secretly(
+      owner: ann,
+      outsiders: [bo, anonymous()],
+      () => ann.post("/pupils", `{"name":"Pip","born":"2020-03-01"}`),
+    )
+  })
+}
