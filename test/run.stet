@@ -1,0 +1,82 @@
+// Takes a child through the longest test that the built server allows, kills it, and reads the
+// report back. PROGRAM is the server's path, and URL is where it listens.
+import exec
+import json { Json }
+import settings
+import web
+import /src/instrument { Ages, Instrument, Item, RawScores, ScoreRow, ScoringTable, StartingPoint }
+
+data Session is Json { token: Text }
+data Saved is Json { id: Text }
+data Question { kind: Text, number: Int }
+data Scores { raw: Int, standard_score: Int }
+data Status is Json { next: Question? }
+data Sitting { path: List<Question> }
+data Report is Json { scores: Scores, sittings: List<Sitting> }
+
+const date = "2024-05-06"
+
+// Starts the server, and waits until it says that it's ready.
+fn start() -> exec.Child {
+  program = settings.program("PROGRAM") else panic("PROGRAM isn't set")
+  options = exec.Start {
+    output: :pipe,
+    error: :inherit,
+    overrides: exec.any_environment(),
+    settings: [
+      exec.EnvVar { name: "COORDINATOR_NAME", value: "cora" },
+      exec.EnvVar { name: "COORDINATOR_PASSWORD", value: "a long password" },
+    ],
+  }
+
+  :started(server) = exec.start(program, options) else panic("the server didn't start")
+  if Exec.stream(server, :output)?.next() is none { panic("the server didn't start") }
+  server
+}
+
+// Its JSON is just under the limit of 4 MiB.
+fn largest_test() -> Instrument {
+  item = Item { prompt: "p".repeat(2000), answer: "a" }
+  rows = List.filled_by(1001, raw => {
+    ScoreRow { raw: RawScores { from: raw, to: raw }, standard_score: raw / 5, percentile: none }
+  })
+
+  Instrument {
+    name: "Largest",
+    floor_run: 8,
+    ceiling_run: 8,
+    samples: List.filled(100, item),
+    items: List.filled(1000, item),
+    starting_points: [StartingPoint { months: Ages { from: 60, to: 95 }, item: 500 }],
+    scoring_tables: List.filled_by(38, i => {
+      ScoringTable { months: Ages { from: 60 + i, to: 60 + i }, rows }
+    }),
+  }
+}
+
+fn main() {
+  url = settings.url("URL") else panic("URL isn't set")
+  var api = web.Client { site: web.site(url) }, server = start()
+  token = api.post_json<Session>("/login", `{"name":"cora","password":"a long password"}`).token
+  api.auth = web.bearer_from_secret(copy token, url)
+
+  test_id = api.post_json<Saved>("/tests", json.encode(largest_test())).id
+  pupil_id = api.post_json<Saved>("/pupils", `{"name":"Pip","born":"2018-01-31"}`).id
+  opening = json.object().put("test_id", test_id).put("date", date).finish()
+  id = api.post_json<Saved>("/pupils/{pupil_id}/assessments", opening).id
+
+  // A child who gets every other item right makes no run, and so is given them all.
+  var status = api.get_json<Status>("/assessments/{id}")
+  while status.next is some(next) {
+    mark = if next.number % 2 == 0 { "correct" } else { "incorrect" }
+    body = json.object().put("kind", next.kind).put("number", next.number).put("mark", mark)
+    status = api.post_json<Status>("/assessments/{id}/marks", body.put("date", date).finish())
+  }
+
+  _ = exec.stop(server, :kill, 0s)
+  server = start()
+  report = api.get_json<Report>("/assessments/{id}/report")
+  if report.sittings[0].path.size != 1100 { panic("some marks are lost") }
+  if report.scores != Scores { raw: 500, standard_score: 100 } { panic("the scores are wrong") }
+  if exec.stop(server, :term, 10s) is not :exited(0) { panic("the server didn't stop cleanly") }
+}
