@@ -85,6 +85,18 @@ pub fn Assessment.progress(self, instrument: Instrument) -> Progress {
 // Returns none when testing is over.
 pub fn Assessment.next(self, instrument: Instrument) -> Question? {
   claim if result is some(question) { not @has_given(question) }
+  claim (result?.kind == :sample) == any number in 1..=instrument.samples.size {
+    not @has_given(Question { kind: :sample, number })
+  }
+
+  claim if result is some(Question { kind: :item, number }) {
+    match @progress(instrument) {
+      :seeking_floor(next) | :seeking_ceiling(_, next) => number == next
+      :complete(_) => false
+    }
+  }
+
+  claim if result is none { @progress(instrument) is :complete(_) }
 
   for number in 1..=instrument.samples.size {
     sample = Question { kind: :sample, number }

@@ -130,3 +130,15 @@ test "a correction has to change a mark that was given, and has a quota" {
 
   expect taken.change(item(7), :correct) fails :too_many_corrections
 }
+
+test "each run has its own length, and a test needn't have samples" {
+  uneven = Instrument { ..opposites(), floor_run: 1, ceiling_run: 2, samples: [] }
+  var taken = fresh()
+  while taken.next(uneven) is some(question) {
+    first_mark: Mark = if question.number <= 6 { :correct } else { :incorrect }
+    step = Step { question, date: taken.first_sitting, first_mark, note: none, signed: by_ann() }
+    taken.record(uneven, step)
+  }
+
+  expect taken.path.map(step => step.question.number) == [6, 7, 8]
+}

@@ -88,6 +88,10 @@ pub type Flaw =
 
 // Returns the first thing that could leave a child with no starting item or score, or with two.
 pub fn Instrument.flaw(self) -> Flaw? {
+  claim if result is none {
+    every point in @starting_points { point.item <= @items.size }
+  }
+
   if max(@floor_run, @ceiling_run) > @items.size { return :run_too_long }
   if @starting_points.is_empty() { return :no_starting_points }
   for point in @starting_points {

@@ -41,6 +41,22 @@ pub data Status {
 pub Status is Json { writes_null = true }
 
 pub fn Status.of(file: AssessmentFile) -> Status {
+  claim age.in_months(file.pupil.born, file.assessment.first_sitting) is some(whole)
+    and result.age.years * 12 + result.age.months == whole
+    and 0 <= result.age.months < 12
+  claim (result.scores is not none)
+    == (file.assessment.progress(file.instrument.value) is :complete(_))
+  claim if file.assessment.progress(file.instrument.value) is :complete(score) {
+    result.floor == score.floor
+      and result.ceiling == score.ceiling
+      and result.scores?.raw == score.raw
+  }
+
+  claim if result.scores is some(scores)
+      and age.in_months(file.pupil.born, file.assessment.first_sitting) is some(whole) {
+    scores.standard_score == file.instrument.value.look_up(whole, scores.raw)?.standard_score
+  }
+
   AssessmentFile { assessment, instrument, .. } = file
   months = age.in_months(file.pupil.born, assessment.first_sitting)
     else panic("no pupil is born after a sitting")
