@@ -14,3 +14,21 @@
 5. A child's age comes from calendar dates and is never rounded up, and they're scored by the table for that age.
 6. The report shows exactly what happened. No mark or correction is lost or rewritten.
 7. Only a child's own teacher and the coordinators can see or change that child's records.
+
+## Other rules
+- A spoiled item isn't given again. It neither adds to a run nor breaks it.
+- If item 1 is reached with no run of successes, it stands in for the floor, and nothing is credited. The last item stands in for a ceiling in the same way. Both show `is_established: false`.
+- Every sample is given once, in order, before the first item. Missing one doesn't stop the test.
+- Only the question that's next can be marked.
+- A sitting is the marks that share a date. Dates never go backward, and there's no limit on the gap between sittings.
+- The first mark has to carry the date that the assessment began with, since the starting item was chosen for that day. For another day, begin again. A sitting's date can't be corrected.
+- Dates are the teacher's own, and may be in the past. One that hasn't begun in any time zone is refused.
+- If a month lacks a child's day of birth, they complete that month on the first of the next. So a child born on 29 February turns a year older on 1 March.
+- A mark can be corrected at any time. Floor and ceiling are then found afresh, so a correction can also end testing, and a broken run needs no more items if those already given make another. A miss that ends up below the floor is credited.
+- Amending a birth date rescores that pupil's assessments, but keeps their starting items and paths. If no table has the new age, they show only a raw score. A birth date can't be after a sitting.
+- A test is refused unless each age that it starts has just one starting point and one table, and each table has just one row for every raw score from 0 to the number of items.
+- A child whose age has no starting point can't begin that test. Any other child may take it more than once.
+- To mend a test, publish a new one and retire the old. Assessments that were begun keep the old one, and can be finished.
+- An assessment that's never finished has no scores.
+- A dismissed teacher's pupils wait for a coordinator to hand them over, and their name stays on their marks. There's no password reset, so a teacher who forgets theirs is invited under a new name.
+- An erased pupil's records can stay in the data folder for a day or two.
