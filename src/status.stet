@@ -41,6 +41,8 @@ pub data Status {
 pub Status is Json { writes_null = true }
 
 pub fn Status.of(file: AssessmentFile) -> Status {
+  claim result.next?.kind == file.assessment.next(file.instrument.value)?.kind
+  claim result.next?.number == file.assessment.next(file.instrument.value)?.number
   claim age.in_months(file.pupil.born, file.assessment.first_sitting) is some(whole)
     and result.age.years * 12 + result.age.months == whole
     and 0 <= result.age.months < 12
