@@ -64,12 +64,11 @@ fn find_floor(marks: [Mark?], rules: Rules) -> Search {
   var successes = 0
   spec var top = rules.start  // the highest item of the run so far
   for at in reverse 0..rules.start {
-    invariant at <= top <= rules.start and all_given(marks, at + 1, rules.start)
-    invariant top == rules.start or marks[top] == :incorrect
+    // Any new run has to lie in this stretch, which ends at the start or just below a miss.
     invariant every i in at..top { marks[i] == :correct or marks[i] == :spoiled }
+    invariant top == rules.start or marks[top] == :incorrect
     invariant successes == marks[at..top].count(each => each == :correct)
     invariant successes < rules.floor_run
-    invariant not has_run(marks, at + 1, rules.start, :correct, rules.floor_run)
 
     item = at + 1
     mark = marks[at] else return :needs(item)
@@ -104,7 +103,6 @@ fn find_ceiling(marks: [Mark?], rules: Rules, floor: Int) -> Search {
   var misses = 0
   spec var below = floor - 1  // the item below the run so far
   for at in floor - 1..marks.size {
-    invariant floor - 1 <= below <= at and all_given(marks, floor, at)
     invariant below == floor - 1 or marks[below - 1] == :correct
     invariant every i in below..at { marks[i] == :incorrect or marks[i] == :spoiled }
     invariant misses == marks[below..at].count(each => each == :incorrect)
