@@ -86,11 +86,39 @@ pub type Flaw =
   | no_row(table_number: Int, raw: Int)
   | two_rows(table_number: Int, raw: Int)
 
+pub spec fn starting_points_for(points: [StartingPoint], age: Int) -> Int {
+  points.count(point => point.months.from <= age <= point.months.to)
+}
+
+pub spec fn tables_for(tables: [ScoringTable], age: Int) -> Int {
+  tables.count(norms => norms.months.from <= age <= norms.months.to)
+}
+
+pub spec fn rows_for(rows: [ScoreRow], raw: Int) -> Int {
+  rows.count(row => row.raw.from <= raw <= row.raw.to)
+}
+
+// Whether each raw score that a child could get has one row, and no other score has any.
+pub spec fn has_each_score_once(rows: [ScoreRow], top_score: Int) -> Bool {
+  (every row in rows { row.raw.to <= top_score })
+    and every raw in 0..=top_score { rows_for(rows, raw) == 1 }
+}
+
+// Whether a test is fit to publish.
+pub spec fn Instrument.is_sound(self) -> Bool {
+  @floor_run <= @items.size
+    and @ceiling_run <= @items.size
+    and @starting_points.size > 0
+    and (every point in @starting_points { point.item <= @items.size })
+    and (every norms in @scoring_tables { has_each_score_once(norms.rows, @items.size) })
+    and every age: Int {
+      starting_points_for(@starting_points, age) <= tables_for(@scoring_tables, age) <= 1
+    }
+}
+
 // Returns the first thing that could leave a child with no starting item or score, or with two.
 pub fn Instrument.flaw(self) -> Flaw? {
-  claim if result is none {
-    every point in @starting_points { point.item <= @items.size }
-  }
+  claim (result is none) == @is_sound()
 
   if max(@floor_run, @ceiling_run) > @items.size { return :run_too_long }
   if @starting_points.is_empty() { return :no_starting_points }
@@ -100,16 +128,49 @@ pub fn Instrument.flaw(self) -> Flaw? {
 
   var scored = Set<Int>(), started = Set<Int>()
   for at, norms in @scoring_tables {
+    invariant every i in 0..at { has_each_score_once(@scoring_tables[i].rows, @items.size) }
+    invariant every n: Int {
+      tables_for(@scoring_tables[..at], n) == if scored.has(n) { 1 } else { 0 }
+    }
+
     for age in norms.months.from..=norms.months.to {
-      if scored.has(age) { return :two_tables(age) }
+      invariant every n: Int {
+        tables_for(@scoring_tables[..at], n) + (if norms.months.from <= n < age { 1 } else { 0 })
+          == if scored.has(n) { 1 } else { 0 }
+      }
+
+      if scored.has(age) {
+        prove tables_for(@scoring_tables[..at + 1], age) == 2
+        prove tables_for(@scoring_tables, age) >= 2
+        return :two_tables(age)
+      }
+
       scored.add(age)
     }
 
     if norms.flaw(at + 1, @items.size) is some(flaw) { return flaw }
   }
 
-  for point in @starting_points {
+  for at, point in @starting_points {
+    invariant every n: Int {
+      starting_points_for(@starting_points[..at], n) == if started.has(n) { 1 } else { 0 }
+    }
+
+    invariant every n in started { scored.has(n) }
+
     for age in point.months.from..=point.months.to {
+      invariant every n: Int {
+        starting_points_for(@starting_points[..at], n)
+            + (if point.months.from <= n < age { 1 } else { 0 })
+          == if started.has(n) { 1 } else { 0 }
+      }
+
+      invariant every n in started { scored.has(n) }
+
+      prove starting_points_for(@starting_points[..at + 1], age)
+        == starting_points_for(@starting_points[..at], age) + 1
+      prove starting_points_for(@starting_points, age)
+        > starting_points_for(@starting_points[..at], age)
       if started.has(age) { return :two_starting_points(age) }
       if not scored.has(age) { return :no_table(age) }
       started.add(age)
@@ -119,14 +180,48 @@ pub fn Instrument.flaw(self) -> Flaw? {
   none
 }
 
-fn ScoringTable.flaw(self, number: Int, top_score: Int) -> Flaw? {
+fn ScoringTable.flaw(self, number: Int, top_score: Size) -> Flaw? {
+  claim (result is none) == has_each_score_once(@rows, top_score)
+
+  rows = @rows.sorted_by(each => each.raw.from)
+  prove every raw: Int { rows_for(rows, raw) == rows_for(@rows, raw) }
   var next = 0  // the lowest raw score that has no row yet
-  for row in @rows.sorted_by(each => each.raw.from) {
+  for at, row in rows {
+    invariant 0 <= next <= top_score + 1
+    invariant every i in 0..at { rows[i].raw.to < next }
+    invariant every raw in 0..=top_score {
+      rows_for(rows[..at], raw) == if raw < next { 1 } else { 0 }
+    }
+
     if row.raw.to > top_score { return :row_past_end(number) }
-    if row.raw.from < next { return :two_rows(number, row.raw.from) }
-    if row.raw.from > next { return :no_row(number, next) }
+    if row.raw.from < next {
+      prove rows_for(rows[..at + 1], row.raw.from) == 2
+      prove rows_for(rows, row.raw.from) >= 2
+      return :two_rows(number, row.raw.from)
+    }
+
+    if row.raw.from > next {
+      prove every i in at..rows.size { rows[i].raw.from > next }
+      prove rows_for(rows, next) == 0
+      return :no_row(number, next)
+    }
+
     next = row.raw.to + 1
   }
 
+  prove rows_for(rows, next) == 0
   if next <= top_score { :no_row(number, next) } else { none }
+}
+
+// A child who can begin an accepted test has one place to start, and one score whatever they
+// answer.
+pub proof fn accepted_test_scores_every_child(instrument: Instrument, age: Int, raw: Int) {
+  require instrument.flaw() is none, instrument.starting_item(age) is not none
+  require 0 <= raw <= instrument.items.size
+
+  claim starting_points_for(instrument.starting_points, age) == 1
+  claim tables_for(instrument.scoring_tables, age) == 1
+  claim every norms in instrument.scoring_tables { rows_for(norms.rows, raw) == 1 }
+  claim instrument.starting_item(age) is some(item) and item <= instrument.items.size
+  claim instrument.look_up(age, raw) is not none
 }
