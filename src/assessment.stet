@@ -26,7 +26,15 @@ pub data Step {
   corrections: List<Correction> = [],
 }
 
-pub fn Step.mark(self) -> Mark { @corrections.last()?.mark else @first_mark }
+pub fn Step.mark(self) -> Mark {
+  claim if @corrections.is_empty() {
+    result == @first_mark
+  } else {
+    result == @corrections[@corrections.size - 1].mark
+  }
+
+  @corrections.last()?.mark else @first_mark
+}
 
 // Methods that take an Instrument need the one that `instrument_id` names.
 pub type Assessment {
@@ -40,6 +48,9 @@ pub type Assessment {
   claim every later in 0..@path.size {
     every earlier in 0..later { @path[earlier].question != @path[later].question }
   }
+
+  // Whatever is done to an assessment only adds to it.
+  claim every method { @only_adds_to(old self) }
 
 pub Assessment is store.Row
 
@@ -118,9 +129,15 @@ pub type Refusal =
   | same_mark
   | too_many_corrections
 
+// The first mark has the date that the assessment began with, and no later one goes back in time.
+pub spec fn Assessment.may_sit_on(self, date: Date) -> Bool {
+  if @path.is_empty() { date == @first_sitting } else { date >= @path[@path.size - 1].date }
+}
+
 pub fn Assessment.record(edit self, instrument: Instrument, step: Step) {
   claim @path == if succeeds { old @path + [step] } else { old @path }
-  claim if succeeds { (old self).next(instrument) == step.question }
+  claim succeeds
+    == ((old self).next(instrument) == step.question and (old self).may_sit_on(step.date))
 
   next = @next(instrument) else fail Refusal.finished
   if step.question != next { fail Refusal.not_next(next) }
@@ -134,16 +151,33 @@ pub fn Assessment.record(edit self, instrument: Instrument, step: Step) {
   @path.push(step)
 }
 
-// The path stays as it was given, and the earlier mark stays on record.
-pub fn Assessment.correct(edit self, question: Question, correction: Correction) {
-  claim @path.size == (old @path).size
-  claim every at, was in old @path {
-    if succeeds and was.question == question {
-      @path[at].question == question and @path[at].mark() == correction.mark
+// Any mark that was given can be changed to another, up to the quota in README.md.
+pub spec fn Assessment.may_correct(self, question: Question, mark: Mark) -> Bool {
+  (any step in @path { step.question == question and step.mark() != mark })
+    and @path.sum(step => step.corrections.size) < 1000
+}
+
+// Whether this is `earlier` with that correction added to that question, and no other mark changed.
+pub spec fn Assessment.corrects(
+  self,
+  earlier: Assessment,
+  question: Question,
+  correction: Correction,
+) -> Bool {
+  @only_adds_to(earlier) and @path.size == earlier.path.size and every at, was in earlier.path {
+    if was.question == question {
+      @path[at].corrections == was.corrections + [correction]
+        and @path[at].mark() == correction.mark
     } else {
       @path[at] == was
     }
   }
+}
+
+// The path stays as it was given, and the earlier mark stays on record.
+pub fn Assessment.correct(edit self, question: Question, correction: Correction) {
+  claim succeeds == (old self).may_correct(question, correction.mark)
+  claim if succeeds { @corrects(old self, question, correction) } else { identical(self, old self) }
 
   at = @path.find_where(step => step.question == question) else fail Refusal.not_given
   if @path[at].mark() == correction.mark { fail Refusal.same_mark }
@@ -155,7 +189,18 @@ pub fn Assessment.correct(edit self, question: Question, correction: Correction)
 }
 
 // Whether this is `earlier` with nothing but steps and corrections added.
+pub spec fn Assessment.only_adds_to(self, earlier: Assessment) -> Bool {
+  identical(self, Assessment { ..earlier, path: @path })
+    and @path.size >= earlier.path.size
+    and every at, was in earlier.path {
+      @path[at] == Step { ..was, corrections: @path[at].corrections }
+        and was.corrections.is_prefix_of(@path[at].corrections)
+    }
+}
+
 pub fn Assessment.continues(self, earlier: Assessment) -> Bool {
+  claim result == @only_adds_to(earlier)
+
   @instrument_id == earlier.instrument_id
     and @first_sitting == earlier.first_sitting
     and @start == earlier.start
