@@ -63,7 +63,7 @@ fn Assessment.has_given(self, question: Question) -> Bool {
 }
 
 // Returns each item's mark as it stands. Samples have no part in it.
-fn Assessment.marks(self, item_count: Size) -> List<Mark?> {
+pub fn Assessment.marks(self, item_count: Size) -> List<Mark?> {
   claim result.size == item_count
   claim every step in @path {
     if step.question.kind is :item {
@@ -84,6 +84,12 @@ fn Assessment.marks(self, item_count: Size) -> List<Mark?> {
 }
 
 pub fn Assessment.progress(self, instrument: Instrument) -> Progress {
+  claim result == routing.progress(@marks(instrument.items.size), Rules {
+    start: @start,
+    floor_run: instrument.floor_run,
+    ceiling_run: instrument.ceiling_run,
+  })
+
   rules = Rules {
     start: @start,
     floor_run: instrument.floor_run,
@@ -98,6 +104,11 @@ pub fn Assessment.next(self, instrument: Instrument) -> Question? {
   claim if result is some(question) { not @has_given(question) }
   claim (result?.kind == :sample) == any number in 1..=instrument.samples.size {
     not @has_given(Question { kind: :sample, number })
+  }
+
+  claim if result is some(Question { kind: :sample, number }) {
+    1 <= number <= instrument.samples.size
+      and every earlier in 1..number { @has_given(Question { kind: :sample, number: earlier }) }
   }
 
   claim if result is some(Question { kind: :item, number }) {

@@ -164,11 +164,12 @@ pub fn progress(marks: [Mark?], rules: Rules) -> Progress {
       and not has_run(marks, floor.item, next - 1, :incorrect, rules.ceiling_run)
   }
 
-  claim if result is :complete(Score { floor, ceiling, credited, correct, raw, .. }) {
+  claim if result is :complete(Score { floor, ceiling, credited, correct, spoiled, raw }) {
     is_floor(marks, rules, floor)
       and is_ceiling(marks, rules, floor.item, ceiling)
       and credited == floor.item - 1
       and correct == marks[floor.item - 1..ceiling.item].count(mark => mark == :correct)
+      and spoiled == marks[floor.item - 1..ceiling.item].count(mark => mark == :spoiled)
       and raw == credited + correct
   }
 

@@ -13,6 +13,16 @@ pub data Age { years: Int, months: Int }
 pub data Prompt { kind: Kind, number: Int, prompt: Text, answer: Text? }
 pub Prompt is Json { writes_null = true }
 
+// Whether these are the words of the very sample or item that it names.
+pub spec fn Prompt.quotes(self, instrument: Instrument) -> Bool {
+  source = match @kind {
+    :sample => instrument.samples.get(@number - 1)
+    :item => instrument.items.get(@number - 1)
+  }
+
+  source is some(item) and @prompt == item.prompt and @answer == item.answer
+}
+
 pub data Scores {
   credited: Int,
   correct: Int,
@@ -41,22 +51,45 @@ pub data Status {
 pub Status is Json { writes_null = true }
 
 pub fn Status.of(file: AssessmentFile) -> Status {
-  claim result.next?.kind == file.assessment.next(file.instrument.value)?.kind
-  claim result.next?.number == file.assessment.next(file.instrument.value)?.number
+  spec due = file.assessment.next(file.instrument.value)
+  spec progress = file.assessment.progress(file.instrument.value)
+
+  claim result.id == file.id
+    and result.pupil_id == file.pupil_id
+    and result.test_id == file.assessment.instrument_id
+    and result.first_sitting == file.assessment.first_sitting
+    and result.starting_item == file.assessment.start
+
+  claim result.next?.kind == due?.kind and result.next?.number == due?.number
+  claim if result.next is some(shown) { shown.quotes(file.instrument.value) }
+  claim result.stage == match progress {
+    _ if due?.kind == :sample => Stage.samples
+    :seeking_floor(_) => :seeking_floor
+    :seeking_ceiling(_, _) => :seeking_ceiling
+    :complete(_) => :complete
+  }
+
+  // A teacher is never told to stop while there's something to give, or left with nothing to give.
+  claim (result.stage is :complete) == (result.next is none)
+
+  claim match progress {
+    :seeking_floor(_) => result.floor is none and result.ceiling is none and result.scores is none
+    :seeking_ceiling(floor, _) =>
+      result.floor == floor and result.ceiling is none and result.scores is none
+    :complete(score) => result.floor == score.floor
+      and result.ceiling == score.ceiling
+      and result.scores is some(Scores { credited, correct, spoiled, raw, .. })
+      and (credited, correct, spoiled, raw)
+        == (score.credited, score.correct, score.spoiled, score.raw)
+  }
+
   claim age.in_months(file.pupil.born, file.assessment.first_sitting) is some(whole)
     and result.age.years * 12 + result.age.months == whole
     and 0 <= result.age.months < 12
-  claim (result.scores is not none)
-    == (file.assessment.progress(file.instrument.value) is :complete(_))
-  claim if file.assessment.progress(file.instrument.value) is :complete(score) {
-    result.floor == score.floor
-      and result.ceiling == score.ceiling
-      and result.scores?.raw == score.raw
-  }
-
   claim if result.scores is some(scores)
       and age.in_months(file.pupil.born, file.assessment.first_sitting) is some(whole) {
-    scores.standard_score == file.instrument.value.look_up(whole, scores.raw)?.standard_score
+    row = file.instrument.value.look_up(whole, scores.raw)
+    scores.standard_score == row?.standard_score and scores.percentile == row?.percentile
   }
 
   AssessmentFile { assessment, instrument, .. } = file
@@ -70,7 +103,7 @@ pub fn Status.of(file: AssessmentFile) -> Status {
     first_sitting: assessment.first_sitting,
     age: Age { years: months / 12, months: months % 12 },
     starting_item: assessment.start,
-    stage: if next?.kind == :sample { :samples } else { :seeking_floor },
+    stage: :seeking_floor,
     next: next.map(question => prompt_for(instrument.value, question)),
     floor: none,
     ceiling: none,
@@ -91,6 +124,7 @@ pub fn Status.of(file: AssessmentFile) -> Status {
     }
   }
 
+  if next?.kind == :sample { status.stage = :samples }
   status
 }
 
