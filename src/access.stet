@@ -32,11 +32,22 @@ pub check PupilFile {
   pub readonly pupil: Pupil,
 }
 
+pub spec fn may_see_pupil(state: State, viewer: Viewer, id: Str) -> Bool {
+  state.pupils.row(id) is some(row) and (viewer.is_coordinator or row.owner == viewer.id)
+}
+
+pub spec fn may_see_assessment(state: State, viewer: Viewer, id: Str) -> Bool {
+  state.assessments.row(id) is some(row) and may_see_pupil(state, viewer, row.owner)
+}
+
 // Another teacher's pupil gets 404, as if they didn't exist.
 pub fn pupil_file(state: State, viewer: Viewer, id: Str) -> PupilFile {
-  claim succeeds
-    == (state.pupils.get(id) is some(row) and (viewer.is_coordinator or row.owner == viewer.id))
-  claim if succeeds { result.id == id }
+  claim succeeds == may_see_pupil(state, viewer, id)
+  claim if succeeds {
+    result.id == id
+      and state.pupils.row(id)?.owner == result.teacher_id
+      and state.pupil(id) == result.pupil
+  }
 
   stored = error.found(state.pupils.get(id))
   reader = private_rows.read_as(if viewer.is_coordinator { stored.owner } else { viewer.id })
@@ -52,12 +63,18 @@ pub data AssessmentFile {
   instrument: Frozen<Instrument>,
 }
 
+// The assessment that's stored under this id, with its own pupil and its own test.
+pub spec fn file_of(state: State, id: Str) -> AssessmentFile? {
+  pupil_id = try state.assessments.row(id)?.owner
+  assessment = try state.assessment(id)
+  pupil = try state.pupil(pupil_id)
+  published = try state.catalog.row(assessment.instrument_id)
+  AssessmentFile { id, assessment, pupil_id, pupil, instrument: published.instrument }
+}
+
 pub fn assessment_file(state: State, viewer: Viewer, id: Str) -> AssessmentFile {
-  claim if succeeds {
-    state.assessments.get(id) is some(row)
-      and state.pupils.get(row.owner) is some(pupil)
-      and (viewer.is_coordinator or pupil.owner == viewer.id)
-  }
+  claim succeeds == may_see_assessment(state, viewer, id)
+  claim if succeeds { file_of(state, id) is some(file) and identical(result, file) }
 
   stored = error.found(state.assessments.get(id))
   file = pupil_file(state, viewer, stored.owner)

@@ -6,10 +6,10 @@ import server/http { Request, Response, SignedIn }
 import server/private_rows { Private }
 import server/verbs { Verbs }
 import ./access
-import ./age
 import ./assessment {
   Assessment, Correction, Kind, max_corrections, Question, Refusal, Signature, Step,
 }
+import ./changes { Opening }
 import ./instrument { Instrument }
 import ./routing { Mark }
 import ./state { database }
@@ -24,33 +24,10 @@ pub fn add_routes(edit router: http.Router<Text>) {
   router.write("POST /assessments/:id/corrections", correct)
 }
 
-fn refuse_future(date: Date, now: Moment) {
-  error.check(not age.is_in_future(date, now), "that date is in the future", code: "future_date")
-}
-
-data Opening is Json { test_id: Text, date: Date }
-
 fn begin(caller: SignedIn<Text>, request: Request, id: Str, form: Opening) -> Response {
   database.write(request, caller, (state, tx) => {
-    viewer = access.writer_for(tx)
-    file = access.pupil_file(state, viewer, id)
-    published = state.catalog.get(form.test_id)
-      else fail error.bad_request("no test has that id", code: "no_such_test")
-    if published.is_retired {
-      fail error.conflict("that test has been retired", code: "retired")
-    }
-
-    refuse_future(form.date, tx.now)
-    months = age.in_months(file.pupil.born, form.date)
-      else fail error.conflict("the pupil wasn't born yet", code: "before_birth")
-    start = published.instrument.value.starting_item(months) else fail error.conflict(
-      "that test has no starting point for {months} months",
-      code: "age_out_of_range",
-    )
-
     new_id = tx.new_id()
-    state.assessments.insert(new_id, Private(id, Assessment(form.test_id, form.date, start)))
-    http.json_of(201, Status.of(access.assessment_file(state, viewer, new_id)))
+    http.json_of(201, changes.begin(edit state, access.writer_for(tx), tx.now, id, new_id, form))
   })
 }
 
@@ -79,7 +56,7 @@ data NewMark is Json { kind: Kind = :item, number: Int, mark: Mark, date: Date, 
 fn add_mark(caller: SignedIn<Text>, request: Request, id: Str, form: NewMark) -> Response {
   NewMark { kind, number, mark, date, note } = form
   revise(caller, request, id, (assessment, instrument, signed) => {
-    refuse_future(date, signed.at)
+    changes.refuse_future(date, signed.at)
     question = Question { kind, number }
     assessment.record(instrument, Step { question, date, first_mark: mark, note, signed })
   })

@@ -40,6 +40,17 @@ pub type State {
 
 pub State is store.Tables
 
+// Claims look inside the private rows with these two, which never run.
+pub spec fn State.pupil(self, id: Str) -> Pupil? {
+  row = try @pupils.row(id)
+  row.read(private_rows.read_as(row.owner))
+}
+
+pub spec fn State.assessment(self, id: Str) -> Assessment? {
+  row = try @assessments.row(id)
+  row.read(private_rows.read_as(row.owner))
+}
+
 pub const database = saved_state.Database<State>.new()
 
 pub State is saved_state.Stored {
