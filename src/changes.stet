@@ -5,13 +5,17 @@ import error
 import json { Json }
 import time { Date }
 import server/private_rows { Private }
-import ./access { file_of, may_see_pupil, Viewer }
+import ./access { AssessmentFile, file_of, may_see_assessment, may_see_pupil, Viewer }
 import ./age
-import ./assessment { Assessment }
+import ./assessment {
+  Assessment, Correction, Kind, max_corrections, Question, Refusal, Signature, Step,
+}
+import ./routing { Mark }
 import ./state { State }
 import ./status { Status }
+import ./text { Remark }
 
-pub fn refuse_future(date: Date, now: Moment) {
+fn refuse_future(date: Date, now: Moment) {
   error.check(not age.is_in_future(date, now), "that date is in the future", code: "future_date")
 }
 
@@ -66,4 +70,103 @@ pub fn begin(
 
   state.assessments.insert(new_id, Private(pupil_id, Assessment(form.test_id, form.date, start)))
   Status.of(access.assessment_file(state, viewer, new_id))
+}
+
+// A mark names its question, so one that's sent twice can't land on the question after.
+pub data NewMark is Json { kind: Kind = :item, number: Int, mark: Mark, date: Date, note: Remark? }
+
+pub fn add_mark(edit state: State, viewer: Viewer, now: Moment, id: Str, form: NewMark) -> Status {
+  spec named = Question { kind: form.kind, number: form.number }
+
+  claim succeeds
+    == (may_see_assessment(old state, viewer, id)
+      and file_of(old state, id) is some(was)
+      and was.assessment.next(was.instrument.value) == named
+      and was.assessment.may_sit_on(form.date)
+      and not age.is_in_future(form.date, now))
+
+  claim if succeeds {
+    file_of(old state, id) is some(was)
+      and file_of(state, id) is some(saved)
+      and saved == AssessmentFile { ..was, assessment: saved.assessment }
+      and saved.assessment.only_adds_to(was.assessment)
+      and saved.assessment.path
+        == was.assessment.path + [
+          Step {
+            question: named,
+            date: form.date,
+            first_mark: form.mark,
+            note: form.note,
+            signed: Signature { by: viewer.id, at: now },
+          },
+        ]
+      and result == Status.of(saved)
+  }
+
+  NewMark { kind, number, mark, date, note } = form
+  var file = access.assessment_file(state, viewer, id)
+  refuse_future(date, now)
+  signed = Signature { by: viewer.id, at: now }
+  step = Step { question: Question { kind, number }, date, first_mark: mark, note, signed }
+  file.assessment.record(file.instrument.value, step) catch why { fail explain(why) }
+  save(edit state, file)
+}
+
+pub data NewCorrection is Json { kind: Kind = :item, number: Int, mark: Mark, reason: Remark? }
+
+pub fn correct(
+  edit state: State,
+  viewer: Viewer,
+  now: Moment,
+  id: Str,
+  form: NewCorrection,
+) -> Status {
+  spec named = Question { kind: form.kind, number: form.number }
+
+  claim succeeds
+    == (may_see_assessment(old state, viewer, id)
+      and file_of(old state, id) is some(was)
+      and was.assessment.may_correct(named, form.mark))
+
+  claim if succeeds {
+    file_of(old state, id) is some(was)
+      and file_of(state, id) is some(saved)
+      and saved == AssessmentFile { ..was, assessment: saved.assessment }
+      and saved.assessment.corrects(was.assessment, named, Correction {
+        mark: form.mark,
+        reason: form.reason,
+        signed: Signature { by: viewer.id, at: now },
+      })
+      and result == Status.of(saved)
+  }
+
+  NewCorrection { kind, number, mark, reason } = form
+  var file = access.assessment_file(state, viewer, id)
+  correction = Correction { mark, reason, signed: Signature { by: viewer.id, at: now } }
+  file.assessment.correct(Question { kind, number }, correction) catch why { fail explain(why) }
+  save(edit state, file)
+}
+
+fn save(edit state: State, file: AssessmentFile) -> Status {
+  state.assessments.put(file.id, Private(file.pupil_id, file.assessment))
+  Status.of(file)
+}
+
+fn explain(refusal: Refusal) -> error.Error {
+  match refusal {
+    :finished => error.conflict("testing is over", code: "finished")
+    :not_next(next) => error.conflict("{next.kind} {next.number} comes next", code: "not_next")
+    :not_first_sitting => error.conflict(
+      "the first mark needs the date that the assessment began with",
+      code: "wrong_date",
+    )
+    :before_last_sitting =>
+      error.conflict("there has been a sitting after that date", code: "wrong_date")
+    :not_given => error.conflict("that hasn't been given", code: "not_given")
+    :same_mark => error.conflict("it already has that mark", code: "same_mark")
+    :too_many_corrections => error.conflict(
+      "an assessment can have at most {max_corrections} corrections",
+      code: "too_many_corrections",
+    )
+  }
 }
