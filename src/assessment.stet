@@ -62,8 +62,17 @@ fn Assessment.has_given(self, question: Question) -> Bool {
   @path.any(step => step.question == question)
 }
 
-// Returns each item's mark as it stands. Samples have no part in it.
-pub fn Assessment.marks(self, item_count: Size) -> List<Mark?> {
+// Each item's mark as it stands. Samples have no part in it.
+pub spec fn Assessment.sheet(self, item_count: Size) -> [Mark?] {
+  range_list(0, item_count).map(at => @mark_of(at + 1))
+}
+
+spec fn Assessment.mark_of(self, item: Int) -> Mark? {
+  at = try @path.find_where(step => step.question.kind is :item and step.question.number == item)
+  @path[at].mark()
+}
+
+fn Assessment.marks(self, item_count: Size) -> List<Mark?> {
   claim result.size == item_count
   claim every step in @path {
     if step.question.kind is :item {
@@ -75,6 +84,8 @@ pub fn Assessment.marks(self, item_count: Size) -> List<Mark?> {
     if result[at] is not none { @has_given(Question { kind: :item, number: at + 1 }) }
   }
 
+  claim result == @sheet(item_count)
+
   var marks = List<Mark?>.filled(item_count, none)
   for step in @path {
     if step.question.kind is :item { marks[step.question.number - 1] = step.mark() }
@@ -83,12 +94,12 @@ pub fn Assessment.marks(self, item_count: Size) -> List<Mark?> {
   marks
 }
 
+pub spec fn Assessment.rules(self, instrument: Instrument) -> Rules {
+  Rules { start: @start, floor_run: instrument.floor_run, ceiling_run: instrument.ceiling_run }
+}
+
 pub fn Assessment.progress(self, instrument: Instrument) -> Progress {
-  claim result == routing.progress(@marks(instrument.items.size), Rules {
-    start: @start,
-    floor_run: instrument.floor_run,
-    ceiling_run: instrument.ceiling_run,
-  })
+  claim result == routing.progress(@sheet(instrument.items.size), @rules(instrument))
 
   rules = Rules {
     start: @start,
@@ -97,6 +108,10 @@ pub fn Assessment.progress(self, instrument: Instrument) -> Progress {
   }
 
   routing.progress(@marks(instrument.items.size), rules)
+}
+
+pub spec fn Assessment.has_given_samples(self, instrument: Instrument) -> Bool {
+  every number in 1..=instrument.samples.size { @has_given(Question { kind: :sample, number }) }
 }
 
 // Returns none when testing is over.

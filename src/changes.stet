@@ -10,6 +10,7 @@ import ./age
 import ./assessment {
   Assessment, Correction, Kind, max_corrections, Question, Refusal, Signature, Step,
 }
+import ./reopening
 import ./routing { Mark }
 import ./state { State }
 import ./status { Status }
@@ -140,11 +141,26 @@ pub fn correct(
       and result == Status.of(saved)
   }
 
+  claim if succeeds
+      and form.kind is :item
+      and file_of(old state, id) is some(was)
+      and was.assessment.has_given_samples(was.instrument.value) {
+    reopening.reopens_if_broken(was, form.number, form.mark, result)
+  }
+
   NewCorrection { kind, number, mark, reason } = form
   var file = access.assessment_file(state, viewer, id)
+  spec fetched = file
   correction = Correction { mark, reason, signed: Signature { by: viewer.id, at: now } }
   file.assessment.correct(Question { kind, number }, correction) catch why { fail explain(why) }
-  save(edit state, file)
+  reply = save(edit state, file)
+  prove if kind is :item and fetched.assessment.has_given_samples(fetched.instrument.value) {
+    reopening.reopens_if_broken(fetched, number, mark, reply)
+  } by {
+    reopening.correction_reopens(fetched, file, number, correction, reply)
+  }
+
+  reply
 }
 
 fn save(edit state: State, file: AssessmentFile) -> Status {

@@ -95,6 +95,19 @@ test "a correction that breaks a run withdraws the scores until testing ends aga
   })
 }
 
+test "a broken ceiling reopens testing, though a correction has left misses below the floor" {
+  with_server(() => {
+    desk = Desk(hire("ann").0)
+    expect desk.follow("++-+---").int_at("ceiling.item") == 3
+    expect desk.correct(5, "correct").int_at("floor.item") == 4
+    expect desk.follow("---").int_at("ceiling.item") == 9
+
+    reopened = desk.correct(8, "correct")
+    expect reopened.text_at("stage") == "seeking_ceiling" and reopened.int_at("next.number") == 10
+    expect reopened.json_at("scores") == "null"
+  })
+}
+
 test "an assessment can be discarded until it has a mark" {
   with_server(() => {
     ann = hire("ann").0

@@ -195,8 +195,81 @@ pub fn progress(marks: [Mark?], rules: Rules) -> Progress {
   :complete(Score { floor, ceiling, credited, correct, spoiled, raw: credited + correct })
 }
 
-// If a correction leaves no run of successes, testing goes on below the old floor.
-pub proof fn broken_floor_reopens(marks: [Mark?], rules: Rules, item: Int, mark: Mark) {
+// Whether changing that item's mark leaves no run of successes from the start down to `next`, which
+// is the nearest item below that hasn't been given.
+pub spec fn breaks_floor(marks: [Mark?], rules: Rules, item: Int, mark: Mark, next: Int) -> Bool {
+  1 <= next < item <= rules.start
+    and all_given(marks, next + 1, rules.start)
+    and marks[next - 1] is none
+    and not has_run(
+      marks.with_item_at(item - 1, mark),
+      next + 1,
+      rules.start,
+      :correct,
+      rules.floor_run,
+    )
+}
+
+// Whether there was a run of misses above the floor, and changing that item's mark leaves none from
+// there up to `next`, the nearest item that hasn't been given. Misses below the floor don't matter.
+pub spec fn breaks_ceiling(marks: [Mark?], rules: Rules, item: Int, mark: Mark, next: Int) -> Bool {
+  1 <= item < next <= marks.size and marks[next - 1] is none and any floor: Boundary {
+    is_floor(marks, rules, floor)
+      and all_given(marks, floor.item, next - 1)
+      and has_run(marks, floor.item, next - 1, :incorrect, rules.ceiling_run)
+      and not has_run(
+        marks.with_item_at(item - 1, mark),
+        floor.item,
+        next - 1,
+        :incorrect,
+        rules.ceiling_run,
+      )
+  }
+}
+
+pub proof fn broken_floor_reopens(marks: [Mark?], rules: Rules, item: Int, mark: Mark, next: Int) {
+  require marks.size <= 1000, breaks_floor(marks, rules, item, mark, next)
+
+  claim progress(marks.with_item_at(item - 1, mark), rules) is :seeking_floor(named)
+    and named == next
+}
+
+pub proof fn broken_ceiling_reopens(
+  marks: [Mark?],
+  rules: Rules,
+  item: Int,
+  mark: Mark,
+  next: Int,
+) {
+  require marks.size <= 1000, breaks_ceiling(marks, rules, item, mark, next)
+
+  spec corrected = marks.with_item_at(item - 1, mark)
+  claim progress(corrected, rules) is :seeking_ceiling(_, named) and named == next
+
+  // Only a better mark can break a run of misses. That breaks no run of successes, so the floor
+  // can't drop to take in the misses below it.
+  prove every first in 1..=marks.size {
+    every last in first..=marks.size {
+      if is_run(marks, first, last, :incorrect, rules.ceiling_run)
+          and (mark == :incorrect or marks[item - 1] == :correct or marks[item - 1] == mark) {
+        is_run(corrected, first, last, :incorrect, rules.ceiling_run)
+      }
+    }
+  }
+
+  prove mark != :incorrect and marks[item - 1] != :correct
+  prove every first in 1..=marks.size {
+    every last in first..=marks.size {
+      if is_run(marks, first, last, :correct, rules.floor_run) {
+        is_run(corrected, first, last, :correct, rules.floor_run)
+      }
+    }
+  }
+}
+
+// So that `breaks_floor` and `breaks_ceiling` can't be narrowed unnoticed: each covers a finished
+// assessment that's left with no such run between the floor and the ceiling that it reported.
+pub proof fn losing_a_reported_run_breaks_it(marks: [Mark?], rules: Rules, item: Int, mark: Mark) {
   require rules.start <= marks.size <= 1000, all_given(marks, item, item)
 
   spec corrected = marks.with_item_at(item - 1, mark)
@@ -204,20 +277,13 @@ pub proof fn broken_floor_reopens(marks: [Mark?], rules: Rules, item: Int, mark:
       and floor.item > 1
       and marks[floor.item - 2] is none
       and not has_run(corrected, floor.item, rules.start, :correct, rules.floor_run) {
-    progress(corrected, rules) is :seeking_floor(next) and next == floor.item - 1
+    breaks_floor(marks, rules, item, mark, floor.item - 1)
   }
-}
 
-// If a correction leaves no run of misses, and the item above the old ceiling is still to give,
-// testing isn't over.
-pub proof fn broken_ceiling_reopens(marks: [Mark?], rules: Rules, item: Int, mark: Mark) {
-  require rules.start <= marks.size <= 1000, all_given(marks, item, item)
-
-  spec corrected = marks.with_item_at(item - 1, mark)
-  claim if progress(marks, rules) is :complete(Score { ceiling, .. })
+  claim if progress(marks, rules) is :complete(Score { floor, ceiling, .. })
       and ceiling.item < marks.size
       and marks[ceiling.item] is none
-      and not has_run(corrected, 1, ceiling.item, :incorrect, rules.ceiling_run) {
-    progress(corrected, rules) is not :complete(_)
+      and not has_run(corrected, floor.item, ceiling.item, :incorrect, rules.ceiling_run) {
+    breaks_ceiling(marks, rules, item, mark, ceiling.item + 1)
   }
 }
