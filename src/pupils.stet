@@ -102,12 +102,28 @@ fn hand_over(caller: Staff<Text>, request: Request, id: Str, form: Handover) -> 
 fn erase(caller: Staff<Text>, request: Request, id: Str) -> Response {
   database.write(request, caller, (state, tx) => {
     file = access.pupil_file(state, access.writer_for(tx), id)
-    for taken in state.assessments.all_with_key(it => it.pupil, id).keys() {
-      state.assessments.remove(taken)
-    }
-
+    erase_assessments(edit state, id)
     state.pupils.remove(id)
     tx.withhold_stored_responses(file.teacher_id)
     http.empty(204)
   })
+}
+
+fn erase_assessments(edit state: State, pupil_id: Str) {
+  claim state.assessments.count_by(it => it.pupil, pupil_id) == 0
+  claim every id: Text {
+    was = (old state).assessments.row(id)
+    state.assessments.row(id) == if was?.owner == pupil_id { none } else { was }
+  }
+
+  ids = state.assessments.all_with_key(it => it.pupil, pupil_id).keys()
+  for done, id in ids {
+    invariant state.assessments.rows_with(it => it.pupil, pupil_id).size() == ids.size - done
+    invariant every other: Text {
+      state.assessments.row(other)
+        == if ids[..done].has(other) { none } else { (old state).assessments.row(other) }
+    }
+
+    state.assessments.remove(id)
+  }
 }

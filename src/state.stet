@@ -62,21 +62,26 @@ pub State is saved_state.Stored {
     is_coordinator = tx.role >= coordinator_role
 
     by_coordinator = catalog.all_changes(before.catalog, (_, _, _) => is_coordinator)
-    tx.guard_rule("only a coordinator changes the catalog", by_coordinator)
+    kept_by_coordinator = tx.keeps_rule("only a coordinator changes the catalog", by_coordinator)
+    proved require kept_by_coordinator
 
     // Scores are worked out afresh from the test, so an edit would change old reports.
     tests_are_fixed = catalog.all_changes(
       before.catalog,
       (_, was, now) => was is none or was?.instrument == now?.instrument,
     )
-    tx.guard_rule("a published test never changes", tests_are_fixed)
+    kept_tests_are_fixed = tx.keeps_rule("a published test never changes", tests_are_fixed)
+    proved require kept_tests_are_fixed
 
     own_pupils = pupils.all_old_rows(before.pupils, row => row.owner == tx.user_id)
       and pupils.all_new_values(before.pupils, row => row.owner, teacher => teacher == tx.user_id)
-    tx.guard_rule("a teacher changes only their own pupils", is_coordinator or own_pupils)
+    kept_own_pupils =
+      tx.keeps_rule("a teacher changes only their own pupils", is_coordinator or own_pupils)
+    proved require kept_own_pupils
 
     may_erase = pupils.all_changes(before.pupils, (_, _, now) => now is not none or is_coordinator)
-    tx.guard_rule("only a coordinator erases a pupil", may_erase)
+    kept_may_erase = tx.keeps_rule("only a coordinator erases a pupil", may_erase)
+    proved require kept_may_erase
 
     few_pupils = pupils.all_new_values(
       before.pupils,
@@ -93,7 +98,9 @@ pub State is saved_state.Stored {
       (now else was) is some(row) and pupils.get(row.owner)?.owner == tx.user_id
     })
 
-    tx.guard_rule("a teacher assesses only their own pupils", is_coordinator or own_assessments)
+    kept_own_assessments =
+      tx.keeps_rule("a teacher assesses only their own pupils", is_coordinator or own_assessments)
+    proved require kept_own_assessments
 
     nothing_lost = assessments.all_changes(before.assessments, (_, was, now) => {
       row = was else return true
@@ -103,7 +110,8 @@ pub State is saved_state.Stored {
       kept.read(reader) is some(later) and later.continues(earlier)
     })
 
-    tx.guard_rule("no mark is lost or rewritten", nothing_lost)
+    kept_nothing_lost = tx.keeps_rule("no mark is lost or rewritten", nothing_lost)
+    proved require kept_nothing_lost
 
     has_pupil = assessments.all_new_values(
       before.assessments,
@@ -114,7 +122,8 @@ pub State is saved_state.Stored {
         before.pupils,
         (id, _, now) => now is not none or assessments.count_by(it => it.pupil, id) == 0,
       )
-    tx.guard_rule("every assessment has a pupil", has_pupil)
+    kept_has_pupil = tx.keeps_rule("every assessment has a pupil", has_pupil)
+    proved require kept_has_pupil
 
     few_assessments = assessments.all_new_values(
       before.assessments,
