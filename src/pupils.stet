@@ -69,15 +69,27 @@ fn amend(caller: SignedIn<Text>, request: Request, id: Str, form: PupilForm) -> 
     viewer = access.writer_for(tx)
     file = access.pupil_file(state, viewer, id)
     pupil = form.checked(tx.now)
-    for taken in state.assessments.all_with_key(it => it.pupil, id).keys() {
-      if access.assessment_file(state, viewer, taken).assessment.first_sitting < pupil.born {
-        fail error.conflict("the pupil was assessed before that date", code: "before_birth")
-      }
-    }
-
+    refuse_birth_after_sitting(state, viewer, id, pupil.born)
     state.pupils.put(id, Private(file.teacher_id, pupil))
     http.json_of(200, view_of(state, viewer, id))
   })
+}
+
+fn refuse_birth_after_sitting(state: State, viewer: Viewer, pupil_id: Str, born: Date) {
+  claim if access.may_see_pupil(state, viewer, pupil_id) {
+    succeeds == state.has_no_sitting_before(pupil_id, born)
+  }
+
+  ids = state.assessments.all_with_key(it => it.pupil, pupil_id).keys()
+  for done, id in ids {
+    invariant every at in 0..done {
+      state.assessment(ids[at]) is some(earlier) and born <= earlier.first_sitting
+    }
+
+    if access.assessment_file(state, viewer, id).assessment.first_sitting < born {
+      fail error.conflict("the pupil was assessed before that date", code: "before_birth")
+    }
+  }
 }
 
 data Handover is Json { teacher_id: Text }

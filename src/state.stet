@@ -3,6 +3,7 @@ import time { Date }
 import server/private_rows { Private }
 import server/saved_state { Tx }
 import server/store
+import ./age
 import ./assessment { Assessment }
 import ./instrument { Instrument }
 import ./text { Name }
@@ -73,6 +74,13 @@ pub State is saved_state.Stored {
     kept_tests_are_fixed = tx.keeps_rule("a published test never changes", tests_are_fixed)
     proved require kept_tests_are_fixed
 
+    no_flaws = catalog.all_changes(before.catalog, (_, was, now) => {
+      was is not none or (now is some(added) and added.instrument.value.flaw() is none)
+    })
+
+    kept_no_flaws = tx.keeps_rule("no flawed test is published", no_flaws)
+    proved require kept_no_flaws
+
     own_pupils = pupils.all_old_rows(before.pupils, row => row.owner == tx.user_id)
       and pupils.all_new_values(before.pupils, row => row.owner, teacher => teacher == tx.user_id)
     kept_own_pupils =
@@ -104,10 +112,8 @@ pub State is saved_state.Stored {
 
     nothing_lost = assessments.all_changes(before.assessments, (_, was, now) => {
       row = was else return true
-      reader = private_rows.read_as(row.owner)
-      earlier = row.read(reader) else panic("the reader is its owner's")
-      kept = now else return earlier.path.is_empty() or not pupils.has(row.owner)
-      kept.read(reader) is some(later) and later.continues(earlier)
+      kept = now else return contents(row).path.is_empty() or not pupils.has(row.owner)
+      kept.owner == row.owner and contents(kept).continues(contents(row))
     })
 
     kept_nothing_lost = tx.keeps_rule("no mark is lost or rewritten", nothing_lost)
@@ -125,6 +131,31 @@ pub State is saved_state.Stored {
     kept_has_pupil = tx.keeps_rule("every assessment has a pupil", has_pupil)
     proved require kept_has_pupil
 
+    starts_by_age = assessments.all_changes(before.assessments, (_, was, now) => {
+      was is not none or (now is some(added) and after.starts_by_age(added))
+    })
+
+    kept_starts_by_age =
+      tx.keeps_rule("an assessment starts at the item for the age", starts_by_age)
+    proved require kept_starts_by_age
+
+    // Otherwise the pupil would have no age, and their reports couldn't be shown.
+    born_first = pupils.all_changes(before.pupils, (id, was, now) => {
+      born = contents(now else return true).born
+      born == contents(was else return true).born or after.is_born_first(id, born)
+    })
+
+    tx.guard_rule("no pupil is born after a sitting", born_first)
+
+    // The same rule again, in terms that the prover can follow.
+    if not tx.skips_proof {
+      proved require every id: Text {
+        if before.pupil(id) is some(was) and after.pupil(id) is some(now) and was.born != now.born {
+          after.has_no_sitting_before(id, now.born)
+        }
+      }
+    }
+
     few_assessments = assessments.all_new_values(
       before.assessments,
       row => row.owner,
@@ -136,4 +167,32 @@ pub State is saved_state.Stored {
       message: "A pupil can have at most 1,000 assessments.",
     )
   }
+}
+
+// The rules may look inside anyone's row.
+fn contents<T>(row: Private<T>) -> read T {
+  row.read(private_rows.read_as(row.owner)) else panic("the reader is its owner's")
+}
+
+fn State.starts_by_age(self, row: Private<Assessment>) -> Bool {
+  begun = contents(row)
+  pupil = @pupils.get(row.owner) else return false
+  published = @catalog.get(begun.instrument_id) else return false
+  months = age.in_months(contents(pupil).born, begun.first_sitting) else return false
+  published.instrument.value.starting_item(months) == begun.start
+}
+
+pub spec fn State.has_no_sitting_before(self, pupil_id: Str, date: Date) -> Bool {
+  every id: Text {
+    if @assessments.row(id)?.owner == pupil_id and @assessment(id) is some(taken) {
+      date <= taken.first_sitting
+    }
+  }
+}
+
+fn State.is_born_first(self, pupil_id: Str, born: Date) -> Bool {
+  claim result == @has_no_sitting_before(pupil_id, born)
+
+  ids = @assessments.all_with_key(it => it.pupil, pupil_id).keys()
+  ids.all(id => @assessments.get(id) is some(row) and born <= contents(row).first_sitting)
 }

@@ -4,9 +4,9 @@ import ./assessment { Correction, Question, Signature, Step }
 import ./fixtures { day, opposites }
 import ./routing { Mark }
 
-// Returns whether the rules let `user_id` make this edit, starting from a State in which Ann
-// teaches Pip, and has marked one answer. Cora is the coordinator.
-fn is_allowed(user_id: Str, make_edit: fn(edit State)) -> Bool {
+// Returns the first rule that `user_id` would break by this edit, starting from a State in which
+// Ann teaches Pip, and has marked one answer. Cora is the coordinator.
+fn broken_rule(user_id: Str, make_edit: fn(edit State)) -> Text? {
   var before = State {}
   put_pupil(edit before, "pip", "ann")
   before.catalog.put("opposites", Published { instrument: Frozen.of(opposites()) })
@@ -15,12 +15,15 @@ fn is_allowed(user_id: Str, make_edit: fn(edit State)) -> Bool {
   var after = copy before, tx = saved_state.fake_tx(user_id, Moment.epoch(), role)
   make_edit(edit after)
   saved_state.run_rules(before, after, edit tx)
-  tx.broken_rule is none
+  tx.broken_rule.map(rule => "{rule.text()}")
 }
 
-fn put_pupil(edit state: State, id: Str, teacher: Str) {
-  born = Date { year: 2020, month: 3, day: 2 }
-  state.pupils.put(id, Private(teacher, Pupil { name: "Pip", born }))
+fn is_allowed(user_id: Str, make_edit: fn(edit State)) -> Bool {
+  broken_rule(user_id, make_edit) is none
+}
+
+fn put_pupil(edit state: State, id: Str, teacher: Str, born: Str = "2020-03-02") {
+  state.pupils.put(id, Private(teacher, Pupil { name: "Pip", born: day(born) }))
 }
 
 fn put_assessment(edit state: State, pupil: Str, taken: Assessment, id: Str = "first") {
@@ -95,7 +98,8 @@ test "no mark is lost or rewritten" {
 }
 
 test "every assessment has a pupil" {
-  expect not is_allowed("cora", state => put_assessment(edit state, "nobody", marked([]), "second"))
+  expect broken_rule("cora", state => put_assessment(edit state, "nobody", marked([]), "second"))
+    == "every assessment has a pupil"
   expect not is_allowed("cora", state => state.pupils.remove("pip"))
 }
 
@@ -112,4 +116,28 @@ test "only a coordinator erases a pupil" {
     state.assessments.remove("first")
     state.pupils.remove("pip")
   })
+}
+
+test "no flawed test is published" {
+  unscored = Published { instrument: Frozen.of(Instrument { ..opposites(), scoring_tables: [] }) }
+  expect broken_rule("cora", state => state.catalog.put("unscored", unscored))
+    == "no flawed test is published"
+}
+
+test "an assessment starts at the item for the age" {
+  // Pip turns seven on 2 March.
+  (date, right, wrong) = each(("2027-03-01", 4, 6), ("2027-03-02", 6, 4))
+  expect is_allowed("ann", state => {
+    put_assessment(edit state, "pip", Assessment("opposites", day(date), right), "second")
+  })
+
+  expect broken_rule("ann", state => {
+    put_assessment(edit state, "pip", Assessment("opposites", day(date), wrong), "second")
+  }) == "an assessment starts at the item for the age"
+}
+
+test "no pupil is born after a sitting" {
+  expect is_allowed("ann", state => put_pupil(edit state, "pip", "ann", "2027-03-01"))
+  expect broken_rule("ann", state => put_pupil(edit state, "pip", "ann", "2027-03-02"))
+    == "no pupil is born after a sitting"
 }
