@@ -3,7 +3,7 @@ import json
 import tasks
 import server/access_test { Customer }
 import server/request_search
-import server/scenarios { anonymous }
+import server/scenarios { anonymous, Reply }
 import server/two_worlds
 import ./school { Desk, hire, log_in, with_server }
 
@@ -90,4 +90,40 @@ test "no other teacher can tell that Ann has a new pupil" {
       () => ann.post("/pupils", `{"name":"Pip","born":"2020-03-01"}`),
     )
   })
+}
+
+// Ann is one miss short of the ceiling when she acts. Bo's made-up requests wouldn't name the right
+// item, so he also sends those that would be accepted in just one of the two worlds.
+fn expect_hidden(act: concurrent fn(Desk) -> Reply) {
+  two_worlds.run(with_server, worlds => {
+    (ann, bo) = (Desk(hire("ann").0), set_up_teacher("bo").people[0])
+    test_id = ann.follow("++++--").text_at("test_id")
+    secret = worlds.secretly(owner: ann.teacher, outsiders: [bo, anonymous()], () => act(ann))
+    expect secret.status() is 200 | 201
+
+    prying = Desk { ..ann, teacher: bo, path: "/assessments/{secret.text_at("id")}" }
+    _ = prying.mark(1, "correct", "sample")
+    for item in 8..=10 {
+      _ = prying.mark(item, "incorrect")
+      _ = prying.correct(item, "correct")
+    }
+
+    _ = school.begin(bo, ann.pupil, test_id)
+    _ = school.begin(bo, school.enroll(bo, "2020-03-01"), test_id)
+  })
+}
+
+test "no other teacher can tell that Ann has begun an assessment" {
+  set_time_limit(5m)
+  expect_hidden(desk => school.begin(desk.teacher, desk.pupil, desk.status().text_at("test_id")))
+}
+
+test "no other teacher can tell that Ann has given a mark" {
+  set_time_limit(5m)
+  expect_hidden(desk => desk.mark(9, "incorrect"))
+}
+
+test "no other teacher can tell that Ann has corrected a mark" {
+  set_time_limit(5m)
+  expect_hidden(desk => desk.correct(8, "correct"))
 }

@@ -68,3 +68,21 @@ test "a coordinator erases a pupil with their assessments, and nobody else's" {
     expect staying.status().status() == 200
   })
 }
+
+test "a teacher who has lost a pupil can't get the scores by repeating a request" {
+  is_erased = each(false, true)
+  with_server(() => {
+    (desk, bo_id, cora) = (Desk(hire("ann").0), hire("bo").1, log_in("cora"))
+    _ = desk.follow("++++--")
+    keyed = Desk { ..desk, teacher: desk.teacher.with_header("idempotency-key", "item-9") }
+    expect keyed.mark(9, "incorrect").int_at("scores.raw") == 6
+
+    if is_erased {
+      expect cora.delete(desk.pupil).status() == 204
+    } else {
+      expect cora.put("{desk.pupil}/teacher", handover(bo_id)).status() == 200
+    }
+
+    expect refusal(keyed.mark(9, "incorrect")) == "409 already_done"
+  })
+}
