@@ -14,6 +14,7 @@ import ./access
 import ./accounts
 import ./catalog
 import ./examining
+import ./privacy
 import ./pupils
 import ./reports
 import ./state { coordinator_role, database }

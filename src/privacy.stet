@@ -1,0 +1,62 @@
+// Proves that what a teacher is told about a pupil or an assessment, whether it's a reply or a
+// refusal, doesn't depend on other teachers' records. Nothing calls this code.
+import error
+import ./access { AssessmentFile, Viewer }
+import ./changes { NewCorrection, NewMark, Opening }
+import ./state { Pupil, State }
+import ./status { Status }
+
+pub type Ask =
+  | pupil
+  | assessment
+  | begin(new_id: Text, form: Opening)
+  | mark(NewMark)
+  | correct(NewCorrection)
+
+type Told = pupil(Pupil) | assessment(AssessmentFile) | status(Status) | refusal(error.Error)
+
+fn reply_to(edit state: State, viewer: Viewer, now: Moment, id: Str, ask: Ask) -> Told {
+  match ask {
+    :pupil => :pupil(access.pupil_file(state, viewer, id).pupil)
+    :assessment => :assessment(access.assessment_file(state, viewer, id))
+    :begin(new_id, form) => :status(changes.begin(edit state, viewer, now, id, new_id, form))
+    :mark(form) => :status(changes.add_mark(edit state, viewer, now, id, form))
+    :correct(form) => :status(changes.correct(edit state, viewer, now, id, form))
+  }
+}
+
+fn outcome_of(edit state: State, viewer: Viewer, now: Moment, id: Str, ask: Ask) -> Told {
+  reply_to(edit state, viewer, now, id, ask) catch refusal { :refusal(refusal) }
+}
+
+// This doesn't use access.stet, or a mistake there would change the rule along with the code.
+spec fn has_records_of(state: State, other: State, teacher: Str) -> Bool {
+  every id: Text {
+    (if other.pupils.row(id)?.owner == teacher { state.pupils.row(id) == other.pupils.row(id) })
+      and if other.assessments.row(id) is some(row)
+          and other.pupils.row(row.owner)?.owner == teacher {
+            state.assessments.row(id) == row
+          }
+  }
+}
+
+// The two schools have the same tests, and the same records of this teacher's. All else may differ.
+pub fn other_teachers_records_change_nothing(
+  edit one: State,
+  edit other: State,
+  viewer: Viewer,
+  now: Moment,
+  id: Str,
+  ask: Ask,
+) -> ProofOnly<Bool> fails nothing {
+  claim result
+
+  spec look_alike = not viewer.is_coordinator
+    and (every test_id: Text { one.catalog.row(test_id) == other.catalog.row(test_id) })
+    and has_records_of(one, other, viewer.id)
+    and has_records_of(other, one, viewer.id)
+
+  in_one = outcome_of(edit one, viewer, now, id, ask)
+  in_other = outcome_of(edit other, viewer, now, id, ask)
+  proof_only(if look_alike { identical(in_one, in_other) })
+}
