@@ -61,21 +61,51 @@ fn report(caller: SignedIn<Text>, request: Request, id: Str) -> Report {
   })
 
   staff = database.members()  // This is read second, so that it has everyone whom the file names.
-  var sittings = List<Sitting>()
-  for steps in file.assessment.path.chunks_by(step => step.date) {
-    sittings.push(Sitting { date: steps[0].date, path: steps.map(step => view_of(step, staff)) })
-  }
-
   Report {
     pupil_name: file.pupil.name,
     born: file.pupil.born,
     test_name: file.instrument.name,
     status: format.Flat { value: Status.of(file) },
-    sittings,
+    sittings: sittings_of(file.assessment.path, staff),
   }
 }
 
+fn sittings_of(path: [Step], staff: Members) -> List<Sitting> {
+  // Each run of steps that share a date is one sitting, with those steps in the order given.
+  spec days = path.chunks_by(step => step.date)
+  claim result.size == days.size and every at, steps in days { result[at].shows(steps) }
+
+  path.chunks_by(step => step.date).map(steps => sitting_of(steps, staff))
+}
+
+spec fn Sitting.shows(self, steps: [Step]) -> Bool {
+  @path.size == steps.size
+    and every at, step in steps { @date == step.date and @path[at].shows(step) }
+}
+
+fn sitting_of(steps: [Step], staff: Members) -> Sitting {
+  claim if every step in steps { step.date == steps[0].date } { result.shows(steps) }
+
+  Sitting { date: steps[0].date, path: steps.map(step => view_of(step, staff)) }
+}
+
+spec fn StepView.shows(self, step: Step) -> Bool {
+  (@kind, @number) == (step.question.kind, step.question.number)
+    and (@first_mark, @mark) == (step.first_mark, step.mark())
+    and @note == step.note
+    and @recorded.at == step.signed.at
+    and @corrections.size == step.corrections.size
+    and every at, made in step.corrections {
+      shown = @corrections[at]
+      shown.mark == made.mark
+        and shown.reason == made.reason
+        and shown.recorded.at == made.signed.at
+    }
+}
+
 fn view_of(step: Step, staff: Members) -> StepView {
+  claim result.shows(step)
+
   StepView {
     kind: step.question.kind,
     number: step.question.number,
