@@ -87,7 +87,7 @@ test "a correction that breaks a run withdraws the scores until testing ends aga
     expect desk.follow("++++---").int_at("scores.raw") == 6
     expect refusal(desk.correct(10, "correct")) == "409 not_given"
 
-    reopened = desk.correct(7, "correct")
+    reopened = desk.teacher.post("{desk.path}/corrections", `{"number":7,"mark":"correct"}`)
     expect reopened.text_at("stage") == "seeking_ceiling" and reopened.int_at("next.number") == 10
     expect reopened.json_at("scores") == "null" and reopened.json_at("ceiling") == "null"
     expect refusal(desk.correct(7, "correct")) == "409 same_mark"

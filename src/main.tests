@@ -50,7 +50,7 @@ fn set_up_teacher(name: Str) -> Customer {
   (teacher, spare) = (hire(name).0, log_in(name))
   desk = Desk(teacher)
   _ = desk.follow("++++---")
-  _ = desk.correct(9, "correct")
+  for mark in ["spoiled", "incorrect", "correct"] { _ = desk.correct(9, mark) }
   spoiled = json.object().put("number", 10).put("mark", "spoiled").put("date", desk.date)
   _ = teacher.post("{desk.path}/marks", spoiled.put("note", "{name} misread it").finish())
   _ = teacher.delete(Desk(teacher).path)

@@ -70,9 +70,9 @@ pub fn Desk.mark(self, number: Int, mark: Str, kind: Str = "item") -> Reply {
   @teacher.post("{@path}/marks", body.finish())
 }
 
-pub fn Desk.correct(self, number: Int, mark: Str) -> Reply {
-  body = json.object().put("number", number).put("mark", mark).put("reason", "misheard")
-  @teacher.post("{@path}/corrections", body.finish())
+pub fn Desk.correct(self, number: Int, mark: Str, kind: Str = "item") -> Reply {
+  body = json.object().put("kind", kind).put("number", number).put("mark", mark)
+  @teacher.post("{@path}/corrections", body.put("reason", "misheard").finish())
 }
 
 // Gives these marks to whatever comes next: + is correct, - is incorrect and s is spoiled.

@@ -1,0 +1,230 @@
+// Takes the server and the paper form through the same drawn marks, corrections, sittings and birth
+// dates, on a drawn test, and compares them after each request.
+import json { Json }
+import random { Rng }
+import time { Date }
+import server/scenarios { kill, Reply, start, TestClient }
+import ./fixtures { day }
+import ./paper { Form, Line, Manual, Summary }
+import ./school { Desk, enroll, log_in, refusal, with_server }
+
+with scenarios
+
+fn draw_manual(edit rng: Rng) -> Manual {
+  items = rng.between(1, 14)
+  var starts = Map<Int, Int>()
+  for age in 83..=85 { starts[age] = rng.between(1, items) }
+  Manual {
+    samples: rng.below(3),
+    items,
+    floor_run: rng.between(1, min(items, 3)),
+    ceiling_run: rng.between(1, min(items, 3)),
+    starts,
+    scored_ages: [85, 82, 84, 83],
+  }
+}
+
+data Range { from: Int, to: Int }
+data Item { prompt: Text, answer: Text }
+data Point { months: Range, item: Int }
+data Row { raw: Range, standard_score: Int, percentile: F64 }
+data Norms { months: Range, rows: List<Row> }
+
+data Definition is Json {
+  name: Text,
+  floor_run: Int,
+  ceiling_run: Int,
+  samples: List<Item>,
+  items: List<Item>,
+  starting_points: List<Point>,
+  scoring_tables: List<Norms>,
+}
+
+fn just(n: Int) -> Range { Range { from: n, to: n } }
+
+fn items(kind: Str, count: Int) -> List<Item> {
+  List.filled_by(count, at => {
+    question = paper.question(kind, at + 1)
+    Item { prompt: question.prompt, answer: question.answer }
+  })
+}
+
+fn definition_of(manual: Manual) -> Definition {
+  Definition {
+    name: "Drawn",
+    floor_run: manual.floor_run,
+    ceiling_run: manual.ceiling_run,
+    samples: items("sample", manual.samples),
+    items: items("item", manual.items),
+    starting_points: manual.starts.map((age, item) => Point { months: just(age), item }),
+    scoring_tables: manual.scored_ages.map(age => Norms {
+      months: just(age),
+      rows: List.filled_by(manual.items + 1, raw => Row {
+        raw: just(raw),
+        standard_score: paper.standard_score(age, raw),
+        percentile: paper.percentile(age, raw),
+      }),
+    }),
+  }
+}
+
+fn pick(edit rng: Rng, words: Str) -> Text {
+  choices = words.words().list()
+  choices[rng.below(choices.size)]
+}
+
+// These lie around the ends of months, where an age is easiest to get wrong.
+const birth_dates = "2019-12-31 2020-01-30 2020-01-31 2020-02-01 2020-02-28 2020-02-29 2020-03-31"
+const first_sittings = "2027-01-30 2027-01-31 2027-02-01 2027-02-27 2027-02-28 2027-03-01"
+
+// Tries pupils and days until one is of the test's age.
+fn begin(edit rng: Rng, teacher: TestClient) -> (Desk, Form) {
+  manual = draw_manual(edit rng)
+  test_id = teacher.post("/tests", json.encode(definition_of(manual))).text_at("id")
+  loop {
+    born = pick(edit rng, birth_dates)
+    date = pick(edit rng, first_sittings)
+    pupil = enroll(teacher, born)
+    reply = school.begin(teacher, pupil, test_id, date)
+    if manual.starts.get(paper.months_old(day(born), day(date))) is some(item) {
+      form = Form { manual, born: day(born), first_sitting: day(date), start: item }
+      expect json.decode<Summary>(reply.body) == form.summary()
+      return (Desk { teacher, pupil, path: "/assessments/{reply.text_at("id")}" }, form)
+    }
+
+    expect refusal(reply) == "409 age_out_of_range"
+  }
+}
+
+fn outcome(reply: Reply) -> Text {
+  if reply.status() == 200 { "200" } else { refusal(reply) }
+}
+
+fn any_question(edit rng: Rng, form: Form) -> (Text, Int) {
+  kind = pick(edit rng, "sample item")
+  (kind, rng.between(0, form.manual.items + 1))
+}
+
+// Mostly marks what's next, on the day of the last mark, and leans toward the run that's sought.
+fn give_mark(edit rng: Rng, desk: Desk, edit form: Form) -> Reply {
+  (kind, number) = if form.summary().next is some(next) and rng.chance(0.9) {
+    (next.kind, next.number)
+  } else {
+    any_question(edit rng, form)
+  }
+
+  sought = if number <= form.start { "correct" } else { "incorrect" }
+  mark = pick(edit rng, "{sought} {sought} correct incorrect incorrect spoiled")
+  last_day = form.lines.last()?.date else form.first_sitting
+  date = Date.from_day_number(
+    last_day.day_number() + if rng.chance(0.3) { rng.between(-1, 2) } else { 0 }
+  )
+  reply = Desk { ..desk, date: "{date}" }.mark(number, mark, kind)
+  wanted = form.mark(kind, number, mark, date)
+  expect outcome(reply) == wanted
+  if wanted == "200" { expect json.decode<Summary>(reply.body) == form.summary() }
+  reply
+}
+
+fn correct_mark(edit rng: Rng, desk: Desk, edit form: Form) -> Reply {
+  (kind, number) = if rng.choice(form.lines) is some(line) and rng.chance(0.9) {
+    (line.kind, line.number)
+  } else {
+    any_question(edit rng, form)
+  }
+
+  mark = pick(edit rng, "correct correct incorrect incorrect spoiled")
+  reply = desk.correct(number, mark, kind)
+  wanted = form.correct(kind, number, mark)
+  expect outcome(reply) == wanted
+  if wanted == "200" { expect json.decode<Summary>(reply.body) == form.summary() }
+  reply
+}
+
+fn amend_birth(edit rng: Rng, desk: Desk, edit form: Form) -> Reply {
+  born = pick(edit rng, "{birth_dates} 2027-01-31 2027-03-01 2027-03-02")
+  reply = desk.teacher.put(desk.pupil, json.object().put("name", "Pip").put("born", born).finish())
+  wanted = form.amend(day(born))
+  expect outcome(reply) == wanted
+  reply
+}
+
+data Corrected { mark: Text }
+data Step { kind: Text, number: Int, first_mark: Text, mark: Text, corrections: List<Corrected> }
+data Sitting is Json { date: Date, path: List<Step> }
+
+fn expect_same_report(desk: Desk, form: Form) {
+  report = desk.teacher.get("{desk.path}/report")
+  expect json.decode<Summary>(report.body) == form.summary()
+  expect report.text_at("born") == "{form.born}"
+
+  sittings = json.decode<List<Sitting>>(report.json_at("sittings"))
+  expect sittings.size == Set.of(form.lines.map(line => "{line.date}")).size
+
+  var lines = List<Line>()
+  for sitting in sittings {
+    for step in sitting.path {
+      marks = [step.first_mark] + step.corrections.map(it => it.mark)
+      expect marks.last() == step.mark
+      lines.push(Line { date: sitting.date, kind: step.kind, number: step.number, marks })
+    }
+  }
+
+  expect lines == form.lines
+}
+
+// Returns each outcome and each change of stage that it met.
+fn compare(seed: Int) -> Set<Text> {
+  var rng = random.new(seed), met = Set<Text>()
+  (desk, blank) = begin(edit rng, log_in("cora"))
+  var form = copy blank
+  for _ in 0..40 {
+    stage = form.summary().stage
+    reply = match rng.below(10) {
+      0 => amend_birth(edit rng, desk, edit form)
+      1..=3 => correct_mark(edit rng, desk, edit form)
+      4..=8 if stage == "complete" => correct_mark(edit rng, desk, edit form)
+      else => give_mark(edit rng, desk, edit form)
+    }
+
+    expect_same_report(desk, form)
+    met.add(outcome(reply))
+    met.add("{stage} to {form.summary().stage}")
+  }
+
+  kill()
+  start([])
+  expect_same_report(desk, form)
+  expect json.decode<Summary>(desk.status().body) == form.summary()
+  listed = desk.teacher.get("{desk.pupil}/assessments").json_at("items")
+  expect json.decode<List<Summary>>(listed) == [form.summary()]
+  met
+}
+
+test "the server agrees with the paper form" (seed: Int) {
+  set_time_limit(5m)
+  with_server(() => { _ = compare(seed) })
+}
+
+test "the drawn requests meet each refusal, and reopen testing in each way" {
+  set_time_limit(5m)
+  with_server(() => {
+    var met = Set<Text>()
+    for seed in 0..12 { met.add_all(compare(seed)) }
+    for wanted in [
+      "complete to seeking_floor",
+      "complete to seeking_ceiling",
+      "seeking_ceiling to seeking_floor",
+      "seeking_floor to complete",
+      "400 future_date",
+      "409 finished",
+      "409 not_next",
+      "409 wrong_date",
+      "409 not_given",
+      "409 same_mark",
+      "409 before_birth",
+    ] {
+      expect met.has(wanted)
+    }
+  })
+}

@@ -1,0 +1,165 @@
+// What a teacher would do with SPEC.md, NOTES.md and a paper form. It shares no code with the
+// service, and has to stay that way. model.tests compares the two.
+import json { Json }
+import time { Date }
+
+pub const today = Date { year: 2027, month: 3, day: 1 }
+
+// A test. Each age in months has a table of its own if it's in `scored_ages`.
+pub data Manual {
+  samples: Int,
+  items: Int,
+  floor_run: Int,
+  ceiling_run: Int,
+  starts: Map<Int, Int>,
+  scored_ages: List<Int>,
+}
+
+// No two rows are alike, so a score from the wrong one shows.
+pub fn standard_score(age: Int, raw: Int) -> Int { age * 100 + raw }
+pub fn percentile(age: Int, raw: Int) -> F64 { F64(raw * 50 + age % 50) / 10.0 }
+
+pub data Next { kind: Text, number: Int, prompt: Text, answer: Text }
+
+pub fn question(kind: Str, number: Int) -> Next {
+  Next { kind, number, prompt: "ask {kind} {number}", answer: "answer {kind} {number}" }
+}
+
+pub data Age { years: Int, months: Int }
+pub data Edge { item: Int, is_established: Bool }
+
+pub data Totals {
+  credited: Int,
+  correct: Int,
+  spoiled: Int,
+  raw: Int,
+  standard_score: Int?,
+  percentile: F64?,
+}
+
+pub data Summary is Json {
+  first_sitting: Date,
+  age: Age,
+  starting_item: Int,
+  stage: Text = "complete",
+  next: Next? = none,
+  floor: Edge? = none,
+  ceiling: Edge? = none,
+  scores: Totals? = none,
+}
+
+// `marks` has the first mark, and then each correction.
+pub data Line { date: Date, kind: Text, number: Int, marks: List<Text> }
+
+pub data Form {
+  manual: Manual,
+  born: Date,
+  first_sitting: Date,
+  start: Int,
+  lines: List<Line> = [],
+}
+
+// Counts the monthly birthdays that have come.
+pub fn months_old(born: Date, date: Date) -> Int {
+  var year: Int = born.year, month: Int = born.month, months = 0
+  loop {
+    year += month / 12
+    month = month % 12 + 1
+    if year * 10_000 + month * 100 + born.day > date.year * 10_000 + date.month * 100 + date.day {
+      return months
+    }
+
+    months += 1
+  }
+}
+
+fn Form.find(self, kind: Str, number: Int) -> Int? {
+  @lines.find_where(line => line.kind == kind and line.number == number)
+}
+
+// Returns the first letter of each of these items' marks, as in "ccsi".
+fn Form.letters(self, from: Int, to: Int) -> Text {
+  lines = @lines.filter(line => line.kind == "item" and from <= line.number <= to)
+  lines
+    .sorted_by(line => line.number)
+    .map(line => "{line.marks[line.marks.size - 1][..1]}")
+    .join("")
+}
+
+fn Form.has_run(self, from: Int, to: Int, run: Str) -> Bool {
+  @letters(from, to).replace("s", "").contains(run)
+}
+
+pub fn Form.summary(self) -> Summary {
+  months = months_old(@born, @first_sitting)
+  age = Age { years: months / 12, months: months % 12 }
+  var known = Summary { first_sitting: @first_sitting, age, starting_item: @start }
+  for number in 1..=@manual.samples {
+    if @find("sample", number) is none {
+      return Summary { ..known, stage: "samples", next: question("sample", number) }
+    }
+  }
+
+  var floor = @start + 1
+  while known.floor is none {
+    floor -= 1
+    if @find("item", floor) is none {
+      return Summary { ..known, stage: "seeking_floor", next: question("item", floor) }
+    }
+
+    is_established = @has_run(floor, @start, "c".repeat(@manual.floor_run))
+    if is_established or floor == 1 { known.floor = Edge { item: floor, is_established } }
+  }
+
+  var ceiling = floor - 1
+  while known.ceiling is none {
+    ceiling += 1
+    if @find("item", ceiling) is none {
+      return Summary { ..known, stage: "seeking_ceiling", next: question("item", ceiling) }
+    }
+
+    is_established = @has_run(floor, ceiling, "i".repeat(@manual.ceiling_run))
+    if is_established or ceiling == @manual.items {
+      known.ceiling = Edge { item: ceiling, is_established }
+    }
+  }
+
+  counted = @letters(floor, ceiling)
+  raw = floor - 1 + counted.count("c")
+  has_table = @manual.scored_ages.has(months)
+  known.scores = Totals {
+    credited: floor - 1,
+    correct: counted.count("c"),
+    spoiled: counted.count("s"),
+    raw,
+    standard_score: if has_table { standard_score(months, raw) } else { none },
+    percentile: if has_table { percentile(months, raw) } else { none },
+  }
+
+  known
+}
+
+// This and the next two return "200", or else the refusal that the service should give.
+pub fn Form.mark(edit self, kind: Str, number: Int, mark: Str, date: Date) -> Text {
+  if date > today { return "400 future_date" }
+  next = @summary().next else return "409 finished"
+  if next != question(kind, number) { return "409 not_next" }
+  if @lines.is_empty() and date != @first_sitting { return "409 wrong_date" }
+  if @lines.any(line => line.date > date) { return "409 wrong_date" }
+  @lines.push(Line { date, kind, number, marks: [mark] })
+  "200"
+}
+
+pub fn Form.correct(edit self, kind: Str, number: Int, mark: Str) -> Text {
+  at = @find(kind, number) else return "409 not_given"
+  if @lines[at].marks.last() is some(latest) and latest == mark { return "409 same_mark" }
+  @lines[at].marks.push(mark)
+  "200"
+}
+
+pub fn Form.amend(edit self, born: Date) -> Text {
+  if born > today { return "400 future_date" }
+  if born > @first_sitting { return "409 before_birth" }
+  @born = born
+  "200"
+}
