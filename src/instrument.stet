@@ -128,7 +128,6 @@ pub fn Instrument.flaw(self) -> Flaw? {
 
   var scored = Set<Int>(), started = Set<Int>()
   for at, norms in @scoring_tables {
-    invariant every i in 0..at { has_each_score_once(@scoring_tables[i].rows, @items.size) }
     invariant every n: Int {
       tables_for(@scoring_tables[..at], n) == if scored.has(n) { 1 } else { 0 }
     }
@@ -140,7 +139,6 @@ pub fn Instrument.flaw(self) -> Flaw? {
       }
 
       if scored.has(age) {
-        prove tables_for(@scoring_tables[..at + 1], age) == 2
         prove tables_for(@scoring_tables, age) >= 2
         return :two_tables(age)
       }
@@ -165,8 +163,6 @@ pub fn Instrument.flaw(self) -> Flaw? {
           == if started.has(n) { 1 } else { 0 }
       }
 
-      invariant every n in started { scored.has(n) }
-
       prove starting_points_for(@starting_points[..at + 1], age)
         == starting_points_for(@starting_points[..at], age) + 1
       prove starting_points_for(@starting_points, age)
@@ -184,10 +180,8 @@ fn ScoringTable.flaw(self, number: Int, top_score: Size) -> Flaw? {
   claim (result is none) == has_each_score_once(@rows, top_score)
 
   rows = @rows.sorted_by(each => each.raw.from)
-  prove every raw: Int { rows_for(rows, raw) == rows_for(@rows, raw) }
   var next = 0  // the lowest raw score that has no row yet
   for at, row in rows {
-    invariant 0 <= next <= top_score + 1
     invariant every i in 0..at { rows[i].raw.to < next }
     invariant every raw in 0..=top_score {
       rows_for(rows[..at], raw) == if raw < next { 1 } else { 0 }
@@ -196,12 +190,10 @@ fn ScoringTable.flaw(self, number: Int, top_score: Size) -> Flaw? {
     if row.raw.to > top_score { return :row_past_end(number) }
     if row.raw.from < next {
       prove rows_for(rows[..at + 1], row.raw.from) == 2
-      prove rows_for(rows, row.raw.from) >= 2
       return :two_rows(number, row.raw.from)
     }
 
     if row.raw.from > next {
-      prove every i in at..rows.size { rows[i].raw.from > next }
       prove rows_for(rows, next) == 0
       return :no_row(number, next)
     }
@@ -209,7 +201,6 @@ fn ScoringTable.flaw(self, number: Int, top_score: Size) -> Flaw? {
     next = row.raw.to + 1
   }
 
-  prove rows_for(rows, next) == 0
   if next <= top_score { :no_row(number, next) } else { none }
 }
 

@@ -257,7 +257,6 @@ pub proof fn broken_ceiling_reopens(
     }
   }
 
-  prove mark != :incorrect and marks[item - 1] != :correct
   prove every first in 1..=marks.size {
     every last in first..=marks.size {
       if is_run(marks, first, last, :correct, rules.floor_run) {
