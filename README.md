@@ -61,14 +61,25 @@ A test may have 1,000 items and 100 samples, in 4 MiB. A teacher may have 10,000
 
 ## What's proved, and what isn't
 
-**Proved,** for every input on which the code gives an answer, and trusting the server library:
+**Proved:**
+- A test is accepted only if each age that it starts has just one starting point and one table, and each table has just one row for every raw score. So every child who can begin it can be scored. The check refuses no test that meets the rules.
+- An assessment is saved with its test's starting item for the child's age, and is steered by that test's two run lengths. An age is the whole months completed by the first sitting, never rounded up.
 - The next item is the nearest one not yet given, backward from the start until there's a floor, and then forward until there's a ceiling. Each is the first such run, or the end of the test if there's none.
-- The samples come before any item and never count. Nothing is given twice in an assessment.
+- The samples come in order before any item, and never count. Nothing is given twice in an assessment.
+- A mark is accepted exactly when it comes from the pupil's teacher or a coordinator, names what's next, and has a date that's in order and not in the future. Their correction is accepted exactly when it changes a mark that was given, up to the quota. Each is saved as it was sent, and the latest correction counts.
 - The raw score is the items below the floor plus the correct answers from floor to ceiling. There's no score while an item is still needed.
-- If a correction leaves no run of successes, or none of misses, and there's an item just beyond that hasn't been given, testing reopens.
-- An age is the whole months completed by the first sitting, never rounded up. The standard score comes from a table for that age, and a row for that raw score.
-- A pupil or an assessment can be fetched only for that pupil's teacher or a coordinator.
+- If a correction leaves no run of successes from the start down, or no run of misses above the floor where there was one, its reply has no scores and names the nearest item not yet given in that direction. That holds whatever misses lie below the floor. If every item in that direction has been given, the end of the test stands in.
+- A reply has the right stage, age, floor, ceiling, counts and raw score, and the prompt and answer of the question that it names. Its standard score and percentile come from a table for that age, and the row for that raw score. A report's sittings have each mark, note and correction, in order.
+- No route rewrites a mark or a correction, or loses one unless a coordinator erases the pupil. None lets a teacher change another's pupils, publishes a flawed test, changes a published one, begins at the wrong item, or moves a birth date past a sitting.
+- A pupil or an assessment can be fetched by that pupil's teacher or a coordinator, and nobody else. When a teacher fetches one, begins an assessment, marks or corrects, other teachers' records make no difference to the answer, even if it's a refusal.
 
-**Checked on every change,** which saves nothing if it fails: no mark or correction is rewritten, or lost unless a coordinator erases the pupil. A teacher changes only their own pupils, a published test never changes, and the quotas hold.
+**Where the proofs stop.** They trust the server library, and say nothing of a request that panics, which gets 500 and saves nothing. Those about requests run from the parsed body to the record that becomes the reply. They leave out JSON, sign-in, and the few lines in each handler that pass the caller in and the answer out. The one about other teachers also leaves out lists, the other routes that write, the choice of a new id, and timing.
 
-**Only tested:** that an assessment gets its test's starting item and run lengths; that a fair mark or correction is accepted, and the latest correction counts; that a better answer never lowers the raw score; the refusal of gaps and overlaps in a test; the dates of sittings; the prompts, percentiles and path in a reply; accounts, and that no route passes on what it fetched to the wrong person; and that marks survive races, crashes and a full disk.
+**Checked on every change,** which saves nothing if it fails: the quotas of pupils and assessments, and once more, all that "no route" does above.
+
+**Only tested:**
+- That the whole server agrees with a paper form, after each of a drawn sequence of marks, corrections, sittings and amended birth dates, on drawn tests of up to 14 items. A script takes the largest test through the built server.
+- That no route tells another teacher of a new pupil, an assessment, a mark or a correction, and that a repeated request doesn't show a teacher a pupil whom they've lost. Timing isn't tested.
+- That a better answer never lowers the raw score, on tests of seven items.
+- Which dates are in the future, which code a refusal has, that an amended birth date is saved, the names in a report, lists and accounts.
+- That marks survive races, crashes and a full disk.
