@@ -62,6 +62,21 @@ test "an assessment needs a test that's in use, and a day on which the pupil was
   })
 }
 
+test "a child whose birth date is mended before any item starts at the item for their age" {
+  samples = each("", "+")
+  with_server(() => {
+    desk = Desk(hire("ann").0)
+    expect desk.follow(samples).int_at("starting_item") == 6
+
+    expect desk.teacher.put(desk.pupil, `{"name":"Pip","born":"2022-03-01"}`).status() == 200
+    if samples.is_empty() { _ = desk.follow("+") }
+    expect desk.status().int_at("next.number") == 4
+
+    // From item 6, this child would have a floor at 4, and credit for the two misses below it.
+    expect desk.follow("+--+++---").int_at("scores.raw") == 4
+  })
+}
+
 test "mending a birth date changes the scoring table, and not the path" {
   with_server(() => {
     desk = Desk(hire("ann").0)
