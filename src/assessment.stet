@@ -62,6 +62,9 @@ fn Assessment.has_given(self, question: Question) -> Bool {
   @path.any(step => step.question == question)
 }
 
+// From then on, `start` is part of the record. Samples are the same for every age.
+pub fn Assessment.has_given_an_item(self) -> Bool { @path.any(step => step.question.kind is :item) }
+
 // Each item's mark as it stands. Samples have no part in it.
 pub spec fn Assessment.sheet(self, item_count: Size) -> [Mark?] {
   range_list(0, item_count).map(at => @mark_of(at + 1))

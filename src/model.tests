@@ -179,9 +179,12 @@ fn compare(seed: Int) -> Set<Text> {
   (desk, blank) = begin(edit rng, log_in("cora"))
   var form = copy blank
   for _ in 0..40 {
-    stage = form.summary().stage
+    (stage, first_item) = (form.summary().stage, form.start)
     reply = match rng.below(10) {
       0 => amend_birth(edit rng, desk, edit form)
+      1..=2 if form.lines.all(line => line.kind == "sample") => {
+        amend_birth(edit rng, desk, edit form)
+      }
       1..=3 => correct_mark(edit rng, desk, edit form)
       4..=8 if stage == "complete" => correct_mark(edit rng, desk, edit form)
       else => give_mark(edit rng, desk, edit form)
@@ -189,6 +192,7 @@ fn compare(seed: Int) -> Set<Text> {
 
     expect_same_report(desk, form)
     met.add(outcome(reply))
+    if form.start != first_item { met.add("a new start") }
     met.add("{stage} to {form.summary().stage}")
   }
 
@@ -216,6 +220,7 @@ test "the drawn requests meet each refusal, and reopen testing in each way" {
       "complete to seeking_ceiling",
       "seeking_ceiling to seeking_floor",
       "seeking_floor to complete",
+      "a new start",
       "400 future_date",
       "409 finished",
       "409 not_next",

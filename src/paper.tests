@@ -161,5 +161,9 @@ pub fn Form.amend(edit self, born: Date) -> Text {
   if born > today { return "400 future_date" }
   if born > @first_sitting { return "409 before_birth" }
   @born = born
+  if @lines.all(line => line.kind == "sample") {
+    @start = @manual.starts.get(months_old(born, @first_sitting)) else @start
+  }
+
   "200"
 }

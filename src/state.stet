@@ -147,11 +147,19 @@ pub State is saved_state.Stored {
 
     tx.guard_rule("no pupil is born after a sitting", born_first)
 
-    // The same rule again, in terms that the prover can follow.
+    // A birth date decides where to start for as long as no item has been given.
+    starts_follow_birth = pupils.all_changes(before.pupils, (id, was, now) => {
+      born = contents(now else return true).born
+      born == contents(was else return true).born or after.are_starts_current(id)
+    })
+
+    tx.guard_rule("a start follows the birth date until an item is given", starts_follow_birth)
+
+    // The two rules about birth dates again, in terms that the prover can follow.
     if not tx.skips_proof {
       proved require every id: Text {
         if before.pupil(id) is some(was) and after.pupil(id) is some(now) and was.born != now.born {
-          after.has_no_sitting_before(id, now.born)
+          after.has_no_sitting_before(id, now.born) and after.has_no_stale_start(id)
         }
       }
     }
@@ -174,12 +182,37 @@ fn contents<T>(row: Private<T>) -> read T {
   row.read(private_rows.read_as(row.owner)) else panic("the reader is its owner's")
 }
 
-fn State.starts_by_age(self, row: Private<Assessment>) -> Bool {
+// Its test's starting item for its pupil's age at the first sitting, if there is one.
+fn State.item_for_age(self, row: Private<Assessment>) -> Int? {
   begun = contents(row)
-  pupil = @pupils.get(row.owner) else return false
-  published = @catalog.get(begun.instrument_id) else return false
-  months = age.in_months(contents(pupil).born, begun.first_sitting) else return false
-  published.instrument.value.starting_item(months) == begun.start
+  pupil = try @pupils.get(row.owner)
+  published = try @catalog.get(begun.instrument_id)
+  months = try age.in_months(contents(pupil).born, begun.first_sitting)
+  try published.instrument.value.starting_item(months)
+}
+
+fn State.starts_by_age(self, row: Private<Assessment>) -> Bool {
+  @item_for_age(row) == contents(row).start
+}
+
+// Whether its first item is still to come, and would be the one for some other age.
+fn State.is_start_stale(self, row: Private<Assessment>) -> Bool {
+  not contents(row).has_given_an_item()
+    and @item_for_age(row) is some(item)
+    and item != contents(row).start
+}
+
+pub spec fn State.has_no_stale_start(self, pupil_id: Str) -> Bool {
+  every id: Text {
+    if @assessments.row(id) is some(row) and row.owner == pupil_id { not @is_start_stale(row) }
+  }
+}
+
+fn State.are_starts_current(self, pupil_id: Str) -> Bool {
+  claim result == @has_no_stale_start(pupil_id)
+
+  ids = @assessments.all_with_key(it => it.pupil, pupil_id).keys()
+  ids.all(id => @assessments.get(id) is some(row) and not @is_start_stale(row))
 }
 
 pub spec fn State.has_no_sitting_before(self, pupil_id: Str, date: Date) -> Bool {

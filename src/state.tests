@@ -141,3 +141,16 @@ test "no pupil is born after a sitting" {
   expect broken_rule("ann", state => put_pupil(edit state, "pip", "ann", "2027-03-02"))
     == "no pupil is born after a sitting"
 }
+
+test "a start follows the birth date until an item is given" {
+  // Pip is six, and starts at item 4. Seven starts at item 6, and four has no starting point.
+  expect is_allowed("ann", state => put_pupil(edit state, "pip", "ann", "2021-03-01"))
+  expect is_allowed("ann", state => put_pupil(edit state, "pip", "ann", "2023-03-01"))
+  expect broken_rule("ann", state => put_pupil(edit state, "pip", "ann", "2020-03-01"))
+    == "a start follows the birth date until an item is given"
+
+  expect is_allowed("ann", state => {
+    put_assessment(edit state, "pip", marked([:correct, :correct]))
+    put_pupil(edit state, "pip", "ann", "2020-03-01")
+  })
+}
