@@ -63,7 +63,7 @@ A test may have 1,000 items and 100 samples, in 4 MiB. A teacher may have 10,000
 
 **Proved:**
 - A test is accepted only if each age that it starts has just one starting point and one table, and each table has just one row for every raw score. So every child who can begin it can be scored. The check refuses no test that meets the rules.
-- An assessment is saved with its test's starting item for the child's age, and is steered by that test's two run lengths. An age is the whole months completed by the first sitting, never rounded up.
+- An assessment is saved with its test's starting item for the child's age, and is steered by that test's two run lengths. If the birth date is amended before any item is marked, the start moves to the item for the new age, where the test has one. An age is the whole months completed by the first sitting, never rounded up.
 - The next item is the nearest one not yet given, backward from the start until there's a floor, and then forward until there's a ceiling. Each is the first such run, or the end of the test if there's none.
 - The samples come in order before any item, and never count. Nothing is given twice in an assessment.
 - A mark is accepted exactly when it comes from the pupil's teacher or a coordinator, names what's next, and has a date that's in order and not in the future. Their correction is accepted exactly when it changes a mark that was given, up to the quota. Each is saved as it was sent, and the latest correction counts.
@@ -71,7 +71,7 @@ A test may have 1,000 items and 100 samples, in 4 MiB. A teacher may have 10,000
 - If a correction leaves no run of successes from the start down, or no run of misses above the floor where there was one, its reply has no scores and names the nearest item not yet given in that direction. That holds whatever misses lie below the floor. If every item in that direction has been given, the end of the test stands in.
 - A reply has the right stage, age, floor, ceiling, counts and raw score, and the prompt and answer of the question that it names. Its standard score and percentile come from a table for that age, and the row for that raw score. A report's sittings have each mark, note and correction, in order.
 - No route rewrites a mark or a correction, or loses one unless a coordinator erases the pupil. None lets a teacher change another's pupils, publishes a flawed test, changes a published one, begins at the wrong item, or moves a birth date past a sitting.
-- A pupil or an assessment can be fetched by that pupil's teacher or a coordinator, and nobody else. When a teacher fetches one, begins an assessment, marks or corrects, other teachers' records make no difference to the answer, even if it's a refusal.
+- A pupil or an assessment can be fetched by that pupil's teacher or a coordinator, and nobody else. When a teacher fetches one, amends a pupil, begins an assessment, marks or corrects, other teachers' records make no difference to the answer, even if it's a refusal.
 
 **Where the proofs stop.** They trust the server library, and say nothing of a request that panics, which gets 500 and saves nothing. Those about requests run from the parsed body to the record that becomes the reply. They leave out JSON, sign-in, and the few lines in each handler that pass the caller in and the answer out. The one about other teachers also leaves out lists, the other routes that write, the choice of a new id, and timing.
 
@@ -81,5 +81,5 @@ A test may have 1,000 items and 100 samples, in 4 MiB. A teacher may have 10,000
 - That the whole server agrees with a paper form, after each of a drawn sequence of marks, corrections, sittings and amended birth dates, on drawn tests of up to 14 items. A script takes the largest test through the built server.
 - That no route tells another teacher of a new pupil, an assessment, a mark or a correction, and that a repeated request doesn't show a teacher a pupil whom they've lost. Timing isn't tested.
 - That a better answer never lowers the raw score, on tests of seven items.
-- Which dates are in the future, which code a refusal has, that an amended birth date is saved, the names in a report, lists and accounts.
+- Which dates are in the future, which code a refusal has, the names in a report, lists and accounts.
 - That marks survive races, crashes and a full disk.

@@ -49,8 +49,8 @@ pub type Assessment {
     every earlier in 0..later { @path[earlier].question != @path[later].question }
   }
 
-  // Whatever is done to an assessment only adds to it.
-  claim every method { @only_adds_to(old self) }
+  // Whatever is done to an assessment, its record of what happened only grows.
+  claim every method { @keeps_record_of(old self) }
 
 pub Assessment is store.Row
 
@@ -64,6 +64,13 @@ fn Assessment.has_given(self, question: Question) -> Bool {
 
 // From then on, `start` is part of the record. Samples are the same for every age.
 pub fn Assessment.has_given_an_item(self) -> Bool { @path.any(step => step.question.kind is :item) }
+
+pub fn Assessment.move_start(edit self, start: Positive) {
+  proved require not @has_given_an_item()
+  claim identical(self, Assessment { ..old self, start })
+
+  @start = start
+}
 
 // Each item's mark as it stands. Samples have no part in it.
 pub spec fn Assessment.sheet(self, item_count: Size) -> [Mark?] {
@@ -219,7 +226,13 @@ pub fn Assessment.correct(edit self, question: Question, correction: Correction)
 
 // Whether this is `earlier` with nothing but steps and corrections added.
 pub spec fn Assessment.only_adds_to(self, earlier: Assessment) -> Bool {
-  identical(self, Assessment { ..earlier, path: @path })
+  @keeps_record_of(earlier) and @start == earlier.start
+}
+
+// The same, except that the start may have moved if no item had been given.
+pub spec fn Assessment.keeps_record_of(self, earlier: Assessment) -> Bool {
+  identical(self, Assessment { ..earlier, start: @start, path: @path })
+    and (@start == earlier.start or not earlier.has_given_an_item())
     and @path.size >= earlier.path.size
     and every at, was in earlier.path {
       @path[at] == Step { ..was, corrections: @path[at].corrections }
@@ -228,11 +241,11 @@ pub spec fn Assessment.only_adds_to(self, earlier: Assessment) -> Bool {
 }
 
 pub fn Assessment.continues(self, earlier: Assessment) -> Bool {
-  claim result == @only_adds_to(earlier)
+  claim result == @keeps_record_of(earlier)
 
   @instrument_id == earlier.instrument_id
     and @first_sitting == earlier.first_sitting
-    and @start == earlier.start
+    and (@start == earlier.start or not earlier.has_given_an_item())
     and @path.size >= earlier.path.size
     and every at, step in earlier.path { @path[at].continues(step) }
 }

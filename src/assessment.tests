@@ -142,3 +142,11 @@ test "each run has its own length, and a test needn't have samples" {
 
   expect taken.path.map(step => step.question.number) == [6, 7, 8]
 }
+
+test "the start is part of the record once an item is given" {
+  var taken = fresh()
+  taken.follow([:correct])
+  expect Assessment { ..taken, start: 4 }.continues(taken)
+  taken.follow([:spoiled])
+  expect not Assessment { ..taken, start: 4 }.continues(taken)
+}

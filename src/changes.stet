@@ -1,6 +1,6 @@
 // The changes that a teacher makes to an assessment. Each takes the request's body, edits the
-// stored data and returns the reply, so that its claims reach from one to the other. Keep logic
-// here, and not in the handlers of examining.stet.
+// stored data and returns any new status, so that its claims reach from one to the other. Keep
+// logic here, and not in the handlers.
 import error
 import json { Json }
 import time { Date }
@@ -12,9 +12,9 @@ import ./assessment {
 }
 import ./reopening
 import ./routing { Mark }
-import ./state { State }
+import ./state { Pupil, State }
 import ./status { Status }
-import ./text { Remark }
+import ./text { Name, Remark }
 
 fn refuse_future(date: Date, now: Moment) {
   error.check(not age.is_in_future(date, now), "that date is in the future", code: "future_date")
@@ -185,4 +185,98 @@ fn explain(refusal: Refusal) -> error.Error {
       code: "too_many_corrections",
     )
   }
+}
+
+pub data PupilForm is Json { name: Name, born: Date }
+
+pub fn PupilForm.checked(self, now: Moment) -> Pupil {
+  error.check(
+    not age.is_in_future(@born, now),
+    "that birth date is in the future",
+    code: "future_date",
+  )
+  Pupil { name: @name, born: @born }
+}
+
+pub fn amend_pupil(edit state: State, viewer: Viewer, now: Moment, id: Str, form: PupilForm) {
+  claim succeeds
+    == (may_see_pupil(old state, viewer, id)
+      and not age.is_in_future(form.born, now)
+      and (old state).has_no_sitting_before(id, form.born))
+
+  claim if succeeds {
+    state.pupil(id) == Pupil { name: form.name, born: form.born } and state.has_no_stale_start(id)
+  }
+
+  file = access.pupil_file(state, viewer, id)
+  pupil = form.checked(now)
+  if was_assessed_before(state, viewer, id, pupil.born) {
+    fail error.conflict("the pupil was assessed before that date", code: "before_birth")
+  }
+
+  state.pupils.put(id, Private(file.teacher_id, pupil))
+  refresh_starts(edit state, viewer, id)
+}
+
+fn was_assessed_before(state: State, viewer: Viewer, pupil_id: Str, date: Date) -> Bool {
+  claim if may_see_pupil(state, viewer, pupil_id) {
+    succeeds and result != state.has_no_sitting_before(pupil_id, date)
+  }
+
+  ids = state.assessments.all_with_key(it => it.pupil, pupil_id).keys()
+  for done, id in ids {
+    invariant every at in 0..done {
+      state.assessment(ids[at]) is some(earlier) and date <= earlier.first_sitting
+    }
+
+    if access.assessment_file(state, viewer, id).assessment.first_sitting < date { return true }
+  }
+
+  false
+}
+
+fn refresh_starts(edit state: State, viewer: Viewer, pupil_id: Str) {
+  proved require may_see_pupil(state, viewer, pupil_id)
+  claim succeeds
+  claim identical(state.pupils, old state.pupils) and identical(state.catalog, old state.catalog)
+  claim every id: Text {
+    if (old state).assessments.row(id)?.owner == pupil_id {
+      state.has_refreshed(old state, id)
+    } else {
+      state.assessments.row(id) == (old state).assessments.row(id)
+    }
+  }
+
+  ids = state.assessments.all_with_key(it => it.pupil, pupil_id).keys()
+  for done, id in ids {
+    invariant identical(state.pupils, old state.pupils)
+      and identical(state.catalog, old state.catalog)
+    invariant every other: Text {
+      if ids[..done].has(other) {
+        state.has_refreshed(old state, other)
+      } else {
+        state.assessments.row(other) == (old state).assessments.row(other)
+      }
+    }
+
+    refresh_start(edit state, viewer, id)
+  }
+}
+
+// The start stays once an item has been given, or if the test has none for the pupil's age.
+fn refresh_start(edit state: State, viewer: Viewer, id: Str) {
+  claim succeeds == may_see_assessment(old state, viewer, id)
+  claim if succeeds { state.has_refreshed(old state, id) }
+  claim state.assessments.differs_only_at((old state).assessments, id)
+
+  var file = access.assessment_file(state, viewer, id)
+  if file.assessment.has_given_an_item() { return }
+
+  months = age.in_months(file.pupil.born, file.assessment.first_sitting)
+    else panic("no pupil is born after a sitting")
+  start = file.instrument.value.starting_item(months) else return
+  if start == file.assessment.start { return }
+
+  file.assessment.move_start(start)
+  state.assessments.put(id, Private(file.pupil_id, file.assessment))
 }

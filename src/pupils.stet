@@ -6,10 +6,9 @@ import server/http { Request, Response, SignedIn, Staff }
 import server/private_rows { Private }
 import server/verbs { Verbs }
 import ./access { Viewer }
-import ./age
+import ./changes { PupilForm }
 import ./paging { Page, PageWanted }
-import ./state { database, Pupil, State }
-import ./text { Name }
+import ./state { database, State }
 
 pub fn add_routes(edit router: http.Router<Text>) {
   router.read("GET /pupils", list)
@@ -45,17 +44,6 @@ fn show(caller: SignedIn<Text>, request: Request, id: Str) -> PupilView {
   database.read(request, state => view_of(state, access.viewer_for(caller), id))
 }
 
-data PupilForm is Json { name: Name, born: Date }
-
-fn PupilForm.checked(self, now: Moment) -> Pupil {
-  error.check(
-    not age.is_in_future(@born, now),
-    "that birth date is in the future",
-    code: "future_date",
-  )
-  Pupil { name: @name, born: @born }
-}
-
 fn add(caller: SignedIn<Text>, request: Request, form: PupilForm) -> Response {
   database.write(request, caller, (state, tx) => {
     id = tx.new_id()
@@ -67,29 +55,9 @@ fn add(caller: SignedIn<Text>, request: Request, form: PupilForm) -> Response {
 fn amend(caller: SignedIn<Text>, request: Request, id: Str, form: PupilForm) -> Response {
   database.write(request, caller, (state, tx) => {
     viewer = access.writer_for(tx)
-    file = access.pupil_file(state, viewer, id)
-    pupil = form.checked(tx.now)
-    refuse_birth_after_sitting(state, viewer, id, pupil.born)
-    state.pupils.put(id, Private(file.teacher_id, pupil))
+    changes.amend_pupil(edit state, viewer, tx.now, id, form)
     http.json_of(200, view_of(state, viewer, id))
   })
-}
-
-fn refuse_birth_after_sitting(state: State, viewer: Viewer, pupil_id: Str, born: Date) {
-  claim if access.may_see_pupil(state, viewer, pupil_id) {
-    succeeds == state.has_no_sitting_before(pupil_id, born)
-  }
-
-  ids = state.assessments.all_with_key(it => it.pupil, pupil_id).keys()
-  for done, id in ids {
-    invariant every at in 0..done {
-      state.assessment(ids[at]) is some(earlier) and born <= earlier.first_sitting
-    }
-
-    if access.assessment_file(state, viewer, id).assessment.first_sitting < born {
-      fail error.conflict("the pupil was assessed before that date", code: "before_birth")
-    }
-  }
 }
 
 data Handover is Json { teacher_id: Text }

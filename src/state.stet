@@ -132,7 +132,9 @@ pub State is saved_state.Stored {
     proved require kept_has_pupil
 
     starts_by_age = assessments.all_changes(before.assessments, (_, was, now) => {
-      was is not none or (now is some(added) and after.starts_by_age(added))
+      row = now else return true
+      (was is some(earlier) and contents(earlier).start == contents(row).start)
+        or after.item_for_age(row) == contents(row).start
     })
 
     kept_starts_by_age =
@@ -191,15 +193,23 @@ fn State.item_for_age(self, row: Private<Assessment>) -> Int? {
   try published.instrument.value.starting_item(months)
 }
 
-fn State.starts_by_age(self, row: Private<Assessment>) -> Bool {
-  @item_for_age(row) == contents(row).start
-}
-
 // Whether its first item is still to come, and would be the one for some other age.
 fn State.is_start_stale(self, row: Private<Assessment>) -> Bool {
   not contents(row).has_given_an_item()
     and @item_for_age(row) is some(item)
     and item != contents(row).start
+}
+
+// Whether that assessment is as it was in `earlier`, except that a stale start has been put right.
+pub spec fn State.has_refreshed(self, earlier: State, id: Str) -> Bool {
+  was = earlier.assessments.row(id) else return false
+  now = @assessments.row(id) else return false
+  if not earlier.is_start_stale(was) { return now == was }
+
+  now.owner == was.owner
+    and contents(now).keeps_record_of(contents(was))
+    and contents(now).path == contents(was).path
+    and earlier.item_for_age(was) == contents(now).start
 }
 
 pub spec fn State.has_no_stale_start(self, pupil_id: Str) -> Bool {

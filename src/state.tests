@@ -2,6 +2,7 @@
 // would notice if a rule were weakened or removed.
 import ./assessment { Correction, Question, Signature, Step }
 import ./fixtures { day, opposites }
+import ./instrument { Positive }
 import ./routing { Mark }
 
 // Returns the first rule that `user_id` would break by this edit, starting from a State in which
@@ -32,9 +33,9 @@ fn put_assessment(edit state: State, pupil: Str, taken: Assessment, id: Str = "f
 
 const signed = Signature { by: "ann", at: Moment.epoch() }
 
-fn marked(marks: [Mark]) -> Assessment {
+fn marked(marks: [Mark], start: Positive = 4) -> Assessment {
   date = day("2027-03-01")
-  var taken = Assessment("opposites", date, 4)
+  var taken = Assessment("opposites", date, start)
   for first_mark in marks {
     question = taken.next(opposites()) else panic("testing is over")
     taken.record(opposites(), Step { question, date, first_mark, note: none, signed })
@@ -134,6 +135,15 @@ test "an assessment starts at the item for the age" {
   expect broken_rule("ann", state => {
     put_assessment(edit state, "pip", Assessment("opposites", day(date), wrong), "second")
   }) == "an assessment starts at the item for the age"
+}
+
+test "a start moves only to the item for the age" {
+  expect broken_rule("ann", state => put_assessment(edit state, "pip", marked([:correct], 6)))
+    == "an assessment starts at the item for the age"
+  expect is_allowed("ann", state => {
+    put_pupil(edit state, "pip", "ann", "2020-03-01")
+    put_assessment(edit state, "pip", marked([:correct], 6))
+  })
 }
 
 test "no pupil is born after a sitting" {
