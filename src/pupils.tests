@@ -86,3 +86,14 @@ test "a teacher who has lost a pupil can't get the scores by repeating a request
     expect refusal(keyed.mark(9, "incorrect")) == "409 already_done"
   })
 }
+
+test "a coordinator can't get an erased pupil's name by repeating a request" {
+  with_server(() => {
+    (ann, bo_id, cora) = (hire("ann").0, hire("bo").1, log_in("cora"))
+    (pupil, keyed) = (enroll(ann, "2020-03-02"), cora.with_header("idempotency-key", "to-bo"))
+    expect keyed.put("{pupil}/teacher", handover(bo_id)).contains("pupil of ann")
+
+    expect cora.delete(pupil).status() == 204
+    expect not keyed.put("{pupil}/teacher", handover(bo_id)).contains("pupil of ann")
+  })
+}
