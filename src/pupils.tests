@@ -1,5 +1,5 @@
-import server/scenarios { anonymous }
-import ./school { Desk, enroll, hire, invite, log_in, refusal, with_server }
+import server/scenarios { anonymous, served_routes }
+import ./school { appoint, Desk, enroll, hire, invite, log_in, refusal, with_server }
 
 with scenarios
 
@@ -95,5 +95,48 @@ test "a coordinator can't get an erased pupil's name by repeating a request" {
 
     expect cora.delete(pupil).status() == 204
     expect not keyed.put("{pupil}/teacher", handover(bo_id)).contains("pupil of ann")
+  })
+}
+
+// A body that the route would accept, once the sample has been given.
+fn body_for(route: Str, desk: Desk, teacher_id: Str) -> Text {
+  test_id = desk.status().text_at("test_id")
+  match route {
+    "/pupils" | "/pupils/:id" => `{"name":"Pip","born":"2020-03-01"}`
+    "/pupils/:id/teacher" => handover(teacher_id)
+    "/pupils/:id/assessments" =>
+      json.object().put("test_id", test_id).put("date", desk.date).finish()
+    "/assessments/:id/marks" => `{"number":6,"mark":"correct","date":"2027-03-01"}`
+    "/assessments/:id/corrections" => `{"kind":"sample","number":1,"mark":"spoiled"}`
+    else => panic("add a body for {route}")
+  }
+}
+
+test "whoever wrote about a pupil, and by whatever route, no repeat shows them once erased" {
+  name = each("ann", "cora", "dana")
+  with_server(() => {
+    _ = appoint("dana")
+    ((ann, ann_id), cora, writer) = (hire("ann"), log_in("cora"), log_in(name))
+    for at, (method, route) in served_routes() {
+      if method is "GET" | "HEAD" | "DELETE" { continue }
+      if not (route.starts_with("/pupils") or route.starts_with("/assessments")) { continue }
+      if name == "ann" and route == "/pupils/:id/teacher" { continue }
+
+      desk = Desk(ann)
+      _ = desk.follow("+")
+      path = route.replace("/pupils/:id", desk.pupil).replace("/assessments/:id", desk.path)
+      keyed = writer.with_header("idempotency-key", "write-{at}")
+      write = keyed.new_request(method, path, body_for(route, desk, ann_id))
+      first = write.send()
+      expect first.status() is 200 | 201 and write.send().body == first.body
+
+      // The erasure itself can still be retried.
+      pupil = if route == "/pupils" { "/pupils/{first.text_at("id")}" } else { desk.pupil }
+      eraser = cora.with_header("idempotency-key", "erase-{at}")
+      for _ in 0..2 { expect eraser.delete(pupil).status() == 204 }
+
+      repeat = write.send()
+      expect repeat.status() == 409 and repeat.text_at("error") == "already_done"
+    }
   })
 }

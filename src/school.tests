@@ -1,7 +1,7 @@
 // Helpers for the tests that run the real server, on a simulated network, disk and clock. Each
 // begins on 2027-03-01, with Cora as the coordinator.
 import json
-import server/scenarios { Reply, TestClient, anonymous, as_user }
+import server/scenarios { Reply, TestClient, anonymous, as_user, start }
 import ./fixtures { opposites_json }
 import ./main as service
 
@@ -16,6 +16,12 @@ pub fn with_server(scene: fn()) {
 pub fn log_in(name: Str) -> TestClient {
   as_user(name)
     .with_login(anonymous().post("/login", "name={name}&password={name}+password", :form))
+}
+
+// Restarts the server, as its operator would to add a coordinator.
+pub fn appoint(name: Str) -> TestClient {
+  start(["COORDINATOR_NAME={name}", "COORDINATOR_PASSWORD={name} password"])
+  log_in(name)
 }
 
 pub fn invite(name: Str) -> Reply {
