@@ -32,4 +32,5 @@
 - To mend a test, publish a new one and retire the old. Assessments that were begun keep the old one, and can be finished.
 - An assessment that's never finished has no scores.
 - A dismissed teacher's pupils wait for a coordinator to hand them over, and their name stays on their marks. There's no password reset, so a teacher who forgets theirs is invited under a new name.
+- After a pupil is handed over, their old teacher's repeat of any earlier request gets 409 `already_done` in place of its first reply. After an erasure, so does every coordinator's.
 - An erased pupil's records can stay in the data folder for a day or two.

@@ -79,7 +79,7 @@ A test may have 1,000 items and 100 samples, in 4 MiB. A teacher may have 10,000
 
 **Only tested:**
 - That the whole server agrees with a paper form, after each of a drawn sequence of marks, corrections, sittings and amended birth dates, on drawn tests of up to 14 items. A script takes the largest test through the built server.
-- That no route tells another teacher of a new pupil, an assessment, a mark or a correction, and that a repeated request doesn't show a teacher a pupil whom they've lost. Timing isn't tested.
+- That no route tells another teacher of a new pupil, an assessment, a mark or a correction, and that a repeated request doesn't show a teacher a pupil whom they've lost, or anyone a pupil who's been erased. Timing isn't tested.
 - That a better answer never lowers the raw score, on tests of seven items.
 - Which dates are in the future, which code a refusal has, the names in a report, lists and accounts.
 - That marks survive races, crashes and a full disk.

@@ -8,7 +8,7 @@ import server/verbs { Verbs }
 import ./access { Viewer }
 import ./changes { PupilForm }
 import ./paging { Page, PageWanted }
-import ./state { database, State }
+import ./state { coordinator_role, database, State }
 
 pub fn add_routes(edit router: http.Router<Text>) {
   router.read("GET /pupils", list)
@@ -84,7 +84,14 @@ fn erase(caller: Staff<Text>, request: Request, id: Str) -> Response {
     file = access.pupil_file(state, access.writer_for(tx), id)
     erase_assessments(edit state, id)
     state.pupils.remove(id)
-    tx.withhold_stored_responses(file.teacher_id)
+
+    // Any of these may have a stored reply about the pupil. Earlier teachers' went at the handover.
+    for member in tx.members.list().items {
+      if member.id == file.teacher_id or member.role >= coordinator_role {
+        tx.withhold_stored_responses(member.id)
+      }
+    }
+
     http.empty(204)
   })
 }
