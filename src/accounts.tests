@@ -1,5 +1,5 @@
-import server/scenarios { anonymous }
-import ./school { accept, hire, refusal, with_server }
+import server/scenarios { anonymous, start }
+import ./school { accept, appoint, Desk, hire, refusal, with_server }
 
 with scenarios
 
@@ -28,6 +28,28 @@ test "only a coordinator invites and dismisses" {
     expect ann.delete("/teachers/{ann_id}").status() == 403
     expect school.log_in("cora").delete("/teachers/{ann_id}").status() == 204
     expect ann.post("/pupils", `{"name":"Pip","born":"2020-03-02"}`).status() == 401
+  })
+}
+
+test "a coordinator who has left can be shut out by one of higher rank, and by nobody else" {
+  with_server(() => {
+    (cora, desk) = (school.log_in("cora"), Desk(hire("ann").0))
+    _ = Desk { ..desk, teacher: cora }.follow("+")
+    cora_path = "/teachers/{cora.get("/teachers").text_at("items.0.id")}"
+    for peer in [cora, appoint("dana")] {
+      expect refusal(peer.delete(cora_path)) == "403 outranked"
+    }
+
+    eve = appoint("eve", rank: 2)
+    expect eve.delete(cora_path).status() == 204
+    expect cora.get(desk.pupil).status() == 401
+    expect refusal(anonymous().post("/login", `{"name":"cora","password":"cora password"}`))
+      == "403 shut_out"
+
+    // Settings that still name her don't let her back in, and her name stays on her marks.
+    start(["COORDINATOR_NAME=cora", "COORDINATOR_PASSWORD=cora password"])
+    expect anonymous().post("/login", `{"name":"cora","password":"cora password"}`).status() == 403
+    expect eve.get("{desk.path}/report").text_at("sittings.0.path.0.recorded.by") == "cora"
   })
 }
 

@@ -19,8 +19,12 @@ pub fn log_in(name: Str) -> TestClient {
 }
 
 // Restarts the server, as its operator would to add a coordinator.
-pub fn appoint(name: Str) -> TestClient {
-  start(["COORDINATOR_NAME={name}", "COORDINATOR_PASSWORD={name} password"])
+pub fn appoint(name: Str, rank: Int = 1) -> TestClient {
+  start([
+    "COORDINATOR_NAME={name}",
+    "COORDINATOR_PASSWORD={name} password",
+    "COORDINATOR_RANK={rank}",
+  ])
   log_in(name)
 }
 
