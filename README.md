@@ -7,7 +7,9 @@ An HTTP service for one school or district, which tells a teacher which test ite
     stet build
     COORDINATOR_NAME=cora COORDINATOR_PASSWORD='a long password' tmp/main
 
-Those two settings add a coordinator, once for each name. It listens on `HOST` and `PORT` (127.0.0.1:8080), and saves in `DATA` (data/). In another terminal:
+Those two settings add a coordinator, once for each name. A coordinator can only be shut out by one of higher rank. So if one leaves, restart with a new name and `COORDINATOR_RANK=2` (the default is 1), and have the newcomer dismiss them. The teachers whom they invited stay, so check that list too.
+
+The server listens on `HOST` and `PORT` (127.0.0.1:8080), and saves in `DATA` (data/). In another terminal:
 
 ```sh
 api() { curl -s "127.0.0.1:8080$1" -H "Authorization: Bearer $token" --json "$2"; echo; }
@@ -37,7 +39,7 @@ A star marks those for coordinators, and `?` an optional field.
 | Route | Body | What it does |
 |-|-|-|
 | `POST /teachers` ★ | `name` | Invites a teacher. Hand them the `code`, which lasts a week |
-| `GET /teachers` ★, `DELETE /teachers/:id` ★ | | Lists accounts, or shuts a teacher out |
+| `GET /teachers` ★, `DELETE /teachers/:id` ★ | | Lists accounts, or shuts out a teacher, or a coordinator of lower rank |
 | `POST /join` | `code`, `password` | Accepts an invitation |
 | `POST /login` | `name`, `password` | Gives a bearer `token`, which `POST /logout` ends |
 | `PUT /password` | `old_password`, `new_password` | Changes your password, and gives a new `token` |

@@ -43,6 +43,10 @@ pub fn main() {
   system.private_file_modes()  // so that this machine's other users can't read what it saves
   host = settings.host("HOST") else "127.0.0.1"
   port = settings.port("PORT") else 8080
+
+  // A coordinator can only be dismissed by one of higher rank.
+  new_rank =
+    settings.int("COORDINATOR_RANK", coordinator_role, system.no_limit) else coordinator_role
   http_config = http.Config {
     max_body: 65_536,
     staff_role: coordinator_role,
@@ -52,12 +56,7 @@ pub fn main() {
   // Check the settings first, since opening the data may upgrade it, and that can't be undone.
   http_config.validate(host)
   with saved_state.Store = database.open() {
-    members.add_admin_from_env(
-      "COORDINATOR_NAME",
-      "COORDINATOR_PASSWORD",
-      database,
-      coordinator_role,
-    )
+    members.add_admin_from_env("COORDINATOR_NAME", "COORDINATOR_PASSWORD", database, new_rank)
     cores.each(config.core_count(port), _ => {
       http.serve(
         host,

@@ -115,7 +115,7 @@ fn body_for(route: Str, desk: Desk, teacher_id: Str) -> Text {
 test "whoever wrote about a pupil, and by whatever route, no repeat shows them once erased" {
   name = each("ann", "cora", "dana")
   with_server(() => {
-    _ = appoint("dana")
+    _ = appoint("dana", rank: 2)
     ((ann, ann_id), cora, writer) = (hire("ann"), log_in("cora"), log_in(name))
     for at, (method, route) in served_routes() {
       if method is "GET" | "HEAD" | "DELETE" { continue }

@@ -8,7 +8,7 @@ import ./assessment { Assessment }
 import ./instrument { Instrument }
 import ./text { Name }
 
-// Every other member is a teacher.
+// A member's role is their rank. Those of this rank or higher are coordinators, and the rest teach.
 pub const coordinator_role = 1
 
 // No new assessment may use a retired test.
