@@ -63,7 +63,17 @@ fn Assessment.has_given(self, question: Question) -> Bool {
 }
 
 // From then on, `start` is part of the record. Samples are the same for every age.
-pub fn Assessment.has_given_an_item(self) -> Bool { @path.any(step => step.question.kind is :item) }
+pub fn Assessment.has_given_an_item(self) -> Bool {
+  claim result == any number: Int { @has_given(Question { kind: :item, number }) }
+
+  prove every step in @path {
+    if step.question.kind is :item {
+      @has_given(Question { kind: :item, number: step.question.number })
+    }
+  }
+
+  @path.any(step => step.question.kind is :item)
+}
 
 pub fn Assessment.move_start(edit self, start: Positive) {
   proved require not @has_given_an_item()

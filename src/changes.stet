@@ -20,6 +20,11 @@ fn refuse_future(date: Date, now: Moment) {
   error.check(not age.is_in_future(date, now), "that date is in the future", code: "future_date")
 }
 
+spec fn changes_only_assessment(state: State, earlier: State, id: Str) -> Bool {
+  identical(state, State { ..earlier, assessments: state.assessments })
+    and state.assessments.differs_only_at(earlier.assessments, id)
+}
+
 pub data Opening is Json { test_id: Text, date: Date }
 
 // That test's starting item for that pupil's age on that day, if it has one.
@@ -53,6 +58,8 @@ pub fn begin(
       and saved.assessment.path.is_empty()
       and result == Status.of(saved)
   }
+
+  claim changes_only_assessment(state, old state, new_id)
 
   file = access.pupil_file(state, viewer, pupil_id)
   published = state.catalog.get(form.test_id)
@@ -104,6 +111,8 @@ pub fn add_mark(edit state: State, viewer: Viewer, now: Moment, id: Str, form: N
       and result == Status.of(saved)
   }
 
+  claim changes_only_assessment(state, old state, id)
+
   NewMark { kind, number, mark, date, note } = form
   var file = access.assessment_file(state, viewer, id)
   refuse_future(date, now)
@@ -147,6 +156,8 @@ pub fn correct(
       and was.assessment.has_given_samples(was.instrument.value) {
     reopening.reopens_if_broken(was, form.number, form.mark, result)
   }
+
+  claim changes_only_assessment(state, old state, id)
 
   NewCorrection { kind, number, mark, reason } = form
   var file = access.assessment_file(state, viewer, id)
@@ -207,6 +218,10 @@ pub fn amend_pupil(edit state: State, viewer: Viewer, now: Moment, id: Str, form
   claim if succeeds {
     state.pupil(id) == Pupil { name: form.name, born: form.born } and state.has_no_stale_start(id)
   }
+
+  // The pupil keeps their teacher, and no other pupil changes.
+  claim state.pupils.row(id)?.owner == (old state).pupils.row(id)?.owner
+  claim state.pupils.differs_only_at((old state).pupils, id)
 
   file = access.pupil_file(state, viewer, id)
   pupil = form.checked(now)
