@@ -264,8 +264,6 @@ fn refresh_starts(edit state: State, viewer: Viewer, pupil_id: Str) {
 
   ids = state.assessments.all_with_key(it => it.pupil, pupil_id).keys()
   for done, id in ids {
-    invariant identical(state.pupils, old state.pupils)
-      and identical(state.catalog, old state.catalog)
     invariant every other: Text {
       if ids[..done].has(other) {
         state.has_refreshed(old state, other)

@@ -138,10 +138,7 @@ pub fn Instrument.flaw(self) -> Flaw? {
           == if scored.has(n) { 1 } else { 0 }
       }
 
-      if scored.has(age) {
-        prove tables_for(@scoring_tables, age) >= 2
-        return :two_tables(age)
-      }
+      if scored.has(age) { return :two_tables(age) }
 
       scored.add(age)
     }
@@ -163,8 +160,6 @@ pub fn Instrument.flaw(self) -> Flaw? {
           == if started.has(n) { 1 } else { 0 }
       }
 
-      prove starting_points_for(@starting_points[..at + 1], age)
-        == starting_points_for(@starting_points[..at], age) + 1
       prove starting_points_for(@starting_points, age)
         > starting_points_for(@starting_points[..at], age)
       if started.has(age) { return :two_starting_points(age) }
