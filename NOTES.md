@@ -1,13 +1,7 @@
 # Notes
 
 ## Open questions
-1. **Does the search step backward even when the starting item is right?** We take SPEC.md at its word: after the starting item comes the one below it, and the floor is never above the start. Some published tests go forward first, and turn back only on a miss.
-2. **Do misses met on the way down count toward the ceiling?** We say yes. The ceiling is the first run of misses above the floor, so a child who started too high gets nothing harder. A right answer above that run is reported, but earns no point.
-3. **Should a spoiled item cost the child a point?** By SPEC.md's formula it does, if it's between floor and ceiling, since it isn't a correct answer. We follow that, and show beside the score how many there were. There's no limit, so an assessment with every item spoiled still gets a standard score, the lowest. We could withhold it past some number.
-4. **Which age counts when sittings straddle a birthday?** We use the age at the first sitting, for both the starting point and the scoring table. There's no limit on the gap, so a child who's given a sample at five and every item at seven is scored as five, with no warning. We could refuse a sitting after some number of days.
-5. **Should a report show that the birth date was amended?** An amendment can change a finished assessment's standard score, and no report says who made it or what the date was. It can also leave a path that began at another age's item, or an assessment that goes on though the child is now outside the test's ages. We could record amendments as we do corrections, and flag those assessments.
-6. **Should a sitting's date be correctable?** It isn't. A date that's mistyped too late stays in the report, and later marks are refused on the true date. The only remedy is a new assessment, and the old one can't be removed.
-7. **Should one coordinator be able to dismiss another?** Today only one of higher rank can, whom the server's operator has to add. Letting any of them would be handier, but a stolen password could then shut out the rest.
+None.
 
 ## Rules that must always hold
 1. I'm told the right item to give next: backward from the start for the child's age until the floor, then forward until the ceiling, and no further.
@@ -17,9 +11,15 @@
 5. A child's age comes from calendar dates and is never rounded up, and they're scored by the table for that age.
 6. The report shows exactly what happened. No mark or correction is lost or rewritten.
 7. Only a child's own teacher and the coordinators can see or change that child's records.
+8. No date that a report rests on changes without that report showing the old date, the new one, who changed it and when. Changing a date never changes a mark, or the order of the path.
+9. An assessment's sittings stay in order, and none is before the child's birth.
+10. A finished assessment either has the standard score for its age and raw score, or has none and a warning that says why.
 
 ## Other rules
-- A spoiled item isn't given again. It neither adds to a run nor breaks it.
+- The search steps backward first, even when the starting item is right. So the floor is never above the start.
+- Misses on the way down count toward the ceiling, which is the first run of misses above the floor. A right answer above it is reported, but earns nothing.
+- A spoiled item earns no point, and isn't given again. It neither adds to a run nor breaks it.
+- The age is that at the first sitting, for both the starting point and the scoring table.
 - If item 1 is reached with no run of successes, it stands in for the floor, and nothing is credited. The last item stands in for a ceiling in the same way. Both show `is_established: false`.
 - Every sample is given once, in order, before the first item. Missing one doesn't stop the test.
 - Only the question that's next can be marked.
@@ -34,6 +34,7 @@
 - A child whose age has no starting point can't begin that test. Any other child may take it more than once.
 - To mend a test, publish a new one and retire the old. Assessments that were begun keep the old one, and can be finished.
 - An assessment that's never finished has no scores.
+- Coordinators of equal rank can't dismiss each other.
 - A dismissed teacher's pupils wait for a coordinator to hand them over, and their name stays on their marks. There's no password reset, so a teacher who forgets theirs is invited under a new name.
 - After a pupil is handed over, their old teacher's repeat of any earlier request gets 409 `already_done` in place of its first reply. After an erasure, so does every coordinator's.
 - A dismissed account has `shut: true` in `GET /teachers`. Other replies call that field `disabled`.
