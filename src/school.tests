@@ -67,10 +67,17 @@ pub fn begin(teacher: TestClient, pupil: Str, test_id: Str, date: Str = "2027-03
 pub data Desk { teacher: TestClient, pupil: Text, path: Text, date: Text = "2027-03-01" }
 
 // Begins to assess a new pupil. By default it's their seventh birthday, so they start at item 6.
-pub fn Desk.new(teacher: TestClient, born: Str = "2020-03-01") -> Desk {
+pub fn Desk.new(teacher: TestClient, born: Str = "2020-03-01", date: Str = "2027-03-01") -> Desk {
   pupil = enroll(teacher, born)
-  id = begin(teacher, pupil, publish_opposites()).text_at("id")
-  Desk { teacher, pupil, path: "/assessments/{id}" }
+  id = begin(teacher, pupil, publish_opposites(), date).text_at("id")
+  Desk { teacher, pupil, path: "/assessments/{id}", date }
+}
+
+// Ann gave the sample a year ago, the day after her pupil turned seven. Item 6 is next.
+pub fn after_the_sample() -> Desk {
+  desk = Desk(hire("ann").0, born: "2019-03-01", date: "2026-03-02")
+  _ = desk.follow("+")
+  desk
 }
 
 pub fn Desk.status(self) -> Reply { @teacher.get(@path) }
