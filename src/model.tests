@@ -194,6 +194,7 @@ fn compare(seed: Int) -> Set<Text> {
     met.add(outcome(reply))
     if form.start != first_item { met.add("a new start") }
     met.add("{stage} to {form.summary().stage}")
+    if form.summary().scores is some(scores) { met.add("{scores.spoiled} spoiled") }
   }
 
   kill()
@@ -221,6 +222,8 @@ test "the drawn requests meet each refusal, and reopen testing in each way" {
       "seeking_ceiling to seeking_floor",
       "seeking_floor to complete",
       "a new start",
+      "2 spoiled",
+      "3 spoiled",
       "400 future_date",
       "409 finished",
       "409 not_next",

@@ -126,14 +126,15 @@ pub fn Form.summary(self) -> Summary {
 
   counted = @letters(floor, ceiling)
   raw = floor - 1 + counted.count("c")
-  has_table = @manual.scored_ages.has(months)
+  is_spoiled = counted.count("s") >= 3 or counted.replace("s", "").is_empty()
+  is_scored = @manual.scored_ages.has(months) and not is_spoiled
   known.scores = Totals {
     credited: floor - 1,
     correct: counted.count("c"),
     spoiled: counted.count("s"),
     raw,
-    standard_score: if has_table { standard_score(months, raw) } else { none },
-    percentile: if has_table { percentile(months, raw) } else { none },
+    standard_score: if is_scored { standard_score(months, raw) } else { none },
+    percentile: if is_scored { percentile(months, raw) } else { none },
   }
 
   known

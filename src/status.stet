@@ -50,6 +50,15 @@ pub data Status {
 
 pub Status is Json { writes_null = true }
 
+// Whether testing is over, and three or more of the items from floor to ceiling are spoiled, or
+// all.
+spec fn Status.is_spoiled(self) -> Bool {
+  @scores is some(scores)
+    and @floor is some(floor)
+    and @ceiling is some(ceiling)
+    and (scores.spoiled >= 3 or scores.spoiled == ceiling.item - floor.item + 1)
+}
+
 pub fn Status.of(file: AssessmentFile) -> Status {
   spec due = file.assessment.next(file.instrument.value)
   spec progress = file.assessment.progress(file.instrument.value)
@@ -88,8 +97,15 @@ pub fn Status.of(file: AssessmentFile) -> Status {
     and 0 <= result.age.months < 12
   claim if result.scores is some(scores)
       and age.in_months(file.pupil.born, file.assessment.first_sitting) is some(whole) {
-    row = file.instrument.value.look_up(whole, scores.raw)
+    row = if result.is_spoiled() { none } else { file.instrument.value.look_up(whole, scores.raw) }
     scores.standard_score == row?.standard_score and scores.percentile == row?.percentile
+  }
+
+  // Nobody is ranked against other children without having answered an item.
+  claim if result.scores?.standard_score is not none or result.scores?.percentile is not none {
+    any mark in file.assessment.sheet(file.instrument.items.size) {
+      mark == :correct or mark == :incorrect
+    }
   }
 
   AssessmentFile { assessment, instrument, .. } = file
