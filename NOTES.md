@@ -8,7 +8,7 @@ None.
 2. A child is never given the same item twice in one assessment.
 3. The raw score is the items below the floor plus the correct answers from floor to ceiling. Samples never count, and there's no score while an item is still needed.
 4. If I correct a mark and that breaks the floor or the ceiling, testing reopens.
-5. A child's age comes from calendar dates and is never rounded up, and they're scored by the table for that age.
+5. A child's age comes from calendar dates and is never rounded up, and they're scored by the table for that age, unless too many items are spoiled.
 6. The report shows exactly what happened. No mark or correction is lost or rewritten.
 7. Only a child's own teacher and the coordinators can see or change that child's records.
 8. No date that a report rests on changes without that report showing the old date, the new one, who changed it and when. Changing a date never changes a mark, or the order of the path.
@@ -19,6 +19,7 @@ None.
 - The search steps backward first, even when the starting item is right. So the floor is never above the start.
 - Misses on the way down count toward the ceiling, which is the first run of misses above the floor. A right answer above it is reported, but earns nothing.
 - A spoiled item earns no point, and isn't given again. It neither adds to a run nor breaks it.
+- If three or more items from floor to ceiling are spoiled, or all of them are, there's a raw score but no standard score or percentile. That goes for assessments that were saved earlier too.
 - The age is that at the first sitting, for both the starting point and the scoring table.
 - If item 1 is reached with no run of successes, it stands in for the floor, and nothing is credited. The last item stands in for a ceiling in the same way. Both show `is_established: false`.
 - Every sample is given once, in order, before the first item. Missing one doesn't stop the test.

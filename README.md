@@ -64,14 +64,14 @@ A test may have 1,000 items and 100 samples, in 4 MiB. A teacher may have 10,000
 ## What's proved, and what isn't
 
 **Proved:**
-- A test is accepted only if each age that it starts has just one starting point and one table, and each table has just one row for every raw score. So every child who can begin it can be scored, unless an amended birth date takes them outside its tables. The check refuses no test that meets the rules.
+- A test is accepted only if each age that it starts has just one starting point and one table, and each table has just one row for every raw score. So every child who can begin it has a row for their score, unless a mended date takes them outside its tables. The check refuses no test that meets the rules.
 - An assessment is saved with its test's starting item for the child's age, and is steered by that test's two run lengths. If the birth date is amended before any item is marked, the start moves to the item for the new age, where the test has one. An age is the whole months completed by the first sitting, never rounded up.
 - The next item is the nearest one not yet given, backward from the start until there's a floor, and then forward until there's a ceiling. Each is the first such run, or the end of the test if there's none.
 - The samples come in order before any item, and never count. Nothing is given twice in an assessment.
 - A mark is accepted exactly when it comes from the pupil's teacher or a coordinator, names what's next, and has a date that's in order and not in the future. Their correction is accepted exactly when it changes a mark that was given, up to the quota. Each is saved as it was sent, in that assessment alone, and the latest correction counts.
 - The raw score is the items below the floor plus the correct answers from floor to ceiling. There's no score while an item is still needed.
 - If a correction leaves no run of successes from the start down, or no run of misses above the floor where there was one, its reply has no scores and names the nearest item not yet given in that direction. That holds whatever misses lie below the floor. If every item in that direction has been given, the end of the test stands in.
-- A reply has the right stage, age, floor, ceiling, counts and raw score, and the prompt and answer of the question that it names. Its standard score and percentile come from a table for that age, and the row for that raw score. A report's sittings have each mark, note and correction, in order.
+- A reply has the right stage, age, floor, ceiling, counts and raw score, and the prompt and answer of the question that it names. Its standard score and percentile come from a table for that age, and the row for that raw score. Both are withheld if three or more items from floor to ceiling are spoiled, or all are, so nobody gets them without answering an item. A report's sittings have each mark, note and correction, in order.
 - No route rewrites a mark or a correction, or loses one unless a coordinator erases the pupil. None lets a teacher change another's pupils, publishes a flawed test, changes a published one, begins at the wrong item, or moves a birth date past a sitting.
 - A pupil or an assessment can be fetched by that pupil's teacher or a coordinator, and nobody else. When a teacher fetches one, amends a pupil, begins an assessment, marks or corrects, other teachers' records make no difference to the answer, even if it's a refusal.
 

@@ -154,11 +154,16 @@ fn prompt_for(instrument: Instrument, question: Question) -> Prompt {
   Prompt { kind, number, prompt: item.prompt, answer: item.answer }
 }
 
+// A spoiled item earns no point, so with this many the raw score understates the child.
+fn has_too_many_spoiled(score: Score) -> Bool {
+  score.spoiled >= min(3, score.ceiling.item - score.credited)
+}
+
 fn scores_for(instrument: Instrument, months: Int, score: Score) -> Scores {
   Score { credited, correct, spoiled, raw, .. } = score
 
-  // There's no row if a mended birth date has put the child outside the tables.
-  row = instrument.look_up(months, raw)
+  // There's also no row if a mended date has put the child outside the tables.
+  row = if has_too_many_spoiled(score) { none } else { instrument.look_up(months, raw) }
   Scores {
     credited,
     correct,
