@@ -80,7 +80,21 @@ pub fn after_the_sample() -> Desk {
   desk
 }
 
+// The same child has finished in a second sitting, with a raw score of 6 and a standard one of 85.
+pub fn after_the_usual_run() -> Desk {
+  desk = after_the_sample()
+  _ = desk.follow("+++")
+  _ = Desk { ..desk, date: "2026-03-04" }.follow("---")
+  desk
+}
+
 pub fn Desk.status(self) -> Reply { @teacher.get(@path) }
+
+pub fn Desk.report(self) -> Reply { @teacher.get("{@path}/report") }
+
+pub fn Desk.amend(self, born: Str, name: Str = "Pip") -> Reply {
+  @teacher.put(@pupil, json.object().put("name", name).put("born", born).finish())
+}
 
 pub fn Desk.mark(self, number: Int, mark: Str, kind: Str = "item") -> Reply {
   body = json.object().put("kind", kind).put("number", number).put("mark", mark).put("date", @date)

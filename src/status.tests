@@ -1,7 +1,9 @@
 import server/scenarios
 import ./fixtures { opposites }
 import ./instrument { Ages, RawScores, ScoreRow, ScoringTable, StartingPoint }
-import ./school { after_the_sample, begin, Desk, enroll, log_in, with_server }
+import ./school {
+  after_the_sample, after_the_usual_run, begin, Desk, enroll, hire, log_in, with_server,
+}
 
 with scenarios
 
@@ -10,21 +12,25 @@ test "a child whose items were all spoiled gets no standard score" {
     done = after_the_sample().follow("s".repeat(12))
     expect done.json_at("scores")
       == `{"credited":0,"correct":0,"spoiled":12,"raw":0,"standard_score":null,"percentile":null}`
+    expect done.json_at("warnings") == `["too_many_spoiled"]`
   })
 }
 
 test "three spoiled items withhold the standard score, and two don't" {
   with_server(() => {
     desk = after_the_sample()
-    expect desk.follow("+s++s-s-").int_at("next.number") == 11
+    unfinished = desk.follow("+s++s-s-")
+    expect unfinished.int_at("next.number") == 11 and unfinished.json_at("warnings") == "[]"
 
     done = desk.follow("-")
     expect done.int_at("floor.item") == 3 and done.int_at("ceiling.item") == 11
     expect done.json_at("scores")
       == `{"credited":2,"correct":3,"spoiled":3,"raw":5,"standard_score":null,"percentile":null}`
+    expect done.json_at("warnings") == `["too_many_spoiled"]`
 
     mended = desk.correct(7, "correct")
     expect mended.int_at("scores.raw") == 6 and mended.int_at("scores.standard_score") == 85
+    expect mended.json_at("warnings") == "[]"
   })
 }
 
@@ -48,5 +54,47 @@ test "on a test of one or two items, it takes all of them to be spoiled" {
     id = begin(teacher, pupil, test_id).text_at("id")
     done = Desk { teacher, pupil, path: "/assessments/{id}" }.follow(marks)
     expect done.json_at("scores.standard_score") == if is_scored { "70" } else { "null" }
+  })
+}
+
+test "a child who's given the items 34 months after the sample is scored with a warning" {
+  with_server(() => {
+    desk = Desk(hire("ann").0, born: "2019-03-01", date: "2024-03-02")
+    expect desk.follow("+").json_at("warnings") == "[]"
+
+    done = Desk { ..desk, date: "2027-01-02" }.follow("+++---")
+    expect done.int_at("age.years") == 5 and done.int_at("scores.standard_score") == 100
+    for reply in [done, desk.status(), desk.report()] {
+      expect reply.json_at("warnings") == `["long_gap"]`
+    }
+
+    expect desk.teacher.get("{desk.pupil}/assessments").json_at("items.0.warnings")
+      == `["long_gap"]`
+  })
+}
+
+test "the warnings follow an amended birth date" {
+  (born, standard_score, warnings) = each(
+    ("2019-03-01", "85", "[]"),
+    ("2020-03-01", "100", `["start_not_for_age"]`),
+    ("2010-03-01", "null", `["no_table","start_not_for_age"]`),
+  )
+  with_server(() => {
+    desk = after_the_usual_run()
+    expect desk.amend(born).status() == 200
+
+    shown = desk.report()
+    expect shown.int_at("scores.raw") == 6
+    expect shown.json_at("scores.standard_score") == standard_score
+    expect shown.json_at("warnings") == warnings
+  })
+}
+
+test "all four warnings can hold at once, and none stops the test" {
+  with_server(() => {
+    desk = Desk { ..after_the_sample(), date: "2026-04-02" }
+    expect desk.amend("2010-03-01").status() == 200
+    expect desk.follow("s".repeat(12)).json_at("warnings")
+      == `["long_gap","no_table","start_not_for_age","too_many_spoiled"]`
   })
 }
