@@ -75,7 +75,9 @@ fn pick(edit rng: Rng, words: Str) -> Text {
 
 // These lie around the ends of months, where an age is easiest to get wrong.
 const birth_dates = "2019-12-31 2020-01-30 2020-01-31 2020-02-01 2020-02-28 2020-02-29 2020-03-31"
-const first_sittings = "2027-01-30 2027-01-31 2027-02-01 2027-02-27 2027-02-28 2027-03-01"
+
+const first_sittings =
+  "2026-12-31 2027-01-30 2027-01-31 2027-02-01 2027-02-27 2027-02-28 2027-03-01"
 
 // Tries pupils and days until one is of the test's age.
 fn begin(edit rng: Rng, teacher: TestClient) -> (Desk, Form) {
@@ -105,6 +107,8 @@ fn any_question(edit rng: Rng, form: Form) -> (Text, Int) {
   (kind, rng.between(0, form.manual.items + 1))
 }
 
+fn days_after(date: Date, days: Int) -> Date { Date.from_day_number(date.day_number() + days) }
+
 // Mostly marks what's next, on the day of the last mark, and leans toward the run that's sought.
 fn give_mark(edit rng: Rng, desk: Desk, edit form: Form) -> Reply {
   (kind, number) = if form.summary().next is some(next) and rng.chance(0.9) {
@@ -116,9 +120,12 @@ fn give_mark(edit rng: Rng, desk: Desk, edit form: Form) -> Reply {
   sought = if number <= form.start { "correct" } else { "incorrect" }
   mark = pick(edit rng, "{sought} {sought} correct incorrect incorrect spoiled")
   last_day = form.lines.last()?.date else form.first_sitting
-  date = Date.from_day_number(
-    last_day.day_number() + if rng.chance(0.3) { rng.between(-1, 2) } else { 0 }
-  )
+  date = if rng.chance(0.05) {
+    days_after(form.first_sitting, rng.between(30, 31))
+  } else {
+    days_after(last_day, if rng.chance(0.3) { rng.between(-1, 2) } else { 0 })
+  }
+
   reply = Desk { ..desk, date: "{date}" }.mark(number, mark, kind)
   wanted = form.mark(kind, number, mark, date)
   expect outcome(reply) == wanted
@@ -194,6 +201,7 @@ fn compare(seed: Int) -> Set<Text> {
     met.add(outcome(reply))
     if form.start != first_item { met.add("a new start") }
     met.add("{stage} to {form.summary().stage}")
+    met.extend(form.summary().warnings)
     if form.summary().scores is some(scores) { met.add("{scores.spoiled} spoiled") }
   }
 
@@ -211,7 +219,7 @@ test "the server agrees with the paper form" (seed: Int) {
   with_server(() => { _ = compare(seed) })
 }
 
-test "the drawn requests meet each refusal, and reopen testing in each way" {
+test "the drawn requests meet each refusal and warning, and reopen testing in each way" {
   set_time_limit(5m)
   with_server(() => {
     var met = Set<Text>()
@@ -224,6 +232,10 @@ test "the drawn requests meet each refusal, and reopen testing in each way" {
       "a new start",
       "2 spoiled",
       "3 spoiled",
+      "long_gap",
+      "no_table",
+      "start_not_for_age",
+      "too_many_spoiled",
       "400 future_date",
       "409 finished",
       "409 not_next",

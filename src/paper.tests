@@ -46,6 +46,7 @@ pub data Summary is Json {
   floor: Edge? = none,
   ceiling: Edge? = none,
   scores: Totals? = none,
+  warnings: List<Text>,
 }
 
 // `marks` has the first mark, and then each correction.
@@ -90,10 +91,21 @@ fn Form.has_run(self, from: Int, to: Int, run: Str) -> Bool {
   @letters(from, to).replace("s", "").contains(run)
 }
 
+// All but the warning that has to wait until testing is over.
+fn Form.early_warnings(self, months: Int) -> List<Text> {
+  var warnings = List<Text>()
+  last_in_time = @first_sitting.plus_days(30) else panic("that's the end of the calendar")
+  if @lines.any(line => line.date > last_in_time) { warnings.push("long_gap") }
+  if not @manual.scored_ages.has(months) { warnings.push("no_table") }
+  if @manual.starts.get(months) != @start { warnings.push("start_not_for_age") }
+  warnings
+}
+
 pub fn Form.summary(self) -> Summary {
   months = months_old(@born, @first_sitting)
   age = Age { years: months / 12, months: months % 12 }
-  var known = Summary { first_sitting: @first_sitting, age, starting_item: @start }
+  warnings = @early_warnings(months)
+  var known = Summary { first_sitting: @first_sitting, age, starting_item: @start, warnings }
   for number in 1..=@manual.samples {
     if @find("sample", number) is none {
       return Summary { ..known, stage: "samples", next: question("sample", number) }
@@ -127,6 +139,7 @@ pub fn Form.summary(self) -> Summary {
   counted = @letters(floor, ceiling)
   raw = floor - 1 + counted.count("c")
   is_spoiled = counted.count("s") >= 3 or counted.replace("s", "").is_empty()
+  if is_spoiled { known.warnings.push("too_many_spoiled") }
   is_scored = @manual.scored_ages.has(months) and not is_spoiled
   known.scores = Totals {
     credited: floor - 1,

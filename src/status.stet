@@ -4,7 +4,7 @@ import time { Date }
 import ./access { AssessmentFile }
 import ./age
 import ./assessment { Kind, Question }
-import ./instrument { Instrument, Percentile }
+import ./instrument { Instrument, Percentile, tables_for }
 import ./routing { Boundary, Score }
 
 pub type Stage = samples | seeking_floor | seeking_ceiling | complete
@@ -34,6 +34,9 @@ pub data Scores {
 
 pub Scores is Json { writes_null = true }
 
+// Why a score may mislead, or is missing. A warning changes nothing else.
+pub type Warning = long_gap | no_table | start_not_for_age | too_many_spoiled
+
 pub data Status {
   id: Text,
   pupil_id: Text,
@@ -46,6 +49,7 @@ pub data Status {
   floor: Boundary?,
   ceiling: Boundary?,
   scores: Scores?,
+  warnings: List<Warning>,
 }
 
 pub Status is Json { writes_null = true }
@@ -108,6 +112,26 @@ pub fn Status.of(file: AssessmentFile) -> Status {
     }
   }
 
+  claim result.warnings.has(:long_gap)
+    == (file.assessment.path.last() is some(last)
+      and last.date.day_number() - file.assessment.first_sitting.day_number() > 30)
+  claim if age.in_months(file.pupil.born, file.assessment.first_sitting) is some(whole) {
+    result.warnings.has(:no_table) == (tables_for(file.instrument.scoring_tables, whole) == 0)
+      and result.warnings.has(:start_not_for_age)
+        == (file.instrument.value.starting_item(whole) != result.starting_item)
+  }
+
+  claim result.warnings.has(:too_many_spoiled) == result.is_spoiled()
+  claim every at in 1..result.warnings.size {
+    Int(result.warnings[at - 1]) < Int(result.warnings[at])
+  }
+
+  // A standard score is missing just when a warning says why. Only sound tests are published.
+  claim if result.stage is :complete and file.instrument.value.is_sound() {
+    (result.scores?.standard_score is none)
+      == (result.warnings.has(:no_table) or result.warnings.has(:too_many_spoiled))
+  }
+
   AssessmentFile { assessment, instrument, .. } = file
   months = age.in_months(file.pupil.born, assessment.first_sitting)
     else panic("no pupil is born after a sitting")
@@ -124,6 +148,7 @@ pub fn Status.of(file: AssessmentFile) -> Status {
     floor: none,
     ceiling: none,
     scores: none,
+    warnings: [],
   }
 
   match assessment.progress(instrument.value) {
