@@ -19,7 +19,7 @@ None.
 - The search steps backward first, even when the starting item is right. So the floor is never above the start.
 - Misses on the way down count toward the ceiling, which is the first run of misses above the floor. A right answer above it is reported, but earns nothing.
 - A spoiled item earns no point, and isn't given again. It neither adds to a run nor breaks it.
-- If three or more items from floor to ceiling are spoiled, or all of them are, there's a raw score but no standard score or percentile. That goes for assessments that were saved earlier too.
+- Scores and warnings are worked out afresh for each reply, so an assessment that was saved earlier follows today's rules too.
 - The age is that at the first sitting, for both the starting point and the scoring table.
 - If item 1 is reached with no run of successes, it stands in for the floor, and nothing is credited. The last item stands in for a ceiling in the same way. Both show `is_established: false`.
 - Every sample is given once, in order, before the first item. Missing one doesn't stop the test.

@@ -59,6 +59,15 @@ A star marks those for coordinators, and `?` an optional field.
 
 A `kind` is `item` (the default) or `sample`, and a `mark` is `correct`, `incorrect` or `spoiled`. A `stage` is `samples`, `seeking_floor`, `seeking_ceiling` or `complete`. A list is `{"items", "next"}`, and takes `?limit=` and `?from=NEXT`. An error is `{"error", "message"}`. To retry a change to tests, pupils or assessments safely, send an `Idempotency-Key` header.
 
+Wherever there's a `stage`, there are `warnings`. They refuse nothing, and don't change what's next. Those that hold now are listed, in this order:
+
+| Warning | It holds when |
+|-|-|
+| `long_gap` | The last sitting is more than 30 days after the first |
+| `no_table` | The test has no scoring table for the age, so there's no standard score or percentile |
+| `start_not_for_age` | The starting item isn't the test's for the age, or the test has none for it |
+| `too_many_spoiled` | Testing is complete, and three or more items from floor to ceiling are spoiled, or all are. There's a raw score, but no standard score or percentile |
+
 A test may have 1,000 items and 100 samples, in 4 MiB. A teacher may have 10,000 pupils, a pupil 1,000 assessments, and an assessment 1,000 corrections.
 
 ## What's proved, and what isn't
@@ -72,6 +81,7 @@ A test may have 1,000 items and 100 samples, in 4 MiB. A teacher may have 10,000
 - The raw score is the items below the floor plus the correct answers from floor to ceiling. There's no score while an item is still needed.
 - If a correction leaves no run of successes from the start down, or no run of misses above the floor where there was one, its reply has no scores and names the nearest item not yet given in that direction. That holds whatever misses lie below the floor. If every item in that direction has been given, the end of the test stands in.
 - A reply has the right stage, age, floor, ceiling, counts and raw score, and the prompt and answer of the question that it names. Its standard score and percentile come from a table for that age, and the row for that raw score. Both are withheld if three or more items from floor to ceiling are spoiled, or all are, so nobody gets them without answering an item. A report's sittings have each mark, note and correction, in order.
+- A reply has each warning exactly when it holds, in order. A finished assessment has no standard score exactly when it has the warning `no_table` or `too_many_spoiled`.
 - No route rewrites a mark or a correction, or loses one unless a coordinator erases the pupil. None lets a teacher change another's pupils, publishes a flawed test, changes a published one, begins at the wrong item, or moves a birth date past a sitting.
 - A pupil or an assessment can be fetched by that pupil's teacher or a coordinator, and nobody else. When a teacher fetches one, amends a pupil, begins an assessment, marks or corrects, other teachers' records make no difference to the answer, even if it's a refusal.
 

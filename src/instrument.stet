@@ -49,6 +49,12 @@ pub fn Instrument.starting_item(self, age: Int) -> Positive? {
   @starting_points.first_where(point => point.months.has(age))?.item
 }
 
+pub fn Instrument.has_table(self, age: Int) -> Bool {
+  claim result == (tables_for(@scoring_tables, age) > 0)
+
+  @scoring_tables.any(norms => norms.months.has(age))
+}
+
 // Returns none if no table has this age and raw score. It never falls back on a nearby one.
 pub fn Instrument.look_up(self, age: Int, raw: Int) -> ScoreRow? {
   claim if result is some(row) {
@@ -210,4 +216,10 @@ pub proof fn accepted_test_scores_every_child(instrument: Instrument, age: Int, 
   claim every norms in instrument.scoring_tables { rows_for(norms.rows, raw) == 1 }
   claim instrument.starting_item(age) is some(item) and item <= instrument.items.size
   claim instrument.look_up(age, raw) is not none
+}
+
+pub proof fn table_has_every_score(instrument: Instrument, age: Int, raw: Int) {
+  claim if instrument.is_sound() and 0 <= raw <= instrument.items.size {
+    (instrument.look_up(age, raw) is not none) == instrument.has_table(age)
+  }
 }

@@ -223,7 +223,7 @@ test "the drawn requests meet each refusal and warning, and reopen testing in ea
   set_time_limit(5m)
   with_server(() => {
     var met = Set<Text>()
-    for seed in 0..12 { met.add_all(compare(seed)) }
+    for seed in 0..24 { met.add_all(compare(seed)) }
     for wanted in [
       "complete to seeking_floor",
       "complete to seeking_ceiling",

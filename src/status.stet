@@ -3,8 +3,8 @@ import json { Json }
 import time { Date }
 import ./access { AssessmentFile }
 import ./age
-import ./assessment { Kind, Question }
-import ./instrument { Instrument, Percentile, tables_for }
+import ./assessment { Assessment, Kind, Question }
+import ./instrument { Instrument, Percentile, table_has_every_score, tables_for }
 import ./routing { Boundary, Score }
 
 pub type Stage = samples | seeking_floor | seeking_ceiling | complete
@@ -148,7 +148,7 @@ pub fn Status.of(file: AssessmentFile) -> Status {
     floor: none,
     ceiling: none,
     scores: none,
-    warnings: [],
+    warnings: warnings_for(assessment, instrument.value, months),
   }
 
   match assessment.progress(instrument.value) {
@@ -162,11 +162,26 @@ pub fn Status.of(file: AssessmentFile) -> Status {
       status.floor = score.floor
       status.ceiling = score.ceiling
       status.scores = scores_for(instrument.value, months, score)
+      proof table_has_every_score(instrument.value, months, score.raw)
+      if has_too_many_spoiled(score) { status.warnings.push(:too_many_spoiled) }
     }
   }
 
   if next?.kind == :sample { status.stage = :samples }
   status
+}
+
+// The warnings that can hold at any stage.
+fn warnings_for(assessment: Assessment, instrument: Instrument, months: Int) -> List<Warning> {
+  var warnings = List<Warning>()
+  last_sitting = assessment.path.last()?.date else assessment.first_sitting
+  if last_sitting.day_number() - assessment.first_sitting.day_number() > 30 {
+    warnings.push(:long_gap)
+  }
+
+  if not instrument.has_table(months) { warnings.push(:no_table) }
+  if instrument.starting_item(months) != assessment.start { warnings.push(:start_not_for_age) }
+  warnings
 }
 
 fn prompt_for(instrument: Instrument, question: Question) -> Prompt {
