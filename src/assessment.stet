@@ -42,6 +42,10 @@ pub type Assessment {
   pub readonly first_sitting: Date,
   pub readonly start: Positive,
   pub readonly path: List<Step> = [],
+
+  // How often the pupil's birth date had changed when this was begun. The clock can't say which
+  // came first, since it may be set back.
+  pub readonly earlier_birth_changes: Size = 0,
 }
   // Nothing is given twice.
   // allow(slow-guard): A test has at most 1,100 questions.
@@ -54,8 +58,13 @@ pub type Assessment {
 
 pub Assessment is store.Row
 
-pub fn Assessment.new(instrument_id: Str, first_sitting: Date, start: Positive) -> Assessment {
-  Assessment { instrument_id, first_sitting, start }
+pub fn Assessment.new(
+  instrument_id: Str,
+  first_sitting: Date,
+  start: Positive,
+  earlier_birth_changes: Size = 0,
+) -> Assessment {
+  Assessment { instrument_id, first_sitting, start, earlier_birth_changes }
 }
 
 fn Assessment.has_given(self, question: Question) -> Bool {
@@ -255,6 +264,7 @@ pub fn Assessment.continues(self, earlier: Assessment) -> Bool {
 
   @instrument_id == earlier.instrument_id
     and @first_sitting == earlier.first_sitting
+    and @earlier_birth_changes == earlier.earlier_birth_changes
     and (@start == earlier.start or not earlier.has_given_an_item())
     and @path.size >= earlier.path.size
     and every at, step in earlier.path { @path[at].continues(step) }

@@ -5,7 +5,7 @@ import random { Rng }
 import time { Date }
 import server/scenarios { kill, Reply, start, TestClient }
 import ./fixtures { day }
-import ./paper { Form, Line, Manual, Summary }
+import ./paper { DateChange, Form, Line, Manual, Summary }
 import ./school { Desk, enroll, log_in, refusal, with_server }
 
 with scenarios
@@ -86,7 +86,10 @@ fn begin(edit rng: Rng, teacher: TestClient) -> (Desk, Form) {
   loop {
     born = pick(edit rng, birth_dates)
     date = pick(edit rng, first_sittings)
-    pupil = enroll(teacher, born)
+
+    // An amendment that comes before the assessment is no part of its report.
+    pupil = enroll(teacher, pick(edit rng, "{born} {born} 2019-06-01"))
+    expect Desk { teacher, pupil, path: "" }.amend(born).status() == 200
     reply = school.begin(teacher, pupil, test_id, date)
     if manual.starts.get(paper.months_old(day(born), day(date))) is some(item) {
       form = Form { manual, born: day(born), first_sitting: day(date), start: item }
@@ -150,7 +153,7 @@ fn correct_mark(edit rng: Rng, desk: Desk, edit form: Form) -> Reply {
 
 fn amend_birth(edit rng: Rng, desk: Desk, edit form: Form) -> Reply {
   born = pick(edit rng, "{birth_dates} 2027-01-31 2027-03-01 2027-03-02")
-  reply = desk.teacher.put(desk.pupil, json.object().put("name", "Pip").put("born", born).finish())
+  reply = desk.amend(born)
   wanted = form.amend(day(born))
   expect outcome(reply) == wanted
   reply
@@ -164,6 +167,7 @@ fn expect_same_report(desk: Desk, form: Form) {
   report = desk.teacher.get("{desk.path}/report")
   expect json.decode<Summary>(report.body) == form.summary()
   expect report.text_at("born") == "{form.born}"
+  expect json.decode<List<DateChange>>(report.json_at("date_changes")) == form.date_changes
 
   sittings = json.decode<List<Sitting>>(report.json_at("sittings"))
   expect sittings.size == Set.of(form.lines.map(line => "{line.date}")).size

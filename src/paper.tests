@@ -52,12 +52,15 @@ pub data Summary is Json {
 // `marks` has the first mark, and then each correction.
 pub data Line { date: Date, kind: Text, number: Int, marks: List<Text> }
 
+pub data DateChange is Json { kind: Text, from: Date, to: Date, reason: Text? = none }
+
 pub data Form {
   manual: Manual,
   born: Date,
   first_sitting: Date,
   start: Int,
   lines: List<Line> = [],
+  date_changes: List<DateChange> = [],
 }
 
 // Counts the monthly birthdays that have come.
@@ -174,6 +177,7 @@ pub fn Form.correct(edit self, kind: Str, number: Int, mark: Str) -> Text {
 pub fn Form.amend(edit self, born: Date) -> Text {
   if born > today { return "400 future_date" }
   if born > @first_sitting { return "409 before_birth" }
+  if born != @born { @date_changes.push(DateChange { kind: "birth", from: @born, to: born }) }
   @born = born
   if @lines.all(line => line.kind == "sample") {
     @start = @manual.starts.get(months_old(born, @first_sitting)) else @start

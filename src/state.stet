@@ -4,7 +4,7 @@ import server/private_rows { Private }
 import server/saved_state { Tx }
 import server/store
 import ./age
-import ./assessment { Assessment }
+import ./assessment { Assessment, Signature }
 import ./instrument { Instrument }
 import ./text { Name }
 
@@ -14,7 +14,21 @@ pub const coordinator_role = 1
 // No new assessment may use a retired test.
 pub data Published { instrument: Frozen<Instrument>, is_retired: Bool = false }
 
-pub data Pupil { name: Name, born: Date }
+pub data BirthChange { from: Date, to: Date, signed: Signature }
+
+// Changes of birth date are kept here, oldest first, and not in each assessment, since all of a
+// pupil's assessments together may be more than one change can write.
+pub data Pupil { name: Name, born: Date, birth_changes: List<BirthChange> = [] }
+
+// Whether its history is `earlier`'s, with any change of birth date added under that signature.
+pub fn Pupil.continues(self, earlier: Pupil, signed: Signature) -> Bool {
+  @birth_changes
+    == if @born == earlier.born {
+      earlier.birth_changes
+    } else {
+      earlier.birth_changes + [BirthChange { from: earlier.born, to: @born, signed }]
+    }
+}
 
 pub data PupilIndexes { teacher: store.Index<Text> }
 
@@ -157,7 +171,26 @@ pub State is saved_state.Stored {
 
     tx.guard_rule("a start follows the birth date until an item is given", starts_follow_birth)
 
-    // The two rules about birth dates again, in terms that the prover can follow.
+    signed = Signature { by: tx.user_id, at: tx.now }
+    births_recorded = pupils.all_changes(before.pupils, (_, was, now) => {
+      pupil = contents(now else return true)
+      pupil.continues(contents(was else return pupil.birth_changes.is_empty()), signed)
+    })
+
+    kept_births_recorded = tx.keeps_rule("every change of birth date is recorded", births_recorded)
+    proved require kept_births_recorded
+
+    // Its report leaves out that many, so a higher count would hide the next change.
+    births_counted = assessments.all_changes(before.assessments, (_, was, now) => {
+      row = now else return true
+      was is not none or after.count_birth_changes(row.owner) == contents(row).earlier_birth_changes
+    })
+
+    kept_births_counted =
+      tx.keeps_rule("an assessment begins with the count of birth changes", births_counted)
+    proved require kept_births_counted
+
+    // The two guarded rules about birth dates again, in terms that the prover can follow.
     if not tx.skips_proof {
       proved require every id: Text {
         if before.pupil(id) is some(was) and after.pupil(id) is some(now) and was.born != now.born {
@@ -182,6 +215,10 @@ pub State is saved_state.Stored {
 // The rules may look inside anyone's row.
 fn contents<T>(row: Private<T>) -> read T {
   row.read(private_rows.read_as(row.owner)) else panic("the reader is its owner's")
+}
+
+fn State.count_birth_changes(self, pupil_id: Str) -> Int? {
+  contents(try @pupils.get(pupil_id)).birth_changes.size
 }
 
 // Its test's starting item for its pupil's age at the first sitting, if there is one.

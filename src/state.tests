@@ -23,8 +23,20 @@ fn is_allowed(user_id: Str, make_edit: fn(edit State)) -> Bool {
   broken_rule(user_id, make_edit) is none
 }
 
-fn put_pupil(edit state: State, id: Str, teacher: Str, born: Str = "2020-03-02") {
-  state.pupils.put(id, Private(teacher, Pupil { name: "Pip", born: day(born) }))
+fn put_pupil(edit state: State, id: Str, teacher: Str) {
+  state.pupils.put(id, Private(teacher, Pupil { name: "Pip", born: day("2020-03-02") }))
+}
+
+fn ann_changed_birth_to(born: Str) -> BirthChange {
+  BirthChange { from: day("2020-03-02"), to: day(born), signed }
+}
+
+fn put_pip(edit state: State, born: Str, birth_changes: List<BirthChange>) {
+  state.pupils.put("pip", Private("ann", Pupil { name: "Pip", born: day(born), birth_changes }))
+}
+
+fn amend_birth(edit state: State, born: Str) {
+  put_pip(edit state, born, [ann_changed_birth_to(born)])
 }
 
 fn put_assessment(edit state: State, pupil: Str, taken: Assessment, id: Str = "first") {
@@ -141,26 +153,54 @@ test "a start moves only to the item for the age" {
   expect broken_rule("ann", state => put_assessment(edit state, "pip", marked([:correct], 6)))
     == "an assessment starts at the item for the age"
   expect is_allowed("ann", state => {
-    put_pupil(edit state, "pip", "ann", "2020-03-01")
+    amend_birth(edit state, "2020-03-01")
     put_assessment(edit state, "pip", marked([:correct], 6))
   })
 }
 
 test "no pupil is born after a sitting" {
-  expect is_allowed("ann", state => put_pupil(edit state, "pip", "ann", "2027-03-01"))
-  expect broken_rule("ann", state => put_pupil(edit state, "pip", "ann", "2027-03-02"))
+  expect is_allowed("ann", state => amend_birth(edit state, "2027-03-01"))
+  expect broken_rule("ann", state => amend_birth(edit state, "2027-03-02"))
     == "no pupil is born after a sitting"
 }
 
 test "a start follows the birth date until an item is given" {
   // Pip is six, and starts at item 4. Seven starts at item 6, and four has no starting point.
-  expect is_allowed("ann", state => put_pupil(edit state, "pip", "ann", "2021-03-01"))
-  expect is_allowed("ann", state => put_pupil(edit state, "pip", "ann", "2023-03-01"))
-  expect broken_rule("ann", state => put_pupil(edit state, "pip", "ann", "2020-03-01"))
+  expect is_allowed("ann", state => amend_birth(edit state, "2021-03-01"))
+  expect is_allowed("ann", state => amend_birth(edit state, "2023-03-01"))
+  expect broken_rule("ann", state => amend_birth(edit state, "2020-03-01"))
     == "a start follows the birth date until an item is given"
 
   expect is_allowed("ann", state => {
     put_assessment(edit state, "pip", marked([:correct, :correct]))
-    put_pupil(edit state, "pip", "ann", "2020-03-01")
+    amend_birth(edit state, "2020-03-01")
   })
+}
+
+test "every change of birth date is recorded" {
+  change = ann_changed_birth_to("2021-03-01")
+  expect is_allowed("ann", state => put_pip(edit state, "2021-03-01", [change]))
+
+  untrue = [
+    BirthChange { ..change, from: day("2020-03-03") },
+    BirthChange { ..change, to: day("2021-03-02") },
+    BirthChange { ..change, signed: Signature { ..signed, by: "cora" } },
+    BirthChange { ..change, signed: Signature { ..signed, at: Moment.epoch() + 1s } },
+  ]
+
+  rule = "every change of birth date is recorded"
+  expect broken_rule("ann", state => put_pip(edit state, "2021-03-01", [each(untrue)])) == rule
+  expect broken_rule("ann", state => put_pip(edit state, "2021-03-01", [])) == rule
+  expect broken_rule("ann", state => put_pip(edit state, "2020-03-02", [change])) == rule
+
+  amended = Pupil { name: "Pip", born: change.to, birth_changes: [change] }
+  expect not Pupil { ..amended, birth_changes: [] }.continues(amended, signed)
+  expect broken_rule("ann", state => state.pupils.put("new", Private("ann", amended))) == rule
+}
+
+test "an assessment begins with the count of birth changes, and keeps it" {
+  ahead = Assessment("opposites", day("2027-03-01"), 4, earlier_birth_changes: 1)
+  expect broken_rule("ann", state => put_assessment(edit state, "pip", ahead, "second"))
+    == "an assessment begins with the count of birth changes"
+  expect not ahead.continues(marked([]))
 }
