@@ -30,6 +30,7 @@ None.
 - If a month lacks a child's day of birth, they complete that month on the first of the next. So a child born on 29 February turns a year older on 1 March.
 - A mark can be corrected at any time. Floor and ceiling are then found afresh, so a correction can also end testing, and a broken run needs no more items if those already given make another. A miss that ends up below the floor is credited.
 - Amending a birth date rescores that pupil's assessments, and keeps their paths. If no table has the new age, they show only a raw score. A birth date can't be after a sitting.
+- A birth date's 100 changes are counted for the pupil, whether or not they had an assessment then. The name can still be amended after that.
 - Until its first item is marked, an assessment's starting item follows the birth date. It stays as it was if the test has no starting point for the new age.
 - A test is refused unless each age that it starts has just one starting point and one table, and each table has just one row for every raw score from 0 to the number of items.
 - A child whose age has no starting point can't begin that test. Any other child may take it more than once.

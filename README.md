@@ -54,7 +54,7 @@ A star marks those for coordinators, and `?` an optional field.
 | `GET /pupils/:id/assessments`, `GET /assessments/:id` | | Shows the `stage`, and what's `next` or else the `scores` |
 | `POST /assessments/:id/marks` | `kind?`, `number`, `mark`, `date`, `note?` | Marks what was next |
 | `POST /assessments/:id/corrections` | `kind?`, `number`, `mark`, `reason?` | Corrects a mark |
-| `GET /assessments/:id/report` | | Shows the scores, each sitting's path and every correction |
+| `GET /assessments/:id/report` | | Shows the scores, each sitting's path, every correction and the `date_changes` |
 | `DELETE /assessments/:id` | | Discards an assessment that has no marks |
 
 A `kind` is `item` (the default) or `sample`, and a `mark` is `correct`, `incorrect` or `spoiled`. A `stage` is `samples`, `seeking_floor`, `seeking_ceiling` or `complete`. A list is `{"items", "next"}`, and takes `?limit=` and `?from=NEXT`. An error is `{"error", "message"}`. To retry a change to tests, pupils or assessments safely, send an `Idempotency-Key` header.
@@ -68,7 +68,9 @@ Wherever there's a `stage`, there are `warnings`. They refuse nothing, and don't
 | `start_not_for_age` | The starting item isn't the test's for the age, or the test has none for it |
 | `too_many_spoiled` | Testing is complete, and three or more items from floor to ceiling are spoiled, or all are. There's a raw score, but no standard score or percentile |
 
-A test may have 1,000 items and 100 samples, in 4 MiB. A teacher may have 10,000 pupils, a pupil 1,000 assessments, and an assessment 1,000 corrections.
+A report's `date_changes` has each change of birth date since the assessment was begun, oldest first. Each has `kind` (`birth`), `from`, `to`, `reason` and `recorded`, which says who and when. **Amendments made before the service kept this record can't be listed,** so an empty list doesn't rule one out.
+
+A test may have 1,000 items and 100 samples, in 4 MiB. A teacher may have 10,000 pupils, a pupil 1,000 assessments and 100 changes of birth date, and an assessment 1,000 corrections.
 
 ## What's proved, and what isn't
 

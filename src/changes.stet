@@ -12,7 +12,7 @@ import ./assessment {
 }
 import ./reopening
 import ./routing { Mark }
-import ./state { Pupil, State }
+import ./state { BirthChange, Pupil, State }
 import ./status { Status }
 import ./text { Name, Remark }
 
@@ -56,6 +56,7 @@ pub fn begin(
       and saved.assessment.first_sitting == form.date
       and starting_item_for(old state, pupil_id, form) == saved.assessment.start
       and saved.assessment.path.is_empty()
+      and saved.assessment.earlier_birth_changes == saved.pupil.birth_changes.size
       and result == Status.of(saved)
   }
 
@@ -76,7 +77,8 @@ pub fn begin(
     code: "age_out_of_range",
   )
 
-  state.assessments.insert(new_id, Private(pupil_id, Assessment(form.test_id, form.date, start)))
+  begun = Assessment(form.test_id, form.date, start, file.pupil.birth_changes.size)
+  state.assessments.insert(new_id, Private(pupil_id, begun))
   Status.of(access.assessment_file(state, viewer, new_id))
 }
 
@@ -198,6 +200,8 @@ fn explain(refusal: Refusal) -> error.Error {
   }
 }
 
+const max_birth_changes = 100
+
 pub data PupilForm is Json { name: Name, born: Date }
 
 pub fn PupilForm.checked(self, now: Moment) -> Pupil {
@@ -213,10 +217,17 @@ pub fn amend_pupil(edit state: State, viewer: Viewer, now: Moment, id: Str, form
   claim succeeds
     == (may_see_pupil(old state, viewer, id)
       and not age.is_in_future(form.born, now)
-      and (old state).has_no_sitting_before(id, form.born))
+      and (old state).has_no_sitting_before(id, form.born)
+      and (old state).pupil(id) is some(was)
+      and (was.born == form.born or was.birth_changes.size < 100))
 
   claim if succeeds {
-    state.pupil(id) == Pupil { name: form.name, born: form.born } and state.has_no_stale_start(id)
+    (old state).pupil(id) is some(was)
+      and state.pupil(id) is some(saved)
+      and saved.name == form.name
+      and saved.born == form.born
+      and saved.continues(was, Signature { by: viewer.id, at: now })
+      and state.has_no_stale_start(id)
   }
 
   // The pupil keeps their teacher, and no other pupil changes.
@@ -224,9 +235,21 @@ pub fn amend_pupil(edit state: State, viewer: Viewer, now: Moment, id: Str, form
   claim state.pupils.differs_only_at((old state).pupils, id)
 
   file = access.pupil_file(state, viewer, id)
-  pupil = form.checked(now)
+  var pupil = Pupil { ..form.checked(now), birth_changes: file.pupil.birth_changes }
   if was_assessed_before(state, viewer, id, pupil.born) {
     fail error.conflict("the pupil was assessed before that date", code: "before_birth")
+  }
+
+  if pupil.born != file.pupil.born {
+    if pupil.birth_changes.size >= max_birth_changes {
+      fail error.conflict(
+        "a birth date can change at most {max_birth_changes} times",
+        code: "too_many_corrections",
+      )
+    }
+
+    signed = Signature { by: viewer.id, at: now }
+    pupil.birth_changes.push(BirthChange { from: file.pupil.born, to: pupil.born, signed })
   }
 
   state.pupils.put(id, Private(file.teacher_id, pupil))

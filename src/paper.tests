@@ -177,7 +177,10 @@ pub fn Form.correct(edit self, kind: Str, number: Int, mark: Str) -> Text {
 pub fn Form.amend(edit self, born: Date) -> Text {
   if born > today { return "400 future_date" }
   if born > @first_sitting { return "409 before_birth" }
-  if born != @born { @date_changes.push(DateChange { kind: "birth", from: @born, to: born }) }
+  if born != @born {
+    @date_changes.push(DateChange { kind: "birth", from: @born, to: born })
+  }
+
   @born = born
   if @lines.all(line => line.kind == "sample") {
     @start = @manual.starts.get(months_old(born, @first_sitting)) else @start

@@ -5,11 +5,11 @@ import time { Date }
 import server/http { Request, SignedIn }
 import server/members { Members }
 import server/verbs { Verbs }
-import ./access
+import ./access { AssessmentFile }
 import ./assessment { Kind, Signature, Step }
 import ./paging { Page, PageWanted }
 import ./routing { Mark }
-import ./state { database }
+import ./state { BirthChange, database }
 import ./status { Status }
 
 pub fn add_routes(edit router: http.Router<Text>) {
@@ -47,12 +47,18 @@ StepView is Json { writes_null = true }
 
 data Sitting is Json { date: Date, path: List<StepView> }
 
+type DateKind = birth
+
+data DateChange { kind: DateKind, from: Date, to: Date, reason: Text?, recorded: Recorded }
+DateChange is Json { writes_null = true }
+
 data Report is Json {
   pupil_name: Text,
   born: Date,
   test_name: Text,
   status: format.Flat<Status>,
   sittings: List<Sitting>,
+  date_changes: List<DateChange>,
 }
 
 fn report(caller: SignedIn<Text>, request: Request, id: Str) -> Report {
@@ -67,6 +73,7 @@ fn report(caller: SignedIn<Text>, request: Request, id: Str) -> Report {
     test_name: file.instrument.name,
     status: format.Flat { value: Status.of(file) },
     sittings: sittings_of(file.assessment.path, staff),
+    date_changes: date_changes_of(file, staff),
   }
 }
 
@@ -117,6 +124,23 @@ fn view_of(step: Step, staff: Members) -> StepView {
       CorrectionView { mark: it.mark, reason: it.reason, recorded: recorded(it.signed, staff) }
     }),
   }
+}
+
+fn date_changes_of(file: AssessmentFile, staff: Members) -> List<DateChange> {
+  spec births = file.pupil.birth_changes[file.assessment.earlier_birth_changes..]
+  claim result.size == births.size and every at, made in births { result[at].shows_birth(made) }
+
+  file.pupil.birth_changes[file.assessment.earlier_birth_changes..].map(made => {
+    BirthChange { from, to, signed } = made
+    DateChange { kind: :birth, from, to, reason: none, recorded: recorded(signed, staff) }
+  })
+}
+
+spec fn DateChange.shows_birth(self, made: BirthChange) -> Bool {
+  @kind == :birth
+    and (@from, @to) == (made.from, made.to)
+    and @reason is none
+    and @recorded.at == made.signed.at
 }
 
 fn recorded(signed: Signature, staff: Members) -> Recorded {
