@@ -1,7 +1,9 @@
 // Tests of mending a birth date or a sitting's date, and of what a report then shows.
 import json { Json }
-import server/scenarios { Reply }
-import ./school { after_the_usual_run, begin, Desk, log_in, refusal, with_server }
+import server/scenarios { day, kill, move_clock, Reply, start }
+import ./school {
+  after_the_sample, after_the_usual_run, begin, Desk, hire, log_in, refusal, with_server,
+}
 
 with scenarios
 
@@ -53,5 +55,110 @@ test "a birth date may change 100 times, and the name after that" {
     expect refusal(desk.amend("2019-03-02")) == "409 too_many_corrections"
     expect desk.amend("2019-03-01", name: "Philippa").text_at("name") == "Philippa"
     expect desk.report().int_at("date_changes.size") == 100
+  })
+}
+
+test "a mistyped sitting is moved to its true date, and testing goes on" {
+  with_server(() => {
+    desk = after_the_sample()
+    expect Desk { ..desk, date: "2026-12-02" }.follow("+").json_at("warnings") == `["long_gap"]`
+    expect refusal(desk.mark(5, "correct")) == "409 wrong_date"
+
+    moved = desk.move("2026-12-02", "2026-03-02", "typo")
+    expect moved.status() == 200 and moved.body == desk.status().body
+    expect moved.json_at("warnings") == "[]"
+    expect desk.mark(5, "correct").status() == 200
+
+    shown = desk.report()
+    expect shown.int_at("sittings.size") == 1 and shown.int_at("sittings.0.path.size") == 3
+    expect shown.text_at("sittings.0.date") == "2026-03-02"
+    for at, (number, first_date) in [(1, "2026-03-02"), (6, "2026-12-02"), (5, "2026-03-02")] {
+      expect shown.int_at("sittings.0.path.{at}.number") == number
+      expect shown.text_at("sittings.0.path.{at}.first_date") == first_date
+    }
+
+    expect date_changes(shown) == ["sitting 2026-12-02 to 2026-03-02 by ann: typo"]
+
+    kill()
+    start([])
+    expect desk.report().body == shown.body
+  })
+}
+
+test "a move that's refused leaves the report as it was" {
+  with_server(() => {
+    desk = after_the_usual_run()
+    (before, stranger) = (desk.report().body, Desk { ..desk, teacher: hire("bo").0 })
+    for (date, new_date, wanted) in [
+      ("2026-03-03", "2026-03-02", "409 no_such_sitting"),
+      ("2099-01-01", "2099-01-01", "409 no_such_sitting"),
+      ("2026-03-04", "2026-03-04", "409 same_date"),
+      ("2026-03-02", "2099-01-01", "400 future_date"),
+      ("2026-03-04", "2019-02-28", "409 before_birth"),
+      ("2026-03-02", "2026-03-05", "409 wrong_date"),
+      ("2026-03-04", "2026-03-01", "409 wrong_date"),
+    ] {
+      expect refusal(desk.move(date, new_date)) == wanted
+      expect stranger.move(date, new_date).status() == 404
+    }
+
+    expect stranger.move("2026-03-04", "2026-03-03").status() == 404
+    expect desk.move("2026-03-04", "2026-03-03", " ").status() == 400
+    expect desk.report().body == before
+
+    // The day that an assessment began with isn't a sitting until it has a mark.
+    expect refusal(Desk(desk.teacher).move("2027-03-01", "2027-02-28")) == "409 no_such_sitting"
+  })
+}
+
+test "moving the first sitting changes the age and the table, and not the path" {
+  with_server(() => {
+    desk = after_the_usual_run()
+    moved = desk.move("2026-03-02", "2026-02-28")
+    expect moved.text_at("first_sitting") == "2026-02-28"
+    expect moved.json_at("age") == `{"years":6,"months":11}` and moved.int_at("starting_item") == 6
+    expect moved.int_at("scores.raw") == 6 and moved.int_at("scores.standard_score") == 100
+    expect moved.json_at("warnings") == `["start_not_for_age"]`
+    expect refusal(desk.amend("2026-03-01")) == "409 before_birth"
+
+    expect desk.move("2026-02-28", "2019-03-01").json_at("age") == `{"years":0,"months":0}`
+  })
+}
+
+test "moving the first sitting before any item moves the starting item" {
+  with_server(() => {
+    moved = after_the_sample().move("2026-03-02", "2026-02-28")
+    expect moved.int_at("starting_item") == 4 and moved.int_at("next.number") == 4
+    expect moved.json_at("warnings") == "[]"
+  })
+}
+
+test "a gap is long from 31 days, and a step keeps its first date through every move" {
+  with_server(() => {
+    desk = after_the_usual_run()
+    expect desk.move("2026-03-04", "2026-04-01").json_at("warnings") == "[]"
+    expect desk.move("2026-04-01", "2026-04-02").json_at("warnings") == `["long_gap"]`
+
+    shown = desk.report()
+    expect shown.int_at("scores.standard_score") == 85
+    expect shown.text_at("sittings.1.date") == "2026-04-02"
+    expect shown.int_at("sittings.1.path.0.number") == 7
+    expect shown.text_at("sittings.1.path.0.first_date") == "2026-03-04"
+  })
+}
+
+test "date changes are listed in the order they were made, though the clock is set back" {
+  with_server(() => {
+    desk = after_the_usual_run()
+    expect desk.move("2026-03-04", "2026-03-05").status() == 200
+    move_clock(day * -1)
+    expect desk.amend("2019-02-01").status() == 200
+    move_clock(day * -1)
+    expect Desk { ..desk, teacher: log_in("cora") }.move("2026-03-02", "2026-03-05").status() == 200
+    expect date_changes(desk.report()) == [
+      "sitting 2026-03-04 to 2026-03-05 by ann: no reason",
+      "birth 2019-03-01 to 2019-02-01 by ann: no reason",
+      "sitting 2026-03-02 to 2026-03-05 by cora: no reason",
+    ]
   })
 }

@@ -106,6 +106,12 @@ pub fn Desk.correct(self, number: Int, mark: Str, kind: Str = "item") -> Reply {
   @teacher.post("{@path}/corrections", body.put("reason", "misheard").finish())
 }
 
+pub fn Desk.move(self, date: Str, new_date: Str, reason: Str? = none) -> Reply {
+  body = json.object().put("date", date).put("new_date", new_date)
+  explained = if reason is some(words) { body.put("reason", words) } else { body }
+  @teacher.post("{@path}/sitting_corrections", explained.finish())
+}
+
 // Gives these marks to whatever comes next: + is correct, - is incorrect and s is spoiled.
 pub fn Desk.follow(self, marks: Str) -> Reply {
   var reply = @status()
