@@ -1,5 +1,5 @@
-// Takes the server and the paper form through the same drawn marks, corrections, sittings and birth
-// dates, on a drawn test, and compares them after each request.
+// Takes the server and the paper form through the same drawn marks, corrections and changes of
+// date, on a drawn test, and compares them after each request.
 import json { Json }
 import random { Rng }
 import time { Date }
@@ -159,9 +159,38 @@ fn amend_birth(edit rng: Rng, desk: Desk, edit form: Form) -> Reply {
   reply
 }
 
+// Mostly moves a sitting that there is, to or near another, or to where the age may be different.
+fn move_sitting(edit rng: Rng, desk: Desk, edit form: Form) -> Reply {
+  days = [form.first_sitting] + form.lines.map(line => line.date)
+  from = days_after(days[rng.below(days.size)], if rng.chance(0.1) { 1 } else { 0 })
+  to = match rng.below(8) {
+    0 => days_after(form.born, rng.between(-1, 0))
+    1..=3 => day(pick(edit rng, "{first_sittings} 2027-03-02"))
+    else => days_after(days[rng.below(days.size)], rng.between(-1, 1))
+  }
+
+  reason = "typo {rng.below(100)}"
+  reply = desk.move("{from}", "{to}", reason)
+  wanted = form.move(from, to, reason)
+  expect outcome(reply) == wanted
+  if wanted == "200" { expect json.decode<Summary>(reply.body) == form.summary() }
+  reply
+}
+
 data Corrected { mark: Text }
-data Step { kind: Text, number: Int, first_mark: Text, mark: Text, corrections: List<Corrected> }
+
+data Step {
+  kind: Text,
+  number: Int,
+  first_date: Date,
+  first_mark: Text,
+  mark: Text,
+  corrections: List<Corrected>,
+}
+
 data Sitting is Json { date: Date, path: List<Step> }
+
+fn count_sittings(form: Form) -> Int { Set.of(form.lines.map(line => "{line.date}")).size }
 
 fn expect_same_report(desk: Desk, form: Form) {
   report = desk.teacher.get("{desk.path}/report")
@@ -170,14 +199,15 @@ fn expect_same_report(desk: Desk, form: Form) {
   expect json.decode<List<DateChange>>(report.json_at("date_changes")) == form.date_changes
 
   sittings = json.decode<List<Sitting>>(report.json_at("sittings"))
-  expect sittings.size == Set.of(form.lines.map(line => "{line.date}")).size
+  expect sittings.size == count_sittings(form)
 
   var lines = List<Line>()
   for sitting in sittings {
     for step in sitting.path {
       marks = [step.first_mark] + step.corrections.map(it => it.mark)
       expect marks.last() == step.mark
-      lines.push(Line { date: sitting.date, kind: step.kind, number: step.number, marks })
+      Step { kind, number, first_date, .. } = step
+      lines.push(Line { date: sitting.date, first_date, kind, number, marks })
     }
   }
 
@@ -189,9 +219,10 @@ fn compare(seed: Int) -> Set<Text> {
   var rng = random.new(seed), met = Set<Text>()
   (desk, blank) = begin(edit rng, log_in("cora"))
   var form = copy blank
-  for _ in 0..40 {
-    (stage, first_item) = (form.summary().stage, form.start)
-    reply = match rng.below(10) {
+  for _ in 0..48 {
+    (stage, first_item, sittings) = (form.summary().stage, form.start, count_sittings(form))
+    reply = match rng.below(12) {
+      10..=11 => move_sitting(edit rng, desk, edit form)
       0 => amend_birth(edit rng, desk, edit form)
       1..=2 if form.lines.all(line => line.kind == "sample") => {
         amend_birth(edit rng, desk, edit form)
@@ -203,7 +234,11 @@ fn compare(seed: Int) -> Set<Text> {
 
     expect_same_report(desk, form)
     met.add(outcome(reply))
-    if form.start != first_item { met.add("a new start") }
+    if form.start != first_item and form.date_changes.last() is some(cause) {
+      met.add("a new start by {cause.kind}")
+    }
+
+    if count_sittings(form) < sittings { met.add("a merge") }
     met.add("{stage} to {form.summary().stage}")
     met.extend(form.summary().warnings)
     if form.summary().scores is some(scores) { met.add("{scores.spoiled} spoiled") }
@@ -233,7 +268,9 @@ test "the drawn requests meet each refusal and warning, and reopen testing in ea
       "complete to seeking_ceiling",
       "seeking_ceiling to seeking_floor",
       "seeking_floor to complete",
-      "a new start",
+      "a new start by birth",
+      "a new start by sitting",
+      "a merge",
       "2 spoiled",
       "3 spoiled",
       "long_gap",
@@ -247,6 +284,8 @@ test "the drawn requests meet each refusal and warning, and reopen testing in ea
       "409 not_given",
       "409 same_mark",
       "409 before_birth",
+      "409 no_such_sitting",
+      "409 same_date",
     ] {
       expect met.has(wanted)
     }

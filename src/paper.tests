@@ -50,7 +50,7 @@ pub data Summary is Json {
 }
 
 // `marks` has the first mark, and then each correction.
-pub data Line { date: Date, kind: Text, number: Int, marks: List<Text> }
+pub data Line { date: Date, first_date: Date, kind: Text, number: Int, marks: List<Text> }
 
 pub data DateChange is Json { kind: Text, from: Date, to: Date, reason: Text? = none }
 
@@ -156,14 +156,14 @@ pub fn Form.summary(self) -> Summary {
   known
 }
 
-// This and the next two return "200", or else the refusal that the service should give.
+// This and the next three return "200", or else the refusal that the service should give.
 pub fn Form.mark(edit self, kind: Str, number: Int, mark: Str, date: Date) -> Text {
   if date > today { return "400 future_date" }
   next = @summary().next else return "409 finished"
   if next != question(kind, number) { return "409 not_next" }
   if @lines.is_empty() and date != @first_sitting { return "409 wrong_date" }
   if @lines.any(line => line.date > date) { return "409 wrong_date" }
-  @lines.push(Line { date, kind, number, marks: [mark] })
+  @lines.push(Line { date, first_date: date, kind, number, marks: [mark] })
   "200"
 }
 
@@ -182,9 +182,27 @@ pub fn Form.amend(edit self, born: Date) -> Text {
   }
 
   @born = born
-  if @lines.all(line => line.kind == "sample") {
-    @start = @manual.starts.get(months_old(born, @first_sitting)) else @start
-  }
-
+  @choose_start()
   "200"
+}
+
+pub fn Form.move(edit self, from: Date, to: Date, reason: Str) -> Text {
+  if @lines.all(line => line.date != from) { return "409 no_such_sitting" }
+  if from == to { return "409 same_date" }
+  if to > today { return "400 future_date" }
+  if to < @born { return "409 before_birth" }
+  lines = @lines.map(line => Line { ..line, date: if line.date == from { to } else { line.date } })
+  if not lines.map(line => line.date).is_sorted() { return "409 wrong_date" }
+
+  @lines = lines
+  @date_changes.push(DateChange { kind: "sitting", from, to, reason })
+  @first_sitting = @lines[0].date
+  @choose_start()
+  "200"
+}
+
+fn Form.choose_start(edit self) {
+  if @lines.all(line => line.kind == "sample") {
+    @start = @manual.starts.get(months_old(@born, @first_sitting)) else @start
+  }
 }
