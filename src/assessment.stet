@@ -1,6 +1,7 @@
 // One child's way through one test: the samples, then the items, over one or more sittings.
 import time { Date }
 import server/store
+import ./age
 import ./instrument { Instrument, Positive }
 import ./routing { Mark, Progress, Rules }
 import ./text { Remark }
@@ -16,6 +17,15 @@ pub data Signature { by: Text, at: Moment }
 
 pub data Correction { mark: Mark, reason: Remark?, signed: Signature }
 
+// Moves a whole sitting. `earlier_birth_changes` places it among the pupil's changes of birth date.
+pub data SittingCorrection {
+  from: Date,
+  to: Date,
+  reason: Remark?,
+  signed: Signature,
+  earlier_birth_changes: Size,
+}
+
 // A question that was given. A sitting is the steps that share a date.
 pub data Step {
   question: Question,
@@ -24,7 +34,11 @@ pub data Step {
   note: Remark?,
   signed: Signature,
   corrections: List<Correction> = [],
+  original_date: Date? = none,  // none until its sitting is first moved
 }
+
+// The date that it was sent with.
+pub fn Step.first_date(self) -> Date { @original_date else @date }
 
 pub fn Step.mark(self) -> Mark {
   claim if @corrections.is_empty() {
@@ -46,12 +60,18 @@ pub type Assessment {
   // How often the pupil's birth date had changed when this was begun. The clock can't say which
   // came first, since it may be set back.
   pub readonly earlier_birth_changes: Size = 0,
+  pub readonly sitting_corrections: List<SittingCorrection> = [],
 }
   // Nothing is given twice.
   // allow(slow-guard): A test has at most 1,100 questions.
   claim every later in 0..@path.size {
     every earlier in 0..later { @path[earlier].question != @path[later].question }
   }
+
+  // The sittings are in order, and begin on `first_sitting`.
+  claim @path.is_empty() or @path[0].date == @first_sitting
+  claim every step in @path { @first_sitting <= step.date }
+  claim every at in 1..@path.size { @path[at - 1].date <= @path[at].date }
 
   // Whatever is done to an assessment, its record of what happened only grows.
   claim every method { @keeps_record_of(old self) }
@@ -183,6 +203,11 @@ pub type Refusal =
   | not_given
   | same_mark
   | too_many_corrections
+  | no_such_sitting
+  | same_date
+  | future_date
+  | before_birth
+  | passes_sitting
 
 // The first mark has the date that the assessment began with, and no later one goes back in time.
 pub spec fn Assessment.may_sit_on(self, date: Date) -> Bool {
@@ -206,10 +231,19 @@ pub fn Assessment.record(edit self, instrument: Instrument, step: Step) {
   @path.push(step)
 }
 
-// Any mark that was given can be changed to another, up to the quota in README.md.
+// Corrections of marks and of sittings share the quota in README.md.
+spec fn Assessment.is_under_quota(self) -> Bool {
+  @path.sum(step => step.corrections.size) + @sitting_corrections.size < 1000
+}
+
+fn Assessment.refuse_if_at_quota(self) {
+  made = @path.sum(step => step.corrections.size) + @sitting_corrections.size
+  if made >= max_corrections { fail Refusal.too_many_corrections }
+}
+
+// Any mark that was given can be changed to another.
 pub spec fn Assessment.may_correct(self, question: Question, mark: Mark) -> Bool {
-  (any step in @path { step.question == question and step.mark() != mark })
-    and @path.sum(step => step.corrections.size) < 1000
+  (any step in @path { step.question == question and step.mark() != mark }) and @is_under_quota()
 }
 
 // Whether this is `earlier` with that correction added to that question, and no other mark changed.
@@ -236,40 +270,131 @@ pub fn Assessment.correct(edit self, question: Question, correction: Correction)
 
   at = @path.find_where(step => step.question == question) else fail Refusal.not_given
   if @path[at].mark() == correction.mark { fail Refusal.same_mark }
-  if @path.sum(step => step.corrections.size) >= max_corrections {
-    fail Refusal.too_many_corrections
-  }
+  @refuse_if_at_quota()
 
   @path[at].corrections.push(correction)
 }
 
-// Whether this is `earlier` with nothing but steps and corrections added.
-pub spec fn Assessment.only_adds_to(self, earlier: Assessment) -> Bool {
-  @keeps_record_of(earlier) and @start == earlier.start
+// A sitting can move to any other day from the sitting before it to the one after.
+pub spec fn Assessment.may_move(self, from: Date, to: Date) -> Bool {
+  (any step in @path { step.date == from })
+    and to != from
+    and (every step in @path {
+      (if step.date < from { step.date <= to }) and (if step.date > from { step.date >= to })
+    })
+    and @is_under_quota()
 }
 
-// The same, except that the start may have moved if no item had been given.
+// Whether this is `earlier` with that sitting moved, and every step as it was but for its date.
+pub spec fn Assessment.moves(self, earlier: Assessment, correction: SittingCorrection) -> Bool {
+  @keeps_record_of(earlier)
+    and @sitting_corrections == earlier.sitting_corrections + [correction]
+    and @path.size == earlier.path.size
+    and every at, was in earlier.path {
+      @path[at].corrections == was.corrections
+        and @path[at].date == if was.date == correction.from { correction.to } else { was.date }
+    }
+}
+
+// `born` is the pupil's birth date.
+pub fn Assessment.correct_sitting(edit self, correction: SittingCorrection, born: Date) {
+  claim succeeds
+    == ((old self).may_move(correction.from, correction.to)
+      and not age.is_in_future(correction.to, correction.signed.at)
+      and born <= correction.to)
+  claim if succeeds {
+    @moves(old self, correction) and @start == old @start
+  } else {
+    identical(self, old self)
+  }
+
+  SittingCorrection { from, to, signed, .. } = correction
+  if not @path.any(step => step.date == from) { fail Refusal.no_such_sitting }
+  if to == from { fail Refusal.same_date }
+  if age.is_in_future(to, signed.at) { fail Refusal.future_date }
+  if to < born { fail Refusal.before_birth }
+  if @path.any(step => from < step.date < to or to < step.date < from) {
+    fail Refusal.passes_sitting
+  }
+
+  @refuse_if_at_quota()
+
+  @path = @path.map(step => {
+    if step.date == from {
+      Step { ..step, date: to, original_date: step.first_date() }
+    } else {
+      step
+    }
+  })
+
+  if @first_sitting == from { @first_sitting = to }
+  @sitting_corrections.push(correction)
+}
+
+// Whether this is `earlier` with nothing but steps and corrections of marks added.
+pub spec fn Assessment.only_adds_to(self, earlier: Assessment) -> Bool {
+  @keeps_record_of(earlier)
+    and @start == earlier.start
+    and @sitting_corrections == earlier.sitting_corrections
+}
+
+// The same, except that the start may have moved if no item had been given, and one sitting may
+// have moved if that's on record.
 pub spec fn Assessment.keeps_record_of(self, earlier: Assessment) -> Bool {
-  identical(self, Assessment { ..earlier, start: @start, path: @path })
+  identical(self, Assessment {
+    ..earlier,
+    first_sitting: @first_sitting,
+    start: @start,
+    path: @path,
+    sitting_corrections: @sitting_corrections,
+  })
+    and earlier.sitting_corrections.is_prefix_of(@sitting_corrections)
+    and @sitting_corrections.size <= earlier.sitting_corrections.size + 1
+    and @first_sitting == @date_since(earlier, earlier.first_sitting)
     and (@start == earlier.start or not earlier.has_given_an_item())
     and @path.size >= earlier.path.size
     and every at, was in earlier.path {
-      @path[at] == Step { ..was, corrections: @path[at].corrections }
-        and was.corrections.is_prefix_of(@path[at].corrections)
+      step = @path[at]
+      was == Step {
+        ..step,
+        date: was.date,
+        original_date: was.original_date,
+        corrections: was.corrections,
+      }
+        and step.date == @date_since(earlier, was.date)
+        and step.first_date() == was.first_date()
+        and was.corrections.is_prefix_of(step.corrections)
     }
+}
+
+// What the record says has become of one of `earlier`'s dates.
+fn Assessment.date_since(self, earlier: Assessment, date: Date) -> Date {
+  correction = @sitting_corrections.get(earlier.sitting_corrections.size) else return date
+  if date == correction.from { correction.to } else { date }
 }
 
 pub fn Assessment.continues(self, earlier: Assessment) -> Bool {
   claim result == @keeps_record_of(earlier)
 
   @instrument_id == earlier.instrument_id
-    and @first_sitting == earlier.first_sitting
     and @earlier_birth_changes == earlier.earlier_birth_changes
+    and @sitting_corrections.first_items(earlier.sitting_corrections.size)
+      == earlier.sitting_corrections
+    and @sitting_corrections.size <= earlier.sitting_corrections.size + 1
+    and @first_sitting == @date_since(earlier, earlier.first_sitting)
     and (@start == earlier.start or not earlier.has_given_an_item())
     and @path.size >= earlier.path.size
-    and every at, step in earlier.path { @path[at].continues(step) }
+    and every at, step in earlier.path {
+      @path[at].continues(step) and @path[at].date == @date_since(earlier, step.date)
+    }
 }
 
 fn Step.continues(self, earlier: Step) -> Bool {
-  earlier == Step { ..self, corrections: @corrections.first_items(earlier.corrections.size) }
+  @first_date() == earlier.first_date()
+    and earlier == Step {
+      ..self,
+      date: earlier.date,
+      original_date: earlier.original_date,
+      corrections: @corrections.first_items(earlier.corrections.size),
+    }
 }

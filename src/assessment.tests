@@ -150,3 +150,72 @@ test "the start is part of the record once an item is given" {
   taken.follow([:spoiled])
   expect not Assessment { ..taken, start: 4 }.continues(taken)
 }
+
+fn Assessment.move(edit self, from: Str, to: Str) {
+  signed = Signature { by: "ann", at: day("2027-04-01").start_of_day() }
+  @correct_sitting(
+    SittingCorrection {
+      from: day(from),
+      to: day(to),
+      reason: none,
+      signed,
+      earlier_birth_changes: 0,
+    },
+    day("2020-03-01"),
+  )
+}
+
+fn in_three_sittings() -> Assessment {
+  var taken = fresh()
+  taken.give(sample, :correct)
+  taken.give(item(6), :correct, "2027-03-04")
+  taken.give(item(5), :correct, "2027-03-04")
+  taken.give(item(4), :correct, "2027-03-08")
+  taken
+}
+
+test "a whole sitting moves, as far as its neighbor and no further" {
+  var taken = in_three_sittings()
+  expect taken.move("2027-03-01", "2027-03-08") fails :passes_sitting
+  expect taken.move("2027-03-08", "2027-03-01") fails :passes_sitting
+
+  taken.move("2027-03-04", "2027-03-08")
+  expect taken.path.map(step => step.date.day) == [1, 8, 8, 8]
+  taken.move("2027-03-01", "2027-03-08")
+  taken.move("2027-03-08", "2027-03-09")
+  expect taken.first_sitting == day("2027-03-09")
+  expect taken.path.map(step => step.date.day) == [9, 9, 9, 9]
+  expect taken.path.map(step => step.first_date().day) == [1, 4, 4, 8]
+}
+
+test "corrections of marks and of sittings share one quota" {
+  var taken = finished()
+  for _ in 0..250 {
+    taken.change(item(6), :incorrect)
+    taken.move("2027-03-01", "2027-03-02")
+    taken.change(item(6), :correct)
+    taken.move("2027-03-02", "2027-03-01")
+  }
+
+  expect taken.change(item(7), :correct) fails :too_many_corrections
+  expect taken.move("2027-03-01", "2027-03-02") fails :too_many_corrections
+}
+
+test "a date moves only as the record says" {
+  before = in_three_sittings()
+  var moved = copy before
+  moved.move("2027-03-04", "2027-03-05")
+  expect moved.continues(before) and not before.continues(moved)
+
+  unrecorded = Assessment { ..moved, sitting_corrections: [] }
+  unmoved = Assessment { ..moved, path: before.path }
+  forgetful = Assessment {
+    ..moved,
+    path: moved.path.map(step => Step { ..step, original_date: none }),
+  }
+
+  for untrue in [unrecorded, unmoved, forgetful] { expect not untrue.continues(before) }
+
+  expect not unrecorded.continues(moved)
+  expect not Assessment { ..fresh(), first_sitting: day("2027-03-02") }.continues(fresh())
+}

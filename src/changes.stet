@@ -193,6 +193,11 @@ fn explain(refusal: Refusal) -> error.Error {
       error.conflict("there has been a sitting after that date", code: "wrong_date")
     :not_given => error.conflict("that hasn't been given", code: "not_given")
     :same_mark => error.conflict("it already has that mark", code: "same_mark")
+    :no_such_sitting => error.conflict("no mark has that date", code: "no_such_sitting")
+    :same_date => error.conflict("it already has that date", code: "same_date")
+    :future_date => error.bad_request("that date is in the future", code: "future_date")
+    :before_birth => error.conflict("the pupil wasn't born yet", code: "before_birth")
+    :passes_sitting => error.conflict("that would pass another sitting", code: "wrong_date")
     :too_many_corrections => error.conflict(
       "an assessment can have at most {max_corrections} corrections",
       code: "too_many_corrections",

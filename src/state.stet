@@ -190,6 +190,40 @@ pub State is saved_state.Stored {
       tx.keeps_rule("an assessment begins with the count of birth changes", births_counted)
     proved require kept_births_counted
 
+    // `continues` has made sure that a sitting moves only by one of these.
+    moves_signed = assessments.all_changes(before.assessments, (_, was, now) => {
+      row = now else return true
+      known = if was is some(earlier) { contents(earlier).sitting_corrections.size } else { 0 }
+      made = contents(row).sitting_corrections.get(known) else return true
+      made.signed == signed and after.count_birth_changes(row.owner) == made.earlier_birth_changes
+    })
+
+    kept_moves_signed =
+      tx.keeps_rule("a sitting correction says who made it and when", moves_signed)
+    proved require kept_moves_signed
+
+    // These match the two guarded rules about birth dates, for when it's the sitting that changes.
+    sits_after_birth = assessments.all_changes(before.assessments, (_, was, now) => {
+      row = now else return true
+      is_same_first_sitting(was, row)
+        or (pupils.get(row.owner) is some(pupil)
+          and contents(pupil).born <= contents(row).first_sitting)
+    })
+
+    kept_sits_after_birth = tx.keeps_rule("no sitting is before the birth", sits_after_birth)
+    proved require kept_sits_after_birth
+
+    starts_follow_sitting = assessments.all_changes(before.assessments, (_, was, now) => {
+      row = now else return true
+      is_same_first_sitting(was, row) or not after.is_start_stale(row)
+    })
+
+    kept_starts_follow_sitting = tx.keeps_rule(
+      "a start follows the first sitting until an item is given",
+      starts_follow_sitting,
+    )
+    proved require kept_starts_follow_sitting
+
     // The two guarded rules about birth dates again, in terms that the prover can follow.
     if not tx.skips_proof {
       proved require every id: Text {
@@ -215,6 +249,10 @@ pub State is saved_state.Stored {
 // The rules may look inside anyone's row.
 fn contents<T>(row: Private<T>) -> read T {
   row.read(private_rows.read_as(row.owner)) else panic("the reader is its owner's")
+}
+
+fn is_same_first_sitting(was: Private<Assessment>?, now: Private<Assessment>) -> Bool {
+  was is some(earlier) and contents(earlier).first_sitting == contents(now).first_sitting
 }
 
 fn State.count_birth_changes(self, pupil_id: Str) -> Int? {
@@ -246,6 +284,7 @@ pub spec fn State.has_refreshed(self, earlier: State, id: Str) -> Bool {
   now.owner == was.owner
     and contents(now).keeps_record_of(contents(was))
     and contents(now).path == contents(was).path
+    and contents(now).sitting_corrections == contents(was).sitting_corrections
     and earlier.item_for_age(was) == contents(now).start
 }
 

@@ -1,6 +1,6 @@
 // These tests break each rule in `State.rules` on purpose. The routes never do, so nothing else
 // would notice if a rule were weakened or removed.
-import ./assessment { Correction, Question, Signature, Step }
+import ./assessment { Correction, Question, Signature, SittingCorrection, Step }
 import ./fixtures { day, opposites }
 import ./instrument { Positive }
 import ./routing { Mark }
@@ -13,7 +13,7 @@ fn broken_rule(user_id: Str, make_edit: fn(edit State)) -> Text? {
   before.catalog.put("opposites", Published { instrument: Frozen.of(opposites()) })
   put_assessment(edit before, "pip", marked([:correct]))
   role = if user_id == "cora" { coordinator_role } else { 0 }
-  var after = copy before, tx = saved_state.fake_tx(user_id, Moment.epoch(), role)
+  var after = copy before, tx = saved_state.fake_tx(user_id, signed.at, role)
   make_edit(edit after)
   saved_state.run_rules(before, after, edit tx)
   tx.broken_rule.map(rule => "{rule.text()}")
@@ -43,7 +43,7 @@ fn put_assessment(edit state: State, pupil: Str, taken: Assessment, id: Str = "f
   state.assessments.put(id, Private(pupil, taken))
 }
 
-const signed = Signature { by: "ann", at: Moment.epoch() }
+const signed = Signature { by: "ann", at: day("2027-03-02").start_of_day() }
 
 fn marked(marks: [Mark], start: Positive = 4) -> Assessment {
   date = day("2027-03-01")
@@ -185,7 +185,7 @@ test "every change of birth date is recorded" {
     BirthChange { ..change, from: day("2020-03-03") },
     BirthChange { ..change, to: day("2021-03-02") },
     BirthChange { ..change, signed: Signature { ..signed, by: "cora" } },
-    BirthChange { ..change, signed: Signature { ..signed, at: Moment.epoch() + 1s } },
+    BirthChange { ..change, signed: Signature { ..signed, at: signed.at + 1s } },
   ]
 
   rule = "every change of birth date is recorded"
@@ -203,4 +203,43 @@ test "an assessment begins with the count of birth changes, and keeps it" {
   expect broken_rule("ann", state => put_assessment(edit state, "pip", ahead, "second"))
     == "an assessment begins with the count of birth changes"
   expect not ahead.continues(marked([]))
+}
+
+fn move_to(date: Str) -> SittingCorrection {
+  SittingCorrection {
+    from: day("2027-03-01"),
+    to: day(date),
+    reason: none,
+    signed,
+    earlier_birth_changes: 0,
+  }
+}
+
+fn broken_by_move(correction: SittingCorrection, start: Positive = 4) -> Text? {
+  var moved = marked([:correct], start)
+  moved.correct_sitting(correction, born: day("1900-01-01"))
+  broken_rule("ann", state => put_assessment(edit state, "pip", moved))
+}
+
+test "a sitting correction says who made it and when" {
+  correction = move_to("2027-02-28")
+  expect broken_by_move(correction) is none
+
+  untrue = each(
+    SittingCorrection { ..correction, signed: Signature { ..signed, by: "cora" } },
+    SittingCorrection { ..correction, signed: Signature { ..signed, at: signed.at + 1s } },
+    SittingCorrection { ..correction, earlier_birth_changes: 1 },
+  )
+  expect broken_by_move(untrue) == "a sitting correction says who made it and when"
+}
+
+test "no sitting is before the birth" {
+  expect broken_by_move(move_to("2020-03-02")) is none
+  expect broken_by_move(move_to("2020-03-01")) == "no sitting is before the birth"
+}
+
+test "a start follows the first sitting until an item is given" {
+  expect broken_by_move(move_to("2027-03-02"), start: 6) is none
+  expect broken_by_move(move_to("2027-03-02"))
+    == "a start follows the first sitting until an item is given"
 }
