@@ -25,13 +25,15 @@ None.
 - Every sample is given once, in order, before the first item. Missing one doesn't stop the test.
 - Only the question that's next can be marked.
 - A sitting is the marks that share a date. Dates never go backward, and there's no limit on the gap between sittings.
-- The first mark has to carry the date that the assessment began with, since the starting item was chosen for that day. For another day, begin again. A sitting's date can't be corrected.
+- The first mark has to carry the date that the assessment began with, since the starting item was chosen for that day. That day isn't a sitting until it has a mark, so it can't be moved before then. For another day, begin again.
+- Sittings that have been merged are one from then on, and can't be split again.
 - Dates are the teacher's own, and may be in the past. One that hasn't begun in any time zone is refused.
 - If a month lacks a child's day of birth, they complete that month on the first of the next. So a child born on 29 February turns a year older on 1 March.
 - A mark can be corrected at any time. Floor and ceiling are then found afresh, so a correction can also end testing, and a broken run needs no more items if those already given make another. A miss that ends up below the floor is credited.
-- Amending a birth date rescores that pupil's assessments, and keeps their paths. If no table has the new age, they show only a raw score. A birth date can't be after a sitting.
+- Amending a birth date rescores that pupil's assessments, and moving a first sitting rescores that one. Both keep the path. If no table has the new age, they show only a raw score. A birth date can't be after a sitting.
+- Date changes are listed in the order they were made, even if the server's clock was set back between them.
 - A birth date's 100 changes are counted for the pupil, whether or not they had an assessment then. The name can still be amended after that.
-- Until its first item is marked, an assessment's starting item follows the birth date. It stays as it was if the test has no starting point for the new age.
+- Until its first item is marked, an assessment's starting item follows the birth date and the first sitting. It stays as it was if the test has no starting point for the new age.
 - A test is refused unless each age that it starts has just one starting point and one table, and each table has just one row for every raw score from 0 to the number of items.
 - A child whose age has no starting point can't begin that test. Any other child may take it more than once.
 - To mend a test, publish a new one and retire the old. Assessments that were begun keep the old one, and can be finished.

@@ -54,6 +54,7 @@ A star marks those for coordinators, and `?` an optional field.
 | `GET /pupils/:id/assessments`, `GET /assessments/:id` | | Shows the `stage`, and what's `next` or else the `scores` |
 | `POST /assessments/:id/marks` | `kind?`, `number`, `mark`, `date`, `note?` | Marks what was next |
 | `POST /assessments/:id/corrections` | `kind?`, `number`, `mark`, `reason?` | Corrects a mark |
+| `POST /assessments/:id/sitting_corrections` | `date`, `new_date`, `reason?` | Moves a whole sitting to another date |
 | `GET /assessments/:id/report` | | Shows the scores, each sitting's path, every correction and the `date_changes` |
 | `DELETE /assessments/:id` | | Discards an assessment that has no marks |
 
@@ -68,9 +69,20 @@ Wherever there's a `stage`, there are `warnings`. They refuse nothing, and don't
 | `start_not_for_age` | The starting item isn't the test's for the age, or the test has none for it |
 | `too_many_spoiled` | Testing is complete, and three or more items from floor to ceiling are spoiled, or all are. There's a raw score, but no standard score or percentile |
 
-A report's `date_changes` has each change of birth date since the assessment was begun, oldest first. Each has `kind` (`birth`), `from`, `to`, `reason` and `recorded`, which says who and when. **Amendments made before the service kept this record can't be listed,** so an empty list doesn't rule one out.
+A sitting can be moved whether or not testing is over. Moving it onto its neighbor's date merges them, and moving the first changes `first_sitting` and the age. Each step in the report keeps the date that it was sent with, as `first_date`. A move is refused with the first of these that applies:
 
-A test may have 1,000 items and 100 samples, in 4 MiB. A teacher may have 10,000 pupils, a pupil 1,000 assessments and 100 changes of birth date, and an assessment 1,000 corrections.
+| Refusal | Why |
+|-|-|
+| 409 `no_such_sitting` | No mark now has `date` |
+| 409 `same_date` | The two dates are equal |
+| 400 `future_date` | `new_date` hasn't begun in any time zone |
+| 409 `before_birth` | `new_date` is before the pupil's birth |
+| 409 `wrong_date` | It would pass another sitting |
+| 409 `too_many_corrections` | The assessment has used its quota |
+
+A report's `date_changes` has the assessment's sitting corrections, and each change of birth date since it was begun, oldest first. Each has `kind` (`birth` or `sitting`), `from`, `to`, `reason` and `recorded`, which says who and when. **Amendments made before the service kept this record can't be listed,** so an empty list doesn't rule one out.
+
+A test may have 1,000 items and 100 samples, in 4 MiB. A teacher may have 10,000 pupils, a pupil 1,000 assessments and 100 changes of birth date, and an assessment 1,000 corrections, of marks and sittings together.
 
 ## What's proved, and what isn't
 

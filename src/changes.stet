@@ -8,8 +8,10 @@ import server/private_rows { Private }
 import ./access { AssessmentFile, file_of, may_see_assessment, may_see_pupil, Viewer }
 import ./age
 import ./assessment {
-  Assessment, Correction, Kind, max_corrections, Question, Refusal, Signature, Step,
+  Assessment, Correction, Kind, max_corrections, Question, Refusal, Signature, SittingCorrection,
+  Step,
 }
+import ./instrument { Positive }
 import ./reopening
 import ./routing { Mark }
 import ./state { BirthChange, Pupil, State }
@@ -176,6 +178,52 @@ pub fn correct(
   reply
 }
 
+pub data NewSittingCorrection is Json { date: Date, new_date: Date, reason: Remark? }
+
+pub fn correct_sitting(
+  edit state: State,
+  viewer: Viewer,
+  now: Moment,
+  id: Str,
+  form: NewSittingCorrection,
+) -> Status {
+  claim succeeds
+    == (may_see_assessment(old state, viewer, id)
+      and file_of(old state, id) is some(was)
+      and was.assessment.may_move(form.date, form.new_date)
+      and not age.is_in_future(form.new_date, now)
+      and was.pupil.born <= form.new_date)
+
+  claim if succeeds {
+    file_of(old state, id) is some(was)
+      and file_of(state, id) is some(saved)
+      and saved == AssessmentFile { ..was, assessment: saved.assessment }
+      and saved.assessment.moves(was.assessment, SittingCorrection {
+        from: form.date,
+        to: form.new_date,
+        reason: form.reason,
+        signed: Signature { by: viewer.id, at: now },
+        earlier_birth_changes: was.pupil.birth_changes.size,
+      })
+      and result == Status.of(saved)
+  }
+
+  claim changes_only_assessment(state, old state, id)
+
+  var file = access.assessment_file(state, viewer, id)
+  correction = SittingCorrection {
+    from: form.date,
+    to: form.new_date,
+    reason: form.reason,
+    signed: Signature { by: viewer.id, at: now },
+    earlier_birth_changes: file.pupil.birth_changes.size,
+  }
+
+  file.assessment.correct_sitting(correction, file.pupil.born) catch why { fail explain(why) }
+  if new_start(file) is some(start) { file.assessment.move_start(start) }
+  save(edit state, file)
+}
+
 fn save(edit state: State, file: AssessmentFile) -> Status {
   state.assessments.put(file.id, Private(file.pupil_id, file.assessment))
   Status.of(file)
@@ -304,20 +352,23 @@ fn refresh_starts(edit state: State, viewer: Viewer, pupil_id: Str) {
   }
 }
 
-// The start stays once an item has been given, or if the test has none for the pupil's age.
 fn refresh_start(edit state: State, viewer: Viewer, id: Str) {
   claim succeeds == may_see_assessment(old state, viewer, id)
   claim if succeeds { state.has_refreshed(old state, id) }
   claim state.assessments.differs_only_at((old state).assessments, id)
 
   var file = access.assessment_file(state, viewer, id)
-  if file.assessment.has_given_an_item() { return }
+  file.assessment.move_start(new_start(file) else return)
+  state.assessments.put(id, Private(file.pupil_id, file.assessment))
+}
+
+// The item for the pupil's age, if the start should move there. It stays once an item has been
+// given, or if the test has none for that age.
+fn new_start(file: AssessmentFile) -> Positive? {
+  if file.assessment.has_given_an_item() { return none }
 
   months = age.in_months(file.pupil.born, file.assessment.first_sitting)
     else panic("no pupil is born after a sitting")
-  start = file.instrument.value.starting_item(months) else return
-  if start == file.assessment.start { return }
-
-  file.assessment.move_start(start)
-  state.assessments.put(id, Private(file.pupil_id, file.assessment))
+  start = try file.instrument.value.starting_item(months)
+  if start == file.assessment.start { none } else { start }
 }

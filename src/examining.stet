@@ -3,7 +3,7 @@ import error
 import server/http { Request, Response, SignedIn }
 import server/verbs { Verbs }
 import ./access
-import ./changes { NewCorrection, NewMark, Opening }
+import ./changes { NewCorrection, NewMark, NewSittingCorrection, Opening }
 import ./state { database }
 import ./status { Status }
 
@@ -13,6 +13,7 @@ pub fn add_routes(edit router: http.Router<Text>) {
   router.write("DELETE /assessments/:id", discard)
   router.write("POST /assessments/:id/marks", add_mark)
   router.write("POST /assessments/:id/corrections", correct)
+  router.write("POST /assessments/:id/sitting_corrections", correct_sitting)
 }
 
 fn begin(caller: SignedIn<Text>, request: Request, id: Str, form: Opening) -> Response {
@@ -50,5 +51,16 @@ fn add_mark(caller: SignedIn<Text>, request: Request, id: Str, form: NewMark) ->
 fn correct(caller: SignedIn<Text>, request: Request, id: Str, form: NewCorrection) -> Response {
   database.write(request, caller, (state, tx) => {
     http.json_of(200, changes.correct(edit state, access.writer_for(tx), tx.now, id, form))
+  })
+}
+
+fn correct_sitting(
+  caller: SignedIn<Text>,
+  request: Request,
+  id: Str,
+  form: NewSittingCorrection,
+) -> Response {
+  database.write(request, caller, (state, tx) => {
+    http.json_of(200, changes.correct_sitting(edit state, access.writer_for(tx), tx.now, id, form))
   })
 }

@@ -53,6 +53,7 @@ fn set_up_teacher(name: Str) -> Customer {
   for mark in ["spoiled", "incorrect", "correct"] { _ = desk.correct(9, mark) }
   spoiled = json.object().put("number", 10).put("mark", "spoiled").put("date", desk.date)
   _ = teacher.post("{desk.path}/marks", spoiled.put("note", "{name} misread it").finish())
+  _ = desk.move(desk.date, "2027-02-28", "{name} mistyped it")
   _ = teacher.delete(Desk(teacher).path)
   Customer {
     people: [teacher],

@@ -108,6 +108,7 @@ fn body_for(route: Str, desk: Desk, teacher_id: Str) -> Text {
       json.object().put("test_id", test_id).put("date", desk.date).finish()
     "/assessments/:id/marks" => `{"number":6,"mark":"correct","date":"2027-03-01"}`
     "/assessments/:id/corrections" => `{"kind":"sample","number":1,"mark":"spoiled"}`
+    "/assessments/:id/sitting_corrections" => `{"date":"2027-03-01","new_date":"2027-02-28"}`
     else => panic("add a body for {route}")
   }
 }

@@ -6,7 +6,7 @@ import server/http { Request, SignedIn }
 import server/members { Members }
 import server/verbs { Verbs }
 import ./access { AssessmentFile }
-import ./assessment { Kind, Signature, Step }
+import ./assessment { Kind, Signature, SittingCorrection, Step }
 import ./paging { Page, PageWanted }
 import ./routing { Mark }
 import ./state { BirthChange, database }
@@ -38,6 +38,7 @@ data StepView {
   number: Int,
   mark: Mark,
   first_mark: Mark,
+  first_date: Date,
   note: Text?,
   recorded: Recorded,
   corrections: List<CorrectionView>,
@@ -47,7 +48,7 @@ StepView is Json { writes_null = true }
 
 data Sitting is Json { date: Date, path: List<StepView> }
 
-type DateKind = birth
+type DateKind = birth | sitting
 
 data DateChange { kind: DateKind, from: Date, to: Date, reason: Text?, recorded: Recorded }
 DateChange is Json { writes_null = true }
@@ -99,6 +100,7 @@ fn sitting_of(steps: [Step], staff: Members) -> Sitting {
 spec fn StepView.shows(self, step: Step) -> Bool {
   (@kind, @number) == (step.question.kind, step.question.number)
     and (@first_mark, @mark) == (step.first_mark, step.mark())
+    and @first_date == step.first_date()
     and @note == step.note
     and @recorded.at == step.signed.at
     and @corrections.size == step.corrections.size
@@ -118,6 +120,7 @@ fn view_of(step: Step, staff: Members) -> StepView {
     number: step.question.number,
     mark: step.mark(),
     first_mark: step.first_mark,
+    first_date: step.first_date(),
     note: step.note,
     recorded: recorded(step.signed, staff),
     corrections: step.corrections.map(it => {
@@ -128,12 +131,37 @@ fn view_of(step: Step, staff: Members) -> StepView {
 
 fn date_changes_of(file: AssessmentFile, staff: Members) -> List<DateChange> {
   spec births = file.pupil.birth_changes[file.assessment.earlier_birth_changes..]
-  claim result.size == births.size and every at, made in births { result[at].shows_birth(made) }
+  spec moves = file.assessment.sitting_corrections
+  claim result.size == births.size + moves.size
+  claim every made in births {
+    any shown in result { shown.shows_birth(made) }
+  }
 
-  file.pupil.birth_changes[file.assessment.earlier_birth_changes..].map(made => {
+  claim every made in moves {
+    any shown in result { shown.shows_sitting(made) }
+  }
+
+  left_out = file.assessment.earlier_birth_changes
+  var changes = file.pupil.birth_changes[left_out..].map(made => {
     BirthChange { from, to, signed } = made
     DateChange { kind: :birth, from, to, reason: none, recorded: recorded(signed, staff) }
   })
+
+  // Each goes after the sitting corrections and the changes of birth date that came before it.
+  for earlier, made in file.assessment.sitting_corrections {
+    SittingCorrection { from, to, reason, signed, earlier_birth_changes } = made
+    change = DateChange { kind: :sitting, from, to, reason, recorded: recorded(signed, staff) }
+    changes.insert(earlier + earlier_birth_changes - left_out, change)
+  }
+
+  changes
+}
+
+spec fn DateChange.shows_sitting(self, made: SittingCorrection) -> Bool {
+  @kind == :sitting
+    and (@from, @to) == (made.from, made.to)
+    and @reason == made.reason
+    and @recorded.at == made.signed.at
 }
 
 spec fn DateChange.shows_birth(self, made: BirthChange) -> Bool {
