@@ -38,7 +38,11 @@ pub data Step {
 }
 
 // The date that it was sent with.
-pub fn Step.first_date(self) -> Date { @original_date else @date }
+pub fn Step.first_date(self) -> Date {
+  claim if @original_date is none { result == @date }
+
+  @original_date else @date
+}
 
 pub fn Step.mark(self) -> Mark {
   claim if @corrections.is_empty() {

@@ -58,6 +58,7 @@ pub fn begin(
       and saved.assessment.first_sitting == form.date
       and starting_item_for(old state, pupil_id, form) == saved.assessment.start
       and saved.assessment.path.is_empty()
+      and saved.assessment.sitting_corrections.is_empty()
       and saved.assessment.earlier_birth_changes == saved.pupil.birth_changes.size
       and result == Status.of(saved)
   }
@@ -180,6 +181,14 @@ pub fn correct(
 
 pub data NewSittingCorrection is Json { date: Date, new_date: Date, reason: Remark? }
 
+// The item for the pupil's age, until an item is given and if the test has one, or else `earlier`.
+pub spec fn start_due(file: AssessmentFile, earlier: Int) -> Int {
+  if file.assessment.has_given_an_item() { return earlier }
+
+  months = age.in_months(file.pupil.born, file.assessment.first_sitting) else return earlier
+  file.instrument.value.starting_item(months) else earlier
+}
+
 pub fn correct_sitting(
   edit state: State,
   viewer: Viewer,
@@ -208,6 +217,12 @@ pub fn correct_sitting(
       and result == Status.of(saved)
   }
 
+  claim if succeeds {
+    file_of(old state, id) is some(was)
+      and file_of(state, id) is some(saved)
+      and saved.assessment.start == start_due(saved, was.assessment.start)
+  }
+
   claim changes_only_assessment(state, old state, id)
 
   var file = access.assessment_file(state, viewer, id)
@@ -219,12 +234,36 @@ pub fn correct_sitting(
     earlier_birth_changes: file.pupil.birth_changes.size,
   }
 
-  file.assessment.correct_sitting(correction, file.pupil.born) catch why { fail explain(why) }
-  if new_start(file) is some(start) { file.assessment.move_start(start) }
+  move_sitting(edit file, correction)
   save(edit state, file)
 }
 
+fn move_sitting(edit file: AssessmentFile, correction: SittingCorrection) {
+  claim succeeds
+    == ((old file).assessment.may_move(correction.from, correction.to)
+      and not age.is_in_future(correction.to, correction.signed.at)
+      and file.pupil.born <= correction.to)
+  claim identical(file, AssessmentFile { ..old file, assessment: file.assessment })
+  claim if succeeds { file.assessment.moves((old file).assessment, correction) }
+  claim if succeeds {
+    file.assessment.start == start_due(file, (old file).assessment.start)
+  }
+
+  file.assessment.correct_sitting(correction, file.pupil.born) catch why { fail explain(why) }
+  prove file.assessment.has_given_an_item() == (old file).assessment.has_given_an_item()
+  if new_start(file) is some(start) { file.assessment.move_start(start) }
+}
+
 fn save(edit state: State, file: AssessmentFile) -> Status {
+  claim changes_only_assessment(state, old state, file.id)
+  claim if file_of(old state, file.id) is some(was)
+      and identical(file, AssessmentFile { ..was, assessment: file.assessment })
+      and file.assessment.instrument_id == was.assessment.instrument_id {
+    file_of(state, file.id) is some(saved) and identical(saved, file)
+  }
+
+  claim result == Status.of(file)
+
   state.assessments.put(file.id, Private(file.pupil_id, file.assessment))
   Status.of(file)
 }
