@@ -5,7 +5,7 @@ import server/access_test { Customer }
 import server/request_search
 import server/scenarios { anonymous, Reply }
 import server/two_worlds
-import ./school { Desk, hire, log_in, with_server }
+import ./school { after_the_sample, after_the_usual_run, Desk, hire, log_in, refusal, with_server }
 
 with scenarios
 
@@ -30,6 +30,53 @@ test "a mark and a correction at the same time are both kept" {
 
     expect replies.all(reply => reply.status() == 200) and desk.status().int_at("next.number") == 10
   })
+}
+
+test "a move and an amendment at the same time can't put a sitting before the birth" {
+  with_server(() => {
+    desk = after_the_usual_run()
+    replies = simulate(only: [], () => tasks.map_index(2, i => {
+      if i == 0 { desk.move("2026-03-02", "2026-02-01") } else { desk.amend("2026-02-15") }
+    }))
+
+    expect replies.filter(reply => reply.status() != 200).map(refusal) == ["409 before_birth"]
+    expect desk.report().int_at("date_changes.size") == 1
+  })
+}
+
+test "a mark on a sitting that's being moved goes with it, or else begins a new one" {
+  with_server(() => {
+    desk = Desk { ..after_the_sample(), date: "2026-12-02" }
+    _ = desk.follow("+")
+    replies = simulate(only: [], () => tasks.map_index(2, i => {
+      if i == 0 { desk.mark(5, "correct") } else { desk.move("2026-12-02", "2026-03-02") }
+    }))
+
+    expect replies.all(reply => reply.status() == 200)
+    was_marked_first = replies[1].int_at("next.number") == 4
+    expect desk.report().int_at("sittings.0.path.size") == if was_marked_first { 3 } else { 2 }
+    expect desk.status().int_at("next.number") == 4
+  })
+}
+
+test "whatever fails, a date and the record of its change are saved together, and once" {
+  is_birth = each(true, false)
+  with_server(() => {
+    desk = after_the_usual_run()
+    keyed = Desk { ..desk, teacher: desk.teacher.with_header("idempotency-key", "mend") }
+    reply = simulate(() => make_younger(keyed, is_birth))
+    shown = desk.report()
+    is_saved = shown.int_at("age.years") == 6
+    expect shown.int_at("date_changes.size") == if is_saved { 1 } else { 0 }
+    if reply.end is :status(200) { expect is_saved }
+
+    expect make_younger(keyed, is_birth).status() == 200
+    expect desk.report().int_at("date_changes.size") == 1
+  })
+}
+
+fn make_younger(desk: Desk, is_birth: Bool) -> Reply {
+  if is_birth { desk.amend("2020-03-01") } else { desk.move("2026-03-02", "2026-02-28") }
 }
 
 test "whatever fails, an acknowledged mark is kept and a retry doesn't add another" {
@@ -109,6 +156,7 @@ fn expect_hidden(act: concurrent fn(Desk) -> Reply) {
       _ = prying.correct(item, "correct")
     }
 
+    for date in ["2027-03-01", "2027-02-28"] { _ = prying.move(date, date) }
     _ = school.begin(bo, ann.pupil, test_id)
     _ = school.begin(bo, school.enroll(bo, "2020-03-01"), test_id)
   })
@@ -127,4 +175,9 @@ test "no other teacher can tell that Ann has given a mark" {
 test "no other teacher can tell that Ann has corrected a mark" {
   set_time_limit(5m)
   expect_hidden(desk => desk.correct(8, "correct"))
+}
+
+test "no other teacher can tell that Ann has moved a sitting" {
+  set_time_limit(5m)
+  expect_hidden(desk => desk.move("2027-03-01", "2027-02-28"))
 }

@@ -1,5 +1,6 @@
-// Takes a child through the longest test that the built server allows, kills it, and reads the
-// report back. PROGRAM is the server's path, and URL is where it listens.
+// Takes a child through the longest test that the built server allows, changes the dates as often
+// as it allows, kills it, and reads the report back. PROGRAM is the server's path, and URL is where
+// it listens.
 import exec
 import json { Json }
 import settings
@@ -12,7 +13,8 @@ data Question { kind: Text, number: Int }
 data Scores { raw: Int, standard_score: Int }
 data Status is Json { next: Question? }
 data Sitting { path: List<Question> }
-data Report is Json { scores: Scores, sittings: List<Sitting> }
+data DateChange { kind: Text }
+data Report is Json { scores: Scores, sittings: List<Sitting>, date_changes: List<DateChange> }
 
 const date = "2024-05-06"
 
@@ -73,10 +75,27 @@ fn main() {
     status = api.post_json<Status>("/assessments/{id}/marks", body.put("date", date).finish())
   }
 
+  // Each date goes back and forth, and ends where it began.
+  (days, births) = ([date, "2024-05-07"], ["2018-01-30", "2018-01-31"])
+  var kinds = List<Text>()
+  for i in 0..1000 {
+    move = json.object().put("date", days[i % 2]).put("new_date", days[1 - i % 2])
+    explained = move.put("reason", "r".repeat(500)).finish()
+    _ = api.post_json<Saved>("/assessments/{id}/sitting_corrections", explained)
+    kinds.push("sitting")
+    if i % 10 == 0 {
+      pupil = json.object().put("name", "Pip").put("born", births[i / 10 % 2]).finish()
+      amendment = web.Request { method: "PUT", body: :bytes("application/json", pupil) }
+      _ = api.request("/pupils/{pupil_id}", amendment)
+      kinds.push("birth")
+    }
+  }
+
   _ = exec.stop(server, :kill, 0s)
   server = start()
   report = api.get_json<Report>("/assessments/{id}/report")
   if report.sittings[0].path.size != 1100 { panic("some marks are lost") }
+  if report.date_changes.map(it => it.kind) != kinds { panic("the date changes are wrong") }
   if report.scores != Scores { raw: 500, standard_score: 100 } { panic("the scores are wrong") }
   if exec.stop(server, :term, 10s) is not :exited(0) { panic("the server didn't stop cleanly") }
 }
