@@ -9,6 +9,8 @@ An HTTP service for one school or district, which tells a teacher which test ite
 
 Those two settings add a coordinator, once for each name. A coordinator can only be shut out by one of higher rank. So if one leaves, restart with a new name and `COORDINATOR_RANK=2` (the default is 1), and have the newcomer dismiss them. The teachers whom they invited stay, so check that list too.
 
+Data from an earlier build opens as it is, but that build may refuse what this one saves. So back up before you upgrade.
+
 The server listens on `HOST` and `PORT` (127.0.0.1:8080), and saves in `DATA` (data/). In another terminal:
 
 ```sh
@@ -88,24 +90,27 @@ A test may have 1,000 items and 100 samples, in 4 MiB. A teacher may have 10,000
 
 **Proved:**
 - A test is accepted only if each age that it starts has just one starting point and one table, and each table has just one row for every raw score. So every child who can begin it has a row for their score, unless a mended date takes them outside its tables. The check refuses no test that meets the rules.
-- An assessment is saved with its test's starting item for the child's age, and is steered by that test's two run lengths. If the birth date is amended before any item is marked, the start moves to the item for the new age, where the test has one. An age is the whole months completed by the first sitting, never rounded up.
+- An assessment is saved with its test's starting item for the child's age, and is steered by that test's two run lengths. If the birth date is amended or the first sitting moved before any item is marked, the start moves to the item for the new age, where the test has one. An age is the whole months completed by the first sitting, never rounded up.
 - The next item is the nearest one not yet given, backward from the start until there's a floor, and then forward until there's a ceiling. Each is the first such run, or the end of the test if there's none.
 - The samples come in order before any item, and never count. Nothing is given twice in an assessment.
 - A mark is accepted exactly when it comes from the pupil's teacher or a coordinator, names what's next, and has a date that's in order and not in the future. Their correction is accepted exactly when it changes a mark that was given, up to the quota. Each is saved as it was sent, in that assessment alone, and the latest correction counts.
+- Their move of a sitting is accepted exactly when none of the refusals above applies. It gives that sitting's steps the new date, and changes no other date, no mark and nothing in the order of the path.
+- An assessment's sittings are in order, and begin on its `first_sitting`. No route puts one before the child's birth, or the birth after one.
+- No route changes a birth date or a sitting's date without saving the old date, the new one, the caller and the time, and none rewrites that record. A report lists all of the assessment's moves, all changes of birth date since it was begun, and nothing else.
 - The raw score is the items below the floor plus the correct answers from floor to ceiling. There's no score while an item is still needed.
 - If a correction leaves no run of successes from the start down, or no run of misses above the floor where there was one, its reply has no scores and names the nearest item not yet given in that direction. That holds whatever misses lie below the floor. If every item in that direction has been given, the end of the test stands in.
-- A reply has the right stage, age, floor, ceiling, counts and raw score, and the prompt and answer of the question that it names. Its standard score and percentile come from a table for that age, and the row for that raw score. Both are withheld if three or more items from floor to ceiling are spoiled, or all are, so nobody gets them without answering an item. A report's sittings have each mark, note and correction, in order.
+- A reply has the right stage, age, floor, ceiling, counts and raw score, and the prompt and answer of the question that it names. Its standard score and percentile come from a table for that age, and the row for that raw score. Both are withheld if three or more items from floor to ceiling are spoiled, or all are, so nobody gets them without answering an item. A report's sittings have each mark, first date, note and correction, in order.
 - A reply has each warning exactly when it holds, in order. A finished assessment has no standard score exactly when it has the warning `no_table` or `too_many_spoiled`.
-- No route rewrites a mark or a correction, or loses one unless a coordinator erases the pupil. None lets a teacher change another's pupils, publishes a flawed test, changes a published one, begins at the wrong item, or moves a birth date past a sitting.
-- A pupil or an assessment can be fetched by that pupil's teacher or a coordinator, and nobody else. When a teacher fetches one, amends a pupil, begins an assessment, marks or corrects, other teachers' records make no difference to the answer, even if it's a refusal.
+- No route rewrites a mark or a correction, or loses one unless a coordinator erases the pupil. None lets a teacher change another's pupils, publishes a flawed test, changes a published one, or begins at the wrong item.
+- A pupil or an assessment can be fetched by that pupil's teacher or a coordinator, and nobody else. When a teacher fetches one, amends a pupil, begins an assessment, marks, corrects or moves a sitting, other teachers' records make no difference to the answer, even if it's a refusal.
 
 **Where the proofs stop.** They trust the server library, and say nothing of a request that panics, which gets 500 and saves nothing. Those about requests run from the parsed body to the record that becomes the reply. They leave out JSON, sign-in, and the few lines in each handler that pass the caller in and the answer out. The one about other teachers also leaves out lists, the other routes that write, the choice of a new id, and timing.
 
 **Checked on every change,** which saves nothing if it fails: the quotas of pupils and assessments, and once more, all that "no route" does above.
 
 **Only tested:**
-- That the whole server agrees with a paper form, after each of a drawn sequence of marks, corrections, sittings and amended birth dates, on drawn tests of up to 14 items. A script takes the largest test through the built server.
-- That no route tells another teacher of a new pupil, an assessment, a mark or a correction, and that a repeated request doesn't show a teacher a pupil whom they've lost, or anyone a pupil who's been erased. Timing isn't tested.
+- That the whole server agrees with a paper form, after each of a drawn sequence of marks, corrections, moved sittings and amended birth dates, on drawn tests of up to 14 items. A script takes the largest test, with the most date changes, through the built server.
+- That no route tells another teacher of a new pupil, an assessment, a mark, a correction or a move, and that a repeated request doesn't show a teacher a pupil whom they've lost, or anyone a pupil who's been erased. Timing isn't tested.
 - That a better answer never lowers the raw score, on tests of seven items.
-- Which dates are in the future, which code a refusal has, the names in a report, lists and accounts.
-- That marks survive races, crashes and a full disk.
+- Which dates are in the future, which code a refusal has, the names in a report, the order of its date changes, lists and accounts.
+- That marks and date changes survive races, crashes and a full disk.
