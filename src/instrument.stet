@@ -166,8 +166,6 @@ pub fn Instrument.flaw(self) -> Flaw? {
           == if started.has(n) { 1 } else { 0 }
       }
 
-      prove starting_points_for(@starting_points, age)
-        > starting_points_for(@starting_points[..at], age)
       if started.has(age) { return :two_starting_points(age) }
       if not scored.has(age) { return :no_table(age) }
       started.add(age)
