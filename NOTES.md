@@ -19,7 +19,6 @@ None.
 - The search steps backward first, even when the starting item is right. So the floor is never above the start.
 - Misses on the way down count toward the ceiling, which is the first run of misses above the floor. A right answer above it is reported, but earns nothing.
 - A spoiled item earns no point, and isn't given again. It neither adds to a run nor breaks it.
-- Scores and warnings are worked out afresh for each reply, so an assessment that was saved earlier follows today's rules too.
 - The age is that at the first sitting, for both the starting point and the scoring table.
 - If item 1 is reached with no run of successes, it stands in for the floor, and nothing is credited. The last item stands in for a ceiling in the same way. Both show `is_established: false`.
 - Every sample is given once, in order, before the first item. Missing one doesn't stop the test.
@@ -38,6 +37,7 @@ None.
 - A child whose age has no starting point can't begin that test. Any other child may take it more than once.
 - To mend a test, publish a new one and retire the old. Assessments that were begun keep the old one, and can be finished.
 - An assessment that's never finished has no scores.
+- Scores and warnings are worked out afresh for each reply, so an assessment that was saved earlier follows today's rules too.
 - Coordinators of equal rank can't dismiss each other.
 - A dismissed teacher's pupils wait for a coordinator to hand them over, and their name stays on their marks. There's no password reset, so a teacher who forgets theirs is invited under a new name.
 - After a pupil is handed over, their old teacher's repeat of any earlier request gets 409 `already_done` in place of its first reply. After an erasure, so does every coordinator's.

@@ -94,7 +94,7 @@ A test may have 1,000 items and 100 samples, in 4 MiB. A teacher may have 10,000
 - The next item is the nearest one not yet given, backward from the start until there's a floor, and then forward until there's a ceiling. Each is the first such run, or the end of the test if there's none.
 - The samples come in order before any item, and never count. Nothing is given twice in an assessment.
 - A mark is accepted exactly when it comes from the pupil's teacher or a coordinator, names what's next, and has a date that's in order and not in the future. Their correction is accepted exactly when it changes a mark that was given, up to the quota. Each is saved as it was sent, in that assessment alone, and the latest correction counts.
-- Their move of a sitting is accepted exactly when none of the refusals above applies. It gives that sitting's steps the new date, and changes no other date, no mark and nothing in the order of the path.
+- A move is accepted exactly when it comes from the same people, and none of the refusals above applies. It gives that sitting's steps the new date, and changes no other step's date, no mark and nothing in the order of the path.
 - An assessment's sittings are in order, and begin on its `first_sitting`. No route puts one before the child's birth, or the birth after one.
 - No route changes a birth date or a sitting's date without saving the old date, the new one, the caller and the time, and none rewrites that record. A report lists all of the assessment's moves, all changes of birth date since it was begun, and nothing else.
 - The raw score is the items below the floor plus the correct answers from floor to ceiling. There's no score while an item is still needed.
