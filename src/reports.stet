@@ -141,6 +141,11 @@ fn date_changes_of(file: AssessmentFile, staff: Members) -> List<DateChange> {
     any shown in result { shown.shows_sitting(made) }
   }
 
+  claim every shown in result {
+    (any made in births { shown.shows_birth(made) })
+      or any made in moves { shown.shows_sitting(made) }
+  }
+
   left_out = file.assessment.earlier_birth_changes
   var changes = file.pupil.birth_changes[left_out..].map(made => {
     BirthChange { from, to, signed } = made
