@@ -1,10 +1,10 @@
 # Notes
 
 ## Open questions
-None.
+- May a teacher raise a start that they've given no item from? The ticket says that a change after an item is marked never raises the raw score, but its case 4 accepts a change to item 1 and then to item 4. A child who misses only item 1 of those four would score 3 from the first and 4 from the second. The service follows the case, so rule 12 compares with the starts that items were given from.
 
 ## Rules that must always hold
-1. I'm told the right item to give next: backward from the start for the child's age until the floor, then forward until the ceiling, and no further.
+1. I'm told the right item to give next: backward from the start until the floor, then forward until the ceiling, and no further. The start is the one for the child's age, unless someone chose another.
 2. A child is never given the same item twice in one assessment.
 3. The raw score is the items below the floor plus the correct answers from floor to ceiling. Samples never count, and there's no score while an item is still needed.
 4. If I correct a mark and that breaks the floor or the ceiling, testing reopens.
@@ -14,9 +14,14 @@ None.
 8. No date that a report rests on changes without that report showing the old date, the new one, who changed it and when. Changing a date never changes a mark, or the order of the path.
 9. An assessment's sittings stay in order, and none is before the child's birth.
 10. A finished assessment either has the standard score for its age and raw score, or has none and a warning that says why.
+11. With the same answers, a child gets the same floor, ceiling and raw score as if they had begun at the last start chosen.
+12. With the same answers, changing the start after an item is marked never raises the raw score above what it would have been from any start that an item was given from.
+13. The report shows every start that anyone chose, with who, when and why. Changing the start never changes or loses a mark.
 
 ## Other rules
-- The search steps backward first, even when the starting item is right. So the floor is never above the start.
+- The search steps backward first, even when the starting item is right. So the floor is never above the start, and marks above a new start never make one.
+- After a drop back, the items that were jumped over are given on the way up. Those already given count like any others, unless the ceiling comes first.
+- A spoiled item is a marked one, so a new start has to be below it too. Samples don't limit the start.
 - Misses on the way down count toward the ceiling, which is the first run of misses above the floor. A right answer above it is reported, but earns nothing.
 - A spoiled item earns no point, and isn't given again. It neither adds to a run nor breaks it.
 - The age is that at the first sitting, for both the starting point and the scoring table.
@@ -32,11 +37,14 @@ None.
 - Amending a birth date rescores that pupil's assessments, and moving a first sitting rescores that one. Both keep the path. If no table has the new age, they show only a raw score. A birth date can't be after a sitting.
 - Date changes are listed in the order they were made, even if the server's clock was set back between them.
 - A birth date's 100 changes are counted for the pupil, whether or not they had an assessment then. The name can still be amended after that.
-- Until its first item is marked, an assessment's starting item follows the birth date and the first sitting. It stays as it was if the test has no starting point for the new age.
+- Until its first item is marked, an assessment's starting item follows the birth date and the first sitting. It stays as it was if someone chose it, or if the test has no starting point for the new age.
+- A choice of start can't be withdrawn. Choosing the age's own item is a choice like any other, so that start stays put too.
+- A start change's `from` is as it was at the time, even if a date is mended later.
 - A test is refused unless each age that it starts has just one starting point and one table, and each table has just one row for every raw score from 0 to the number of items.
-- A child whose age has no starting point can't begin that test. Any other child may take it more than once.
+- A child whose age has no starting point can begin that test only at a chosen start. If the test forbids that, the choice gets `fixed_start`, and not `age_out_of_range`.
+- A child may take a test more than once.
 - To mend a test, publish a new one and retire the old. Assessments that were begun keep the old one, and can be finished.
-- An assessment that's never finished has no scores.
+- An assessment that's never finished has no scores. Discarding one that has no marks discards its choices of start too.
 - Scores and warnings are worked out afresh for each reply, so an assessment that was saved earlier follows today's rules too.
 - Coordinators of equal rank can't dismiss each other.
 - A dismissed teacher's pupils wait for a coordinator to hand them over, and their name stays on their marks. There's no password reset, so a teacher who forgets theirs is invited under a new name.
