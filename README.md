@@ -70,6 +70,7 @@ Wherever there's a `stage`, there are `warnings`. They refuse nothing, and don't
 | `no_table` | The test has no scoring table for the age, so there's no standard score or percentile |
 | `start_not_for_age` | The starting item isn't the test's for the age, or the test has none for it |
 | `too_many_spoiled` | Testing is complete, and three or more items from floor to ceiling are spoiled, or all are. There's a raw score, but no standard score or percentile |
+| `correct_above_ceiling` | Testing is complete, and an item above the ceiling is marked correct. That answer earns nothing |
 
 A sitting can be moved whether or not testing is over. Moving it onto its neighbor's date merges them, and moving the first changes `first_sitting` and the age. Each step in the report keeps the date that it was sent with, as `first_date`. A move is refused with the first of these that applies:
 

@@ -277,6 +277,7 @@ test "the drawn requests meet each refusal and warning, and reopen testing in ea
       "no_table",
       "start_not_for_age",
       "too_many_spoiled",
+      "correct_above_ceiling",
       "400 future_date",
       "409 finished",
       "409 not_next",

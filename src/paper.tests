@@ -94,7 +94,7 @@ fn Form.has_run(self, from: Int, to: Int, run: Str) -> Bool {
   @letters(from, to).replace("s", "").contains(run)
 }
 
-// All but the warning that has to wait until testing is over.
+// All but the warnings that have to wait until testing is over.
 fn Form.early_warnings(self, months: Int) -> List<Text> {
   var warnings = List<Text>()
   last_in_time = @first_sitting.plus_days(30) else panic("that's the end of the calendar")
@@ -143,6 +143,10 @@ pub fn Form.summary(self) -> Summary {
   raw = floor - 1 + counted.count("c")
   is_spoiled = counted.count("s") >= 3 or counted.replace("s", "").is_empty()
   if is_spoiled { known.warnings.push("too_many_spoiled") }
+  if @letters(ceiling + 1, @manual.items).contains("c") {
+    known.warnings.push("correct_above_ceiling")
+  }
+
   is_scored = @manual.scored_ages.has(months) and not is_spoiled
   known.scores = Totals {
     credited: floor - 1,

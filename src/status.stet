@@ -35,7 +35,12 @@ pub data Scores {
 pub Scores is Json { writes_null = true }
 
 // Why a score may mislead, or is missing. A warning changes nothing else.
-pub type Warning = long_gap | no_table | start_not_for_age | too_many_spoiled
+pub type Warning =
+  | long_gap
+  | no_table
+  | start_not_for_age
+  | too_many_spoiled
+  | correct_above_ceiling
 
 pub data Status {
   id: Text,
@@ -122,6 +127,13 @@ pub fn Status.of(file: AssessmentFile) -> Status {
   }
 
   claim result.warnings.has(:too_many_spoiled) == result.is_spoiled()
+  claim result.warnings.has(:correct_above_ceiling)
+    == (result.ceiling is some(ceiling) and any step in file.assessment.path {
+      step.question.kind is :item
+        and step.question.number > ceiling.item
+        and step.mark() == :correct
+    })
+
   claim every at in 1..result.warnings.size {
     Int(result.warnings[at - 1]) < Int(result.warnings[at])
   }
@@ -164,6 +176,9 @@ pub fn Status.of(file: AssessmentFile) -> Status {
       status.scores = scores_for(instrument.value, months, score)
       proof table_has_every_score(instrument.value, months, score.raw)
       if has_too_many_spoiled(score) { status.warnings.push(:too_many_spoiled) }
+      if has_correct_above(assessment, score.ceiling.item) {
+        status.warnings.push(:correct_above_ceiling)
+      }
     }
   }
 
@@ -197,6 +212,12 @@ fn prompt_for(instrument: Instrument, question: Question) -> Prompt {
 // A spoiled item earns no point, so with this many the raw score understates the child.
 fn has_too_many_spoiled(score: Score) -> Bool {
   score.spoiled >= min(3, score.ceiling.item - score.credited)
+}
+
+fn has_correct_above(assessment: Assessment, item: Int) -> Bool {
+  assessment.path.any(step => {
+    step.question.kind is :item and step.question.number > item and step.mark() == :correct
+  })
 }
 
 fn scores_for(instrument: Instrument, months: Int, score: Score) -> Scores {

@@ -90,11 +90,27 @@ test "the warnings follow an amended birth date" {
   })
 }
 
-test "all four warnings can hold at once, and none stops the test" {
+test "the first four warnings can hold at once, and none stops the test" {
   with_server(() => {
     desk = Desk { ..after_the_sample(), date: "2026-04-02" }
     expect desk.amend("2010-03-01").status() == 200
     expect desk.follow("s".repeat(12)).json_at("warnings")
       == `["long_gap","no_table","start_not_for_age","too_many_spoiled"]`
+  })
+}
+
+test "a right answer above the ceiling earns nothing, and its warning comes last" {
+  with_server(() => {
+    desk = after_the_sample()
+    expect desk.follow("+---s").json_at("warnings") == "[]"
+
+    done = desk.follow("s")
+    expect done.int_at("ceiling.item") == 5 and done.int_at("scores.raw") == 0
+    expect done.json_at("warnings") == `["correct_above_ceiling"]`
+
+    expect desk.amend("2020-03-01").status() == 200
+    expect desk.report().json_at("warnings") == `["start_not_for_age","correct_above_ceiling"]`
+    expect desk.correct(6, each("incorrect", "spoiled")).json_at("warnings")
+      == `["start_not_for_age"]`
   })
 }
