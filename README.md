@@ -85,6 +85,8 @@ A sitting can be moved whether or not testing is over. Moving it onto its neighb
 
 A report's `date_changes` has the assessment's sitting corrections, and each change of birth date since it was begun, oldest first. Each has `kind` (`birth` or `sitting`), `from`, `to`, `reason` and `recorded`, which says who and when. **Amendments made before the service kept this record can't be listed,** so an empty list doesn't rule one out.
 
+Each step in a report has `counts_as`, which is `credited` below the floor, `scored` from floor to ceiling, or `above_ceiling`. It's null for samples, and until testing is complete.
+
 A test may have 1,000 items and 100 samples, in 4 MiB. A teacher may have 10,000 pupils, a pupil 1,000 assessments and 100 changes of birth date, and an assessment 1,000 corrections, of marks and sittings together.
 
 ## What's proved, and what isn't

@@ -185,6 +185,7 @@ data Step {
   first_date: Date,
   first_mark: Text,
   mark: Text,
+  counts_as: Text?,
   corrections: List<Corrected>,
 }
 
@@ -194,7 +195,8 @@ fn count_sittings(form: Form) -> Int { Set.of(form.lines.map(line => "{line.date
 
 fn expect_same_report(desk: Desk, form: Form) {
   report = desk.teacher.get("{desk.path}/report")
-  expect json.decode<Summary>(report.body) == form.summary()
+  summary = form.summary()
+  expect json.decode<Summary>(report.body) == summary
   expect report.text_at("born") == "{form.born}"
   expect json.decode<List<DateChange>>(report.json_at("date_changes")) == form.date_changes
 
@@ -207,7 +209,9 @@ fn expect_same_report(desk: Desk, form: Form) {
       marks = [step.first_mark] + step.corrections.map(it => it.mark)
       expect marks.last() == step.mark
       Step { kind, number, first_date, .. } = step
-      lines.push(Line { date: sitting.date, first_date, kind, number, marks })
+      line = Line { date: sitting.date, first_date, kind, number, marks }
+      expect step.counts_as == summary.counts_as(line)
+      lines.push(line)
     }
   }
 

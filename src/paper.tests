@@ -160,6 +160,13 @@ pub fn Form.summary(self) -> Summary {
   known
 }
 
+// What the report should say that a line counts as.
+pub fn Summary.counts_as(self, line: Line) -> Text? {
+  if line.kind == "sample" or @stage != "complete" { return none }
+  if line.number > (try @ceiling).item { return "above_ceiling" }
+  if line.number <= (try @scores).credited { "credited" } else { "scored" }
+}
+
 // This and the next three return "200", or else the refusal that the service should give.
 pub fn Form.mark(edit self, kind: Str, number: Int, mark: Str, date: Date) -> Text {
   if date > today { return "400 future_date" }

@@ -6,7 +6,7 @@ import server/http { Request, SignedIn }
 import server/members { Members }
 import server/verbs { Verbs }
 import ./access { AssessmentFile }
-import ./assessment { Kind, Signature, SittingCorrection, Step }
+import ./assessment { Kind, Question, Signature, SittingCorrection, Step }
 import ./paging { Page, PageWanted }
 import ./routing { Mark }
 import ./state { BirthChange, database }
@@ -33,10 +33,14 @@ data Recorded { by: Text, at: Moment }
 data CorrectionView { mark: Mark, reason: Text?, recorded: Recorded }
 CorrectionView is Json { writes_null = true }
 
+// An item's part in the raw score.
+type CountsAs = credited | scored | above_ceiling
+
 data StepView {
   kind: Kind,
   number: Int,
   mark: Mark,
+  counts_as: CountsAs?,
   first_mark: Mark,
   first_date: Date,
   note: Text?,
@@ -68,38 +72,40 @@ fn report(caller: SignedIn<Text>, request: Request, id: Str) -> Report {
   })
 
   staff = database.members()  // This is read second, so that it has everyone whom the file names.
+  status = Status.of(file)
   Report {
     pupil_name: file.pupil.name,
     born: file.pupil.born,
     test_name: file.instrument.name,
-    status: format.Flat { value: Status.of(file) },
-    sittings: sittings_of(file.assessment.path, staff),
+    status: format.Flat { value: status },
+    sittings: sittings_of(file.assessment.path, status, staff),
     date_changes: date_changes_of(file, staff),
   }
 }
 
-fn sittings_of(path: [Step], staff: Members) -> List<Sitting> {
+fn sittings_of(path: [Step], status: Status, staff: Members) -> List<Sitting> {
   // Each run of steps that share a date is one sitting, with those steps in the order given.
   spec days = path.chunks_by(step => step.date)
-  claim result.size == days.size and every at, steps in days { result[at].shows(steps) }
+  claim result.size == days.size and every at, steps in days { result[at].shows(steps, status) }
 
-  path.chunks_by(step => step.date).map(steps => sitting_of(steps, staff))
+  path.chunks_by(step => step.date).map(steps => sitting_of(steps, status, staff))
 }
 
-spec fn Sitting.shows(self, steps: [Step]) -> Bool {
+spec fn Sitting.shows(self, steps: [Step], status: Status) -> Bool {
   @path.size == steps.size
-    and every at, step in steps { @date == step.date and @path[at].shows(step) }
+    and every at, step in steps { @date == step.date and @path[at].shows(step, status) }
 }
 
-fn sitting_of(steps: [Step], staff: Members) -> Sitting {
-  claim if every step in steps { step.date == steps[0].date } { result.shows(steps) }
+fn sitting_of(steps: [Step], status: Status, staff: Members) -> Sitting {
+  claim if every step in steps { step.date == steps[0].date } { result.shows(steps, status) }
 
-  Sitting { date: steps[0].date, path: steps.map(step => view_of(step, staff)) }
+  Sitting { date: steps[0].date, path: steps.map(step => view_of(step, status, staff)) }
 }
 
-spec fn StepView.shows(self, step: Step) -> Bool {
+spec fn StepView.shows(self, step: Step, status: Status) -> Bool {
   (@kind, @number) == (step.question.kind, step.question.number)
     and (@first_mark, @mark) == (step.first_mark, step.mark())
+    and @counts_as == counts_as(step.question, status)
     and @first_date == step.first_date()
     and @note == step.note
     and @recorded.at == step.signed.at
@@ -112,13 +118,14 @@ spec fn StepView.shows(self, step: Step) -> Bool {
     }
 }
 
-fn view_of(step: Step, staff: Members) -> StepView {
-  claim result.shows(step)
+fn view_of(step: Step, status: Status, staff: Members) -> StepView {
+  claim result.shows(step, status)
 
   StepView {
     kind: step.question.kind,
     number: step.question.number,
     mark: step.mark(),
+    counts_as: counts_as(step.question, status),
     first_mark: step.first_mark,
     first_date: step.first_date(),
     note: step.note,
@@ -126,6 +133,29 @@ fn view_of(step: Step, staff: Members) -> StepView {
     corrections: step.corrections.map(it => {
       CorrectionView { mark: it.mark, reason: it.reason, recorded: recorded(it.signed, staff) }
     }),
+  }
+}
+
+fn counts_as(question: Question, status: Status) -> CountsAs? {
+  claim if question.kind is :item
+      and status.floor is some(floor)
+      and status.ceiling is some(ceiling) {
+    (result == :credited) == (question.number < floor.item)
+      and (result == :scored) == (floor.item <= question.number <= ceiling.item)
+      and result is not none
+  } else {
+    result is none
+  }
+
+  if question.kind is :sample { return none }
+
+  (floor, ceiling) = (try status.floor, try status.ceiling)
+  if question.number < floor.item {
+    :credited
+  } else if question.number <= ceiling.item {
+    :scored
+  } else {
+    :above_ceiling
   }
 }
 
