@@ -26,6 +26,16 @@ pub data SittingCorrection {
   earlier_birth_changes: Size,
 }
 
+// Someone's choice of where to start. For a choice at the beginning, `from` is the item for the
+// age, if there was one. `after_steps` is how many samples and items had been marked.
+pub data StartChange {
+  from: Positive?,
+  to: Positive,
+  after_steps: Size,
+  reason: Remark,
+  signed: Signature,
+}
+
 // A question that was given. A sitting is the steps that share a date.
 pub data Step {
   question: Question,
@@ -65,6 +75,7 @@ pub type Assessment {
   // came first, since it may be set back.
   pub readonly earlier_birth_changes: Size = 0,
   pub readonly sitting_corrections: List<SittingCorrection> = [],
+  pub readonly start_changes: List<StartChange> = [],
 }
   // Nothing is given twice.
   // allow(slow-guard): A test has at most 1,100 questions.
@@ -76,6 +87,9 @@ pub type Assessment {
   claim @path.is_empty() or @path[0].date == @first_sitting
   claim every step in @path { @first_sitting <= step.date }
   claim every at in 1..@path.size { @path[at - 1].date <= @path[at].date }
+
+  // A chosen start stays put.
+  claim if @start_changes.last() is some(latest) { @start == latest.to }
 
   // Whatever is done to an assessment, its record of what happened only grows.
   claim every method { @keeps_record_of(old self) }
@@ -91,11 +105,37 @@ pub fn Assessment.new(
   Assessment { instrument_id, first_sitting, start, earlier_birth_changes }
 }
 
+pub fn Assessment.with_chosen_start(
+  instrument_id: Str,
+  first_sitting: Date,
+  choice: StartChange,
+  earlier_birth_changes: Size = 0,
+) -> Assessment {
+  Assessment {
+    instrument_id,
+    first_sitting,
+    start: choice.to,
+    earlier_birth_changes,
+    start_changes: [choice],
+  }
+}
+
+// Returns `item`, if the test lets someone choose to start there.
+pub fn checked_start(instrument: Instrument, item: Int) -> Positive {
+  claim succeeds == instrument.allows_start(item)
+  claim if succeeds { result == item }
+
+  if instrument.fixed_start { fail Refusal.fixed_start }
+  if item < 1 or item > instrument.items.size { fail Refusal.no_such_item }
+  item
+}
+
+pub fn Assessment.is_start_chosen(self) -> Bool { not @start_changes.is_empty() }
+
 fn Assessment.has_given(self, question: Question) -> Bool {
   @path.any(step => step.question == question)
 }
 
-// From then on, `start` is part of the record. Samples are the same for every age.
 pub fn Assessment.has_given_an_item(self) -> Bool {
   claim result == any number: Int { @has_given(Question { kind: :item, number }) }
 
@@ -108,8 +148,13 @@ pub fn Assessment.has_given_an_item(self) -> Bool {
   @path.any(step => step.question.kind is :item)
 }
 
+// Whether a mended date still moves the start. Samples are the same for every age.
+pub fn Assessment.start_follows_age(self) -> Bool {
+  not @is_start_chosen() and not @has_given_an_item()
+}
+
 pub fn Assessment.move_start(edit self, start: Positive) {
-  proved require not @has_given_an_item()
+  proved require @start_follows_age()
   claim identical(self, Assessment { ..old self, start })
 
   @start = start
@@ -212,6 +257,8 @@ pub type Refusal =
   | future_date
   | before_birth
   | passes_sitting
+  | fixed_start
+  | no_such_item
 
 // The first mark has the date that the assessment began with, and no later one goes back in time.
 pub spec fn Assessment.may_sit_on(self, date: Date) -> Bool {
@@ -342,7 +389,7 @@ pub spec fn Assessment.only_adds_to(self, earlier: Assessment) -> Bool {
     and @sitting_corrections == earlier.sitting_corrections
 }
 
-// The same, except that the start may have moved if no item had been given, and one sitting may
+// The same, except that the start may have moved if it followed the age, and one sitting may
 // have moved if that's on record.
 pub spec fn Assessment.keeps_record_of(self, earlier: Assessment) -> Bool {
   identical(self, Assessment {
@@ -355,7 +402,7 @@ pub spec fn Assessment.keeps_record_of(self, earlier: Assessment) -> Bool {
     and earlier.sitting_corrections.is_prefix_of(@sitting_corrections)
     and @sitting_corrections.size <= earlier.sitting_corrections.size + 1
     and @first_sitting == @date_since(earlier, earlier.first_sitting)
-    and (@start == earlier.start or not earlier.has_given_an_item())
+    and (@start == earlier.start or earlier.start_follows_age())
     and @path.size >= earlier.path.size
     and every at, was in earlier.path {
       step = @path[at]
@@ -386,7 +433,8 @@ pub fn Assessment.continues(self, earlier: Assessment) -> Bool {
       == earlier.sitting_corrections
     and @sitting_corrections.size <= earlier.sitting_corrections.size + 1
     and @first_sitting == @date_since(earlier, earlier.first_sitting)
-    and (@start == earlier.start or not earlier.has_given_an_item())
+    and (@start == earlier.start or earlier.start_follows_age())
+    and @start_changes == earlier.start_changes
     and @path.size >= earlier.path.size
     and every at, step in earlier.path {
       @path[at].continues(step) and @path[at].date == @date_since(earlier, step.date)

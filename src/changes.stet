@@ -9,7 +9,7 @@ import ./access { AssessmentFile, file_of, may_see_assessment, may_see_pupil, Vi
 import ./age
 import ./assessment {
   Assessment, Correction, Kind, max_corrections, Question, Refusal, Signature, SittingCorrection,
-  Step,
+  StartChange, Step,
 }
 import ./instrument { Positive }
 import ./reopening
@@ -27,7 +27,9 @@ spec fn changes_only_assessment(state: State, earlier: State, id: Str) -> Bool {
     and state.assessments.differs_only_at(earlier.assessments, id)
 }
 
-pub data Opening is Json { test_id: Text, date: Date }
+pub data Opening is Json { test_id: Text, date: Date, starting_item: Int?, reason: Remark? }
+  where (starting_item is none) == (reason is none),
+    "must have both starting_item and reason, or neither"
 
 // That test's starting item for that pupil's age on that day, if it has one.
 pub spec fn starting_item_for(state: State, pupil_id: Str, form: Opening) -> Int? {
@@ -47,20 +49,40 @@ pub fn begin(
 ) -> Status {
   claim succeeds
     == (may_see_pupil(old state, viewer, pupil_id)
-      and (old state).catalog.row(form.test_id)?.is_retired == false
+      and (old state).catalog.row(form.test_id) is some(entry)
+      and not entry.is_retired
       and not age.is_in_future(form.date, now)
-      and starting_item_for(old state, pupil_id, form) is not none)
+      and if form.starting_item is some(item) {
+        (old state).pupil(pupil_id) is some(pupil)
+          and pupil.born <= form.date
+          and entry.instrument.value.allows_start(item)
+      } else {
+        starting_item_for(old state, pupil_id, form) is not none
+      })
 
   claim if succeeds {
     file_of(state, new_id) is some(saved)
       and saved.pupil_id == pupil_id
       and saved.assessment.instrument_id == form.test_id
       and saved.assessment.first_sitting == form.date
-      and starting_item_for(old state, pupil_id, form) == saved.assessment.start
       and saved.assessment.path.is_empty()
       and saved.assessment.sitting_corrections.is_empty()
       and saved.assessment.earlier_birth_changes == saved.pupil.birth_changes.size
       and result == Status.of(saved)
+  }
+
+  claim if succeeds and file_of(state, new_id) is some(saved) {
+    for_age = starting_item_for(old state, pupil_id, form)
+    if form.starting_item is some(item) {
+      saved.assessment.start == item
+        and saved.assessment.start_changes is [made]
+        and made.from == for_age
+        and (made.to, made.after_steps) == (item, 0)
+        and form.reason == made.reason
+        and made.signed == Signature { by: viewer.id, at: now }
+    } else {
+      for_age == saved.assessment.start and saved.assessment.start_changes.is_empty()
+    }
   }
 
   claim changes_only_assessment(state, old state, new_id)
@@ -75,12 +97,21 @@ pub fn begin(
   refuse_future(form.date, now)
   months = age.in_months(file.pupil.born, form.date)
     else fail error.conflict("the pupil wasn't born yet", code: "before_birth")
-  start = published.instrument.value.starting_item(months) else fail error.conflict(
-    "that test has no starting point for {months} months",
-    code: "age_out_of_range",
-  )
+  from = published.instrument.value.starting_item(months)
+  births = file.pupil.birth_changes.size
+  begun = if form.starting_item is some(item) and form.reason is some(reason) {
+    to = assessment.checked_start(published.instrument.value, item) catch why { fail explain(why) }
+    signed = Signature { by: viewer.id, at: now }
+    choice = StartChange { from, to, after_steps: 0, reason, signed }
+    Assessment.with_chosen_start(form.test_id, form.date, choice, births)
+  } else {
+    start = from else fail error.conflict(
+      "that test has no starting point for {months} months",
+      code: "age_out_of_range",
+    )
+    Assessment(form.test_id, form.date, start, births)
+  }
 
-  begun = Assessment(form.test_id, form.date, start, file.pupil.birth_changes.size)
   state.assessments.insert(new_id, Private(pupil_id, begun))
   Status.of(access.assessment_file(state, viewer, new_id))
 }
@@ -181,9 +212,12 @@ pub fn correct(
 
 pub data NewSittingCorrection is Json { date: Date, new_date: Date, reason: Remark? }
 
-// The item for the pupil's age, until an item is given and if the test has one, or else `earlier`.
+// The item for the pupil's age, if the test has one, until an item is given or a start is chosen.
+// Otherwise it's `earlier`.
 pub spec fn start_due(file: AssessmentFile, earlier: Int) -> Int {
-  if file.assessment.has_given_an_item() { return earlier }
+  if file.assessment.has_given_an_item() or file.assessment.start_changes.size > 0 {
+    return earlier
+  }
 
   months = age.in_months(file.pupil.born, file.assessment.first_sitting) else return earlier
   file.instrument.value.starting_item(months) else earlier
@@ -285,6 +319,8 @@ fn explain(refusal: Refusal) -> error.Error {
     :future_date => error.bad_request("that date is in the future", code: "future_date")
     :before_birth => error.conflict("the pupil wasn't born yet", code: "before_birth")
     :passes_sitting => error.conflict("that would pass another sitting", code: "wrong_date")
+    :fixed_start => error.conflict("that test's start can't be chosen", code: "fixed_start")
+    :no_such_item => error.conflict("that test has no such item", code: "no_such_item")
     :too_many_corrections => error.conflict(
       "an assessment can have at most {max_corrections} corrections",
       code: "too_many_corrections",
@@ -401,10 +437,10 @@ fn refresh_start(edit state: State, viewer: Viewer, id: Str) {
   state.assessments.put(id, Private(file.pupil_id, file.assessment))
 }
 
-// The item for the pupil's age, if the start should move there. It stays once an item has been
-// given, or if the test has none for that age.
+// The item for the pupil's age, if the start should move there. It stays if the test has none for
+// that age.
 fn new_start(file: AssessmentFile) -> Positive? {
-  if file.assessment.has_given_an_item() { return none }
+  if not file.assessment.start_follows_age() { return none }
 
   months = age.in_months(file.pupil.born, file.assessment.first_sitting)
     else panic("no pupil is born after a sitting")

@@ -31,6 +31,7 @@ pub data Instrument is Json {
   items: Items,
   starting_points: List<StartingPoint>,
   scoring_tables: List<ScoringTable>,
+  fixed_start: Bool = false,  // Its manual forbids choosing where to start.
 }
 
 fn Ages.has(self, months: Int) -> Bool { @from <= months <= @to }
@@ -47,6 +48,11 @@ pub fn Instrument.starting_item(self, age: Int) -> Positive? {
   }
 
   @starting_points.first_where(point => point.months.has(age))?.item
+}
+
+// Whether someone may choose to start at this item.
+pub fn Instrument.allows_start(self, item: Int) -> Bool {
+  not @fixed_start and 1 <= item <= @items.size
 }
 
 pub fn Instrument.has_table(self, age: Int) -> Bool {

@@ -101,6 +101,8 @@ fn set_up_teacher(name: Str) -> Customer {
   spoiled = json.object().put("number", 10).put("mark", "spoiled").put("date", desk.date)
   _ = teacher.post("{desk.path}/marks", spoiled.put("note", "{name} misread it").finish())
   _ = desk.move(desk.date, "2027-02-28", "{name} mistyped it")
+  _ = school.begin_at(teacher, desk.pupil, desk.status().text_at("test_id"), 3)
+  _ = school.publish_with_fixed_start()
   _ = teacher.delete(Desk(teacher).path)
   Customer {
     people: [teacher],

@@ -6,7 +6,7 @@ import server/http { Request, SignedIn }
 import server/members { Members }
 import server/verbs { Verbs }
 import ./access { AssessmentFile }
-import ./assessment { Kind, Question, Signature, SittingCorrection, Step }
+import ./assessment { Kind, Question, Signature, SittingCorrection, StartChange, Step }
 import ./paging { Page, PageWanted }
 import ./routing { Mark }
 import ./state { BirthChange, database }
@@ -57,6 +57,9 @@ type DateKind = birth | sitting
 data DateChange { kind: DateKind, from: Date, to: Date, reason: Text?, recorded: Recorded }
 DateChange is Json { writes_null = true }
 
+data StartChangeView { from: Int?, to: Int, after_steps: Int, reason: Text, recorded: Recorded }
+StartChangeView is Json { writes_null = true }
+
 data Report is Json {
   pupil_name: Text,
   born: Date,
@@ -64,6 +67,7 @@ data Report is Json {
   status: format.Flat<Status>,
   sittings: List<Sitting>,
   date_changes: List<DateChange>,
+  start_changes: List<StartChangeView>,
 }
 
 fn report(caller: SignedIn<Text>, request: Request, id: Str) -> Report {
@@ -80,6 +84,7 @@ fn report(caller: SignedIn<Text>, request: Request, id: Str) -> Report {
     status: format.Flat { value: status },
     sittings: sittings_of(file.assessment.path, status, staff),
     date_changes: date_changes_of(file, staff),
+    start_changes: start_changes_of(file.assessment.start_changes, staff),
   }
 }
 
@@ -204,6 +209,21 @@ spec fn DateChange.shows_birth(self, made: BirthChange) -> Bool {
     and (@from, @to) == (made.from, made.to)
     and @reason is none
     and @recorded.at == made.signed.at
+}
+
+fn start_changes_of(choices: [StartChange], staff: Members) -> List<StartChangeView> {
+  claim result.size == choices.size and every at, made in choices {
+    shown = result[at]
+    shown.from == made.from
+      and (shown.to, shown.after_steps) == (made.to, made.after_steps)
+      and shown.reason == made.reason
+      and shown.recorded.at == made.signed.at
+  }
+
+  choices.map(made => {
+    StartChange { from, to, after_steps, reason, signed } = made
+    StartChangeView { from, to, after_steps, reason, recorded: recorded(signed, staff) }
+  })
 }
 
 fn recorded(signed: Signature, staff: Members) -> Recorded {

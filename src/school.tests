@@ -56,11 +56,27 @@ pub fn enroll(teacher: TestClient, born: Str) -> Text {
 // Returns the test's id.
 pub fn publish_opposites() -> Text { log_in("cora").post("/tests", opposites_json).text_at("id") }
 
+pub fn publish_with_fixed_start() -> Text {
+  fixed = opposites_json.replace(`"floor_run"`, `"fixed_start": true, "floor_run"`)
+  log_in("cora").post("/tests", fixed).text_at("id")
+}
+
 pub fn begin(teacher: TestClient, pupil: Str, test_id: Str, date: Str = "2027-03-01") -> Reply {
   teacher.post(
     "{pupil}/assessments",
     json.object().put("test_id", test_id).put("date", date).finish(),
   )
+}
+
+pub fn begin_at(
+  teacher: TestClient,
+  pupil: Str,
+  test_id: Str,
+  item: Int,
+  date: Str = "2027-03-01",
+) -> Reply {
+  body = json.object().put("test_id", test_id).put("date", date).put("starting_item", item)
+  teacher.post("{pupil}/assessments", body.put("reason", "speech delay").finish())
 }
 
 // A teacher, and the paths of the pupil and the assessment that they're working on.

@@ -145,9 +145,11 @@ pub State is saved_state.Stored {
     kept_has_pupil = tx.keeps_rule("every assessment has a pupil", has_pupil)
     proved require kept_has_pupil
 
+    // A chosen start is the one in the latest choice, which has a rule of its own below.
     starts_by_age = assessments.all_changes(before.assessments, (_, was, now) => {
       row = now else return true
-      (was is some(earlier) and contents(earlier).start == contents(row).start)
+      contents(row).is_start_chosen()
+        or (was is some(earlier) and contents(earlier).start == contents(row).start)
         or after.item_for_age(row) == contents(row).start
     })
 
@@ -163,7 +165,7 @@ pub State is saved_state.Stored {
 
     tx.guard_rule("no pupil is born after a sitting", born_first)
 
-    // A birth date decides where to start for as long as no item has been given.
+    // A birth date decides where to start until an item is given or a start is chosen.
     starts_follow_birth = pupils.all_changes(before.pupils, (id, was, now) => {
       born = contents(now else return true).born
       born == contents(was else return true).born or after.are_starts_current(id)
@@ -201,6 +203,20 @@ pub State is saved_state.Stored {
     kept_moves_signed =
       tx.keeps_rule("a sitting correction says who made it and when", moves_signed)
     proved require kept_moves_signed
+
+    // `continues` has made sure that the earlier choices are kept.
+    choices_allowed = assessments.all_changes(before.assessments, (_, was, now) => {
+      row = now else return true
+      known = if was is some(earlier) { contents(earlier).start_changes.size } else { 0 }
+      made = contents(row).start_changes.get(known) else return true
+      contents(row).start_changes.size == known + 1
+        and made.signed == signed
+        and after.allows_start(row, made.to)
+    })
+
+    kept_choices_allowed =
+      tx.keeps_rule("a choice of start is signed, and the test allows it", choices_allowed)
+    proved require kept_choices_allowed
 
     // These match the two guarded rules about birth dates, for when it's the sitting that changes.
     sits_after_birth = assessments.all_changes(before.assessments, (_, was, now) => {
@@ -255,6 +271,11 @@ fn is_same_first_sitting(was: Private<Assessment>?, now: Private<Assessment>) ->
   was is some(earlier) and contents(earlier).first_sitting == contents(now).first_sitting
 }
 
+fn State.allows_start(self, row: Private<Assessment>, item: Int) -> Bool {
+  @catalog.get(contents(row).instrument_id) is some(published)
+    and published.instrument.value.allows_start(item)
+}
+
 fn State.count_birth_changes(self, pupil_id: Str) -> Int? {
   contents(try @pupils.get(pupil_id)).birth_changes.size
 }
@@ -268,9 +289,9 @@ fn State.item_for_age(self, row: Private<Assessment>) -> Int? {
   try published.instrument.value.starting_item(months)
 }
 
-// Whether its first item is still to come, and would be the one for some other age.
+// Whether its start should follow the age, but is the one for some other age.
 fn State.is_start_stale(self, row: Private<Assessment>) -> Bool {
-  not contents(row).has_given_an_item()
+  contents(row).start_follows_age()
     and @item_for_age(row) is some(item)
     and item != contents(row).start
 }

@@ -1,6 +1,6 @@
 // These tests break each rule in `State.rules` on purpose. The routes never do, so nothing else
 // would notice if a rule were weakened or removed.
-import ./assessment { Correction, Question, Signature, SittingCorrection, Step }
+import ./assessment { Correction, Question, Signature, SittingCorrection, StartChange, Step }
 import ./fixtures { day, opposites }
 import ./instrument { Positive }
 import ./routing { Mark }
@@ -242,4 +242,34 @@ test "a start follows the first sitting until an item is given" {
   expect broken_by_move(move_to("2027-03-02"), start: 6) is none
   expect broken_by_move(move_to("2027-03-02"))
     == "a start follows the first sitting until an item is given"
+}
+
+const choice = StartChange { from: 4, to: 2, after_steps: 0, reason: "speech delay", signed }
+
+fn begin_at(edit state: State, made: StartChange, test_id: Str = "opposites") {
+  begun = Assessment.with_chosen_start(test_id, day("2027-03-01"), made)
+  put_assessment(edit state, "pip", begun, "second")
+}
+
+test "a choice of start is signed, and the test allows it" {
+  expect is_allowed("ann", state => begin_at(edit state, choice))
+
+  rule = "a choice of start is signed, and the test allows it"
+  by_cora = StartChange { ..choice, signed: Signature { ..signed, by: "cora" } }
+  for untrue in [
+    by_cora,
+    StartChange { ..choice, signed: Signature { ..signed, at: signed.at + 1s } },
+    StartChange { ..choice, to: 13 },
+  ] {
+    expect broken_rule("ann", state => begin_at(edit state, untrue)) == rule
+  }
+
+  fixed_start = each(false, true)
+  broken = broken_rule("cora", state => {
+    instrument = Frozen.of(Instrument { ..opposites(), fixed_start })
+    state.catalog.put("other", Published { instrument })
+    begin_at(edit state, by_cora, "other")
+  })
+
+  expect broken == if fixed_start { some(rule) } else { none }
 }

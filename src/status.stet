@@ -49,6 +49,7 @@ pub data Status {
   first_sitting: Date,
   age: Age,
   starting_item: Int,
+  is_start_chosen: Bool,
   stage: Stage,
   next: Prompt?,
   floor: Boundary?,
@@ -77,6 +78,7 @@ pub fn Status.of(file: AssessmentFile) -> Status {
     and result.test_id == file.assessment.instrument_id
     and result.first_sitting == file.assessment.first_sitting
     and result.starting_item == file.assessment.start
+    and result.is_start_chosen == (file.assessment.start_changes.size > 0)
 
   claim result.next?.kind == due?.kind and result.next?.number == due?.number
   claim if result.next is some(shown) { shown.quotes(file.instrument.value) }
@@ -155,6 +157,7 @@ pub fn Status.of(file: AssessmentFile) -> Status {
     first_sitting: assessment.first_sitting,
     age: Age { years: months / 12, months: months % 12 },
     starting_item: assessment.start,
+    is_start_chosen: assessment.is_start_chosen(),
     stage: :seeking_floor,
     next: next.map(question => prompt_for(instrument.value, question)),
     floor: none,

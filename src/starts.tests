@@ -1,0 +1,137 @@
+// Tests of choosing where to start, and of what a report then shows.
+import json { Json }
+import server/scenarios { kill, Reply, start }
+import ./school {
+  begin, begin_at, Desk, enroll, hire, log_in, publish_opposites, refusal, with_server,
+}
+
+with scenarios
+
+const date = "2026-03-02"
+
+data Recorded { by: Text }
+data Change is Json { from: Int?, to: Int, after_steps: Int, reason: Text, recorded: Recorded }
+
+// Returns one line for each of the report's start changes.
+fn start_changes(desk: Desk) -> List<Text> {
+  json.decode<List<Change>>(desk.report().json_at("start_changes")).map(it => {
+    from = it.from.map(item => "{item}") else "none"
+    "{from} to {it.to} after {it.after_steps} by {it.recorded.by}: {it.reason}"
+  })
+}
+
+// By default the pupil has just turned seven, and their age starts at item 6.
+fn begun_at(item: Int, born: Str = "2019-03-01") -> Desk {
+  teacher = hire("ann").0
+  pupil = enroll(teacher, born)
+  id = begin_at(teacher, pupil, publish_opposites(), item, date).text_at("id")
+  Desk { teacher, pupil, path: "/assessments/{id}", date }
+}
+
+// The floor, the ceiling and the raw score.
+fn outcome(reply: Reply) -> (Int, Int, Int) {
+  (reply.int_at("floor.item"), reply.int_at("ceiling.item"), reply.int_at("scores.raw"))
+}
+
+test "a child begins at a chosen item, and is scored by the table for their age" {
+  with_server(() => {
+    desk = begun_at(3)
+    expect desk.status().text_at("next.kind") == "sample"
+    expect desk.status().json_at("is_start_chosen") == "true"
+
+    done = desk.follow("+++++---")
+    expect outcome(done) == (1, 7, 4) and done.int_at("scores.standard_score") == 85
+    expect done.json_at("warnings") == `["start_not_for_age"]`
+    expect desk.counted()
+      == "1 null, 3 scored, 2 scored, 1 scored, 4 scored, 5 scored, 6 scored, 7 scored"
+    expect start_changes(desk) == ["6 to 3 after 0 by ann: speech delay"]
+
+    shown = desk.report()
+    kill()
+    start([])
+    expect desk.report().body == shown.body
+  })
+}
+
+test "a child who's too old for a test's starting points may begin at a chosen item" {
+  with_server(() => {
+    desk = begun_at(10, born: "2012-03-01")
+    (ann, test_id) = (desk.teacher, desk.status().text_at("test_id"))
+    expect refusal(begin(ann, desk.pupil, test_id, date)) == "409 age_out_of_range"
+
+    done = desk.follow("+++++-")
+    expect outcome(done) == (8, 12, 11) and done.json_at("scores.standard_score") == "null"
+    expect done.json_at("warnings") == `["no_table","start_not_for_age"]`
+    expect desk.report().json_at("start_changes.0.from") == "null"
+    expect start_changes(desk) == ["none to 10 after 0 by ann: speech delay"]
+
+    unborn = enroll(ann, "2026-06-01")
+    expect refusal(begin_at(ann, unborn, test_id, 10, date)) == "409 before_birth"
+  })
+}
+
+test "choosing the age's own item is on record, and a mended date doesn't move it" {
+  with_server(() => {
+    desk = begun_at(6)
+    expect desk.follow("+").json_at("warnings") == "[]"
+    expect desk.move(date, "2026-02-28").int_at("starting_item") == 6
+    expect desk.amend("2020-03-01").status() == 200
+    expect desk.status().int_at("next.number") == 6
+    expect desk.status().json_at("warnings") == `["start_not_for_age"]`
+    expect start_changes(desk) == ["6 to 6 after 0 by ann: speech delay"]
+  })
+}
+
+test "an assessment with a chosen start can be discarded until it has a mark" {
+  with_server(() => {
+    desk = begun_at(3)
+    expect desk.teacher.delete(desk.path).status() == 204
+  })
+}
+
+test "a choice at the beginning needs an item and a reason, and the usual refusals come first" {
+  with_server(() => {
+    (ann, test_id) = (hire("ann").0, publish_opposites())
+    pupil = enroll(ann, "2019-03-01")
+    opening = json.object().put("test_id", test_id).put("date", date)
+    for body in [
+      opening.put("starting_item", 3),
+      opening.put("reason", "speech delay"),
+      opening.put("starting_item", 3).put("reason", " "),
+    ] {
+      expect ann.post("{pupil}/assessments", body.finish()).status() == 400
+    }
+
+    for item in [-1, 0, 13] {
+      expect refusal(begin_at(ann, pupil, test_id, item)) == "409 no_such_item"
+    }
+
+    expect begin_at(hire("bo").0, pupil, test_id, 13).status() == 404
+    expect refusal(begin_at(ann, pupil, test_id, 13, "2099-01-01")) == "400 future_date"
+    expect refusal(begin_at(ann, pupil, test_id, 13, "2019-02-28")) == "409 before_birth"
+    expect log_in("cora").post("/tests/{test_id}/retire", "").status() == 200
+    expect refusal(begin_at(ann, pupil, test_id, 13)) == "409 retired"
+    expect ann.get("{pupil}/assessments").int_at("items.size") == 0
+  })
+}
+
+test "a test with a fixed start refuses every choice" {
+  with_server(() => {
+    (ann, test_id) = (hire("ann").0, school.publish_with_fixed_start())
+    expect ann.get("/tests/{test_id}").json_at("definition.fixed_start") == "true"
+    expect ann.get("/tests/{publish_opposites()}").json_at("definition.fixed_start") == "false"
+
+    (pupil, too_old) = (enroll(ann, "2019-03-01"), enroll(ann, "2012-03-01"))
+    for item in [3, 6, 13] {
+      expect refusal(begin_at(ann, pupil, test_id, item, date)) == "409 fixed_start"
+      expect refusal(begin_at(ann, too_old, test_id, item, date)) == "409 fixed_start"
+    }
+
+    expect ann.get("{pupil}/assessments").int_at("items.size") == 0
+
+    begun = begin(ann, pupil, test_id, date)
+    expect begun.int_at("starting_item") == 6 and begun.json_at("is_start_chosen") == "false"
+    desk = Desk { teacher: ann, pupil, path: "/assessments/{begun.text_at("id")}", date }
+    expect start_changes(desk).is_empty()
+  })
+}
