@@ -259,6 +259,9 @@ pub type Refusal =
   | passes_sitting
   | fixed_start
   | no_such_item
+  | too_late
+  | same_start
+  | not_lower
 
 // The first mark has the date that the assessment began with, and no later one goes back in time.
 pub spec fn Assessment.may_sit_on(self, date: Date) -> Bool {
@@ -282,13 +285,13 @@ pub fn Assessment.record(edit self, instrument: Instrument, step: Step) {
   @path.push(step)
 }
 
-// Corrections of marks and of sittings share the quota in README.md.
+// Corrections of marks and of sittings, and choices of start, share the quota in README.md.
 spec fn Assessment.is_under_quota(self) -> Bool {
-  @path.sum(step => step.corrections.size) + @sitting_corrections.size < 1000
+  @path.sum(step => step.corrections.size) + @sitting_corrections.size + @start_changes.size < 1000
 }
 
 fn Assessment.refuse_if_at_quota(self) {
-  made = @path.sum(step => step.corrections.size) + @sitting_corrections.size
+  made = @path.sum(step => step.corrections.size) + @sitting_corrections.size + @start_changes.size
   if made >= max_corrections { fail Refusal.too_many_corrections }
 }
 
@@ -340,6 +343,7 @@ pub spec fn Assessment.may_move(self, from: Date, to: Date) -> Bool {
 pub spec fn Assessment.moves(self, earlier: Assessment, correction: SittingCorrection) -> Bool {
   @keeps_record_of(earlier)
     and @sitting_corrections == earlier.sitting_corrections + [correction]
+    and @start_changes == earlier.start_changes
     and @path.size == earlier.path.size
     and every at, was in earlier.path {
       @path[at].corrections == was.corrections
@@ -382,14 +386,72 @@ pub fn Assessment.correct_sitting(edit self, correction: SittingCorrection, born
   @sitting_corrections.push(correction)
 }
 
+pub spec fn Assessment.has_marked_only_above(self, item: Int) -> Bool {
+  every step in @path {
+    if step.question.kind is :item { item < step.question.number }
+  }
+}
+
+fn Assessment.is_below_its_marks(self, item: Int) -> Bool {
+  @path.all(step => step.question.kind is :sample or item < step.question.number)
+}
+
+// While the floor is sought, the start can change to any other item below those that are marked.
+pub spec fn Assessment.may_start_at(self, instrument: Instrument, item: Int) -> Bool {
+  instrument.allows_start(item)
+    and @progress(instrument) is :seeking_floor(_)
+    and item != @start
+    and @has_marked_only_above(item)
+    and @is_under_quota()
+}
+
+// Whether this is `earlier` with that choice of start added, and every step just as it was.
+pub spec fn Assessment.restarts(
+  self,
+  earlier: Assessment,
+  item: Int,
+  reason: Str,
+  signed: Signature,
+) -> Bool {
+  @keeps_record_of(earlier)
+    and @path == earlier.path
+    and @sitting_corrections == earlier.sitting_corrections
+    and @start == item
+    and @start_changes.size == earlier.start_changes.size + 1
+    and @start_changes.last() is some(made)
+    and made.reason == reason
+    and made.signed == signed
+}
+
+pub fn Assessment.change_start(
+  edit self,
+  instrument: Instrument,
+  item: Int,
+  reason: Remark,
+  signed: Signature,
+) {
+  claim succeeds == (old self).may_start_at(instrument, item)
+  claim if succeeds { @restarts(old self, item, reason, signed) } else { identical(self, old self) }
+
+  to = checked_start(instrument, item)
+  if @progress(instrument) is not :seeking_floor(_) { fail Refusal.too_late }
+  if to == @start { fail Refusal.same_start }
+  if not @is_below_its_marks(to) { fail Refusal.not_lower }
+  @refuse_if_at_quota()
+
+  @start_changes.push(StartChange { from: @start, to, after_steps: @path.size, reason, signed })
+  @start = to
+}
+
 // Whether this is `earlier` with nothing but steps and corrections of marks added.
 pub spec fn Assessment.only_adds_to(self, earlier: Assessment) -> Bool {
   @keeps_record_of(earlier)
     and @start == earlier.start
     and @sitting_corrections == earlier.sitting_corrections
+    and @start_changes == earlier.start_changes
 }
 
-// The same, except that the start may have moved if it followed the age, and one sitting may
+// The same, except that the start may have moved as `keeps_starts_of` allows, and one sitting may
 // have moved if that's on record.
 pub spec fn Assessment.keeps_record_of(self, earlier: Assessment) -> Bool {
   identical(self, Assessment {
@@ -398,11 +460,12 @@ pub spec fn Assessment.keeps_record_of(self, earlier: Assessment) -> Bool {
     start: @start,
     path: @path,
     sitting_corrections: @sitting_corrections,
+    start_changes: @start_changes,
   })
     and earlier.sitting_corrections.is_prefix_of(@sitting_corrections)
     and @sitting_corrections.size <= earlier.sitting_corrections.size + 1
     and @first_sitting == @date_since(earlier, earlier.first_sitting)
-    and (@start == earlier.start or earlier.start_follows_age())
+    and @keeps_starts_of(earlier)
     and @path.size >= earlier.path.size
     and every at, was in earlier.path {
       step = @path[at]
@@ -415,6 +478,20 @@ pub spec fn Assessment.keeps_record_of(self, earlier: Assessment) -> Bool {
         and step.date == @date_since(earlier, was.date)
         and step.first_date() == was.first_date()
         and was.corrections.is_prefix_of(step.corrections)
+    }
+}
+
+// A start moves only with the age, or by one choice that's on record and below every marked item.
+spec fn Assessment.keeps_starts_of(self, earlier: Assessment) -> Bool {
+  earlier.start_changes.is_prefix_of(@start_changes)
+    and @start_changes.size <= earlier.start_changes.size + 1
+    and if @start_changes.get(earlier.start_changes.size) is some(made) {
+      made.from == earlier.start
+        and made.to == @start
+        and made.after_steps == earlier.path.size
+        and earlier.has_marked_only_above(@start)
+    } else {
+      @start == earlier.start or earlier.start_follows_age()
     }
 }
 
@@ -433,12 +510,25 @@ pub fn Assessment.continues(self, earlier: Assessment) -> Bool {
       == earlier.sitting_corrections
     and @sitting_corrections.size <= earlier.sitting_corrections.size + 1
     and @first_sitting == @date_since(earlier, earlier.first_sitting)
-    and (@start == earlier.start or earlier.start_follows_age())
-    and @start_changes == earlier.start_changes
+    and @continues_starts(earlier)
     and @path.size >= earlier.path.size
     and every at, step in earlier.path {
       @path[at].continues(step) and @path[at].date == @date_since(earlier, step.date)
     }
+}
+
+fn Assessment.continues_starts(self, earlier: Assessment) -> Bool {
+  known = earlier.start_changes.size
+  if @start_changes.first_items(known) != earlier.start_changes { return false }
+
+  match @start_changes[known..] {
+    [] => @start == earlier.start or earlier.start_follows_age()
+    [made] => made.from == earlier.start
+      and made.to == @start
+      and made.after_steps == earlier.path.size
+      and earlier.is_below_its_marks(@start)
+    else => false
+  }
 }
 
 fn Step.continues(self, earlier: Step) -> Bool {

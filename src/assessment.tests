@@ -219,3 +219,46 @@ test "a date moves only as the record says" {
   expect not unrecorded.continues(moved)
   expect not Assessment { ..fresh(), first_sitting: day("2027-03-02") }.continues(fresh())
 }
+
+fn Assessment.start_at(edit self, item: Int) {
+  @change_start(opposites(), item, "too hard", by_ann())
+}
+
+test "every choice of start counts toward the quota, which is the last refusal tried" {
+  choice = StartChange { from: 6, to: 6, after_steps: 0, reason: "usual", signed: by_ann() }
+  var taken = Assessment.with_chosen_start("opposites", day("2027-03-01"), choice)
+  taken.follow([:correct, :spoiled])
+  taken.change(sample, :incorrect)
+  taken.move("2027-03-01", "2027-03-02")
+  for i in 0..997 { taken.start_at(1 + i % 2) }
+
+  expect taken.start_at(1) fails :same_start
+  expect taken.start_at(6) fails :not_lower
+  expect taken.start_at(2) fails :too_many_corrections
+  expect taken.change(sample, :correct) fails :too_many_corrections
+  expect taken.move("2027-03-02", "2027-03-01") fails :too_many_corrections
+}
+
+test "a start changes only as the record says" {
+  var before = fresh()
+  before.follow([:correct, :incorrect])
+  var dropped = copy before
+  dropped.start_at(3)
+  expect dropped.continues(before) and not before.continues(dropped)
+
+  made = dropped.start_changes[0]
+  for start_changes in [
+    List<StartChange>(),
+    [StartChange { ..made, from: 5 }],
+    [StartChange { ..made, after_steps: 1 }],
+    [made, made],
+  ] {
+    expect not Assessment { ..dropped, start_changes }.continues(before)
+  }
+
+  raised = Assessment { ..before, start: 7, start_changes: [StartChange { ..made, to: 7 }] }
+  expect not raised.continues(before)
+
+  reworded = Assessment { ..dropped, start_changes: [StartChange { ..made, reason: "absent" }] }
+  expect not reworded.continues(dropped)
+}

@@ -288,6 +288,43 @@ fn move_sitting(edit file: AssessmentFile, correction: SittingCorrection) {
   if new_start(file) is some(start) { file.assessment.move_start(start) }
 }
 
+pub data NewStart is Json { starting_item: Int, reason: Remark }
+
+pub fn change_start(
+  edit state: State,
+  viewer: Viewer,
+  now: Moment,
+  id: Str,
+  form: NewStart,
+) -> Status {
+  claim succeeds
+    == (may_see_assessment(old state, viewer, id)
+      and file_of(old state, id) is some(was)
+      and was.assessment.may_start_at(was.instrument.value, form.starting_item))
+
+  claim if succeeds {
+    file_of(old state, id) is some(was)
+      and file_of(state, id) is some(saved)
+      and saved == AssessmentFile { ..was, assessment: saved.assessment }
+      and saved.assessment.restarts(was.assessment, form.starting_item, form.reason, Signature {
+        by: viewer.id,
+        at: now,
+      })
+      and result == Status.of(saved)
+  }
+
+  claim changes_only_assessment(state, old state, id)
+
+  NewStart { starting_item, reason } = form
+  var file = access.assessment_file(state, viewer, id)
+  signed = Signature { by: viewer.id, at: now }
+  file.assessment.change_start(file.instrument.value, starting_item, reason, signed) catch why {
+    fail explain(why)
+  }
+
+  save(edit state, file)
+}
+
 fn save(edit state: State, file: AssessmentFile) -> Status {
   claim changes_only_assessment(state, old state, file.id)
   claim if file_of(old state, file.id) is some(was)
@@ -321,6 +358,10 @@ fn explain(refusal: Refusal) -> error.Error {
     :passes_sitting => error.conflict("that would pass another sitting", code: "wrong_date")
     :fixed_start => error.conflict("that test's start can't be chosen", code: "fixed_start")
     :no_such_item => error.conflict("that test has no such item", code: "no_such_item")
+    :too_late => error.conflict("the floor has been found", code: "too_late")
+    :same_start => error.conflict("that's the starting item already", code: "same_start")
+    :not_lower =>
+      error.conflict("that isn't below every item that has been marked", code: "not_lower")
     :too_many_corrections => error.conflict(
       "an assessment can have at most {max_corrections} corrections",
       code: "too_many_corrections",

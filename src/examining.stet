@@ -3,7 +3,7 @@ import error
 import server/http { Request, Response, SignedIn }
 import server/verbs { Verbs }
 import ./access
-import ./changes { NewCorrection, NewMark, NewSittingCorrection, Opening }
+import ./changes { NewCorrection, NewMark, NewSittingCorrection, NewStart, Opening }
 import ./state { database }
 import ./status { Status }
 
@@ -14,6 +14,7 @@ pub fn add_routes(edit router: http.Router<Text>) {
   router.write("POST /assessments/:id/marks", add_mark)
   router.write("POST /assessments/:id/corrections", correct)
   router.write("POST /assessments/:id/sitting_corrections", correct_sitting)
+  router.write("POST /assessments/:id/start_changes", change_start)
 }
 
 fn begin(caller: SignedIn<Text>, request: Request, id: Str, form: Opening) -> Response {
@@ -62,5 +63,11 @@ fn correct_sitting(
 ) -> Response {
   database.write(request, caller, (state, tx) => {
     http.json_of(200, changes.correct_sitting(edit state, access.writer_for(tx), tx.now, id, form))
+  })
+}
+
+fn change_start(caller: SignedIn<Text>, request: Request, id: Str, form: NewStart) -> Response {
+  database.write(request, caller, (state, tx) => {
+    http.json_of(200, changes.change_start(edit state, access.writer_for(tx), tx.now, id, form))
   })
 }

@@ -96,13 +96,14 @@ test "whatever fails, an acknowledged mark is kept and a retry doesn't add anoth
 fn set_up_teacher(name: Str) -> Customer {
   (teacher, spare) = (hire(name).0, log_in(name))
   desk = Desk(teacher)
-  _ = desk.follow("++++---")
+  _ = desk.change_start(5, "{name} knows the child")
+  _ = desk.follow("+++++---")
   for mark in ["spoiled", "incorrect", "correct"] { _ = desk.correct(9, mark) }
   spoiled = json.object().put("number", 10).put("mark", "spoiled").put("date", desk.date)
   _ = teacher.post("{desk.path}/marks", spoiled.put("note", "{name} misread it").finish())
   _ = desk.move(desk.date, "2027-02-28", "{name} mistyped it")
   _ = school.begin_at(teacher, desk.pupil, desk.status().text_at("test_id"), 3)
-  _ = school.publish_with_fixed_start()
+  for is_fixed in [true, false] { _ = school.publish_with_fixed_start(is_fixed) }
   _ = teacher.delete(Desk(teacher).path)
   Customer {
     people: [teacher],

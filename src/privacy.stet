@@ -2,7 +2,7 @@
 // refusal, doesn't depend on other teachers' records. Nothing calls this code.
 import error
 import ./access { AssessmentFile, Viewer }
-import ./changes { NewCorrection, NewMark, NewSittingCorrection, Opening, PupilForm }
+import ./changes { NewCorrection, NewMark, NewSittingCorrection, NewStart, Opening, PupilForm }
 import ./state { Pupil, State }
 import ./status { Status }
 
@@ -13,6 +13,7 @@ pub type Ask =
   | mark(NewMark)
   | correct(NewCorrection)
   | correct_sitting(NewSittingCorrection)
+  | change_start(NewStart)
   | amend(PupilForm)
 
 type Told = pupil(Pupil) | assessment(AssessmentFile) | status(Status) | refusal(error.Error)
@@ -25,6 +26,7 @@ fn reply_to(edit state: State, viewer: Viewer, now: Moment, id: Str, ask: Ask) -
     :mark(form) => :status(changes.add_mark(edit state, viewer, now, id, form))
     :correct(form) => :status(changes.correct(edit state, viewer, now, id, form))
     :correct_sitting(form) => :status(changes.correct_sitting(edit state, viewer, now, id, form))
+    :change_start(form) => :status(changes.change_start(edit state, viewer, now, id, form))
     :amend(form) => {
       changes.amend_pupil(edit state, viewer, now, id, form)
       :pupil(access.pupil_file(state, viewer, id).pupil)

@@ -109,6 +109,7 @@ fn body_for(route: Str, desk: Desk, teacher_id: Str) -> Text {
     "/assessments/:id/marks" => `{"number":6,"mark":"correct","date":"2027-03-01"}`
     "/assessments/:id/corrections" => `{"kind":"sample","number":1,"mark":"spoiled"}`
     "/assessments/:id/sitting_corrections" => `{"date":"2027-03-01","new_date":"2027-02-28"}`
+    "/assessments/:id/start_changes" => `{"starting_item":3,"reason":"speech delay"}`
     else => panic("add a body for {route}")
   }
 }

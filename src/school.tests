@@ -56,9 +56,10 @@ pub fn enroll(teacher: TestClient, born: Str) -> Text {
 // Returns the test's id.
 pub fn publish_opposites() -> Text { log_in("cora").post("/tests", opposites_json).text_at("id") }
 
-pub fn publish_with_fixed_start() -> Text {
-  fixed = opposites_json.replace(`"floor_run"`, `"fixed_start": true, "floor_run"`)
-  log_in("cora").post("/tests", fixed).text_at("id")
+pub fn publish_with_fixed_start(is_fixed: Bool = true) -> Text {
+  definition =
+    opposites_json.replace(`"floor_run"`, `"fixed_start": ` + "{is_fixed}" + `, "floor_run"`)
+  log_in("cora").post("/tests", definition).text_at("id")
 }
 
 pub fn begin(teacher: TestClient, pupil: Str, test_id: Str, date: Str = "2027-03-01") -> Reply {
@@ -136,6 +137,11 @@ pub fn Desk.move(self, date: Str, new_date: Str, reason: Str? = none) -> Reply {
   body = json.object().put("date", date).put("new_date", new_date)
   explained = if reason is some(words) { body.put("reason", words) } else { body }
   @teacher.post("{@path}/sitting_corrections", explained.finish())
+}
+
+pub fn Desk.change_start(self, item: Int, reason: Str = "too hard") -> Reply {
+  body = json.object().put("starting_item", item).put("reason", reason)
+  @teacher.post("{@path}/start_changes", body.finish())
 }
 
 // Gives these marks to whatever comes next: + is correct, - is incorrect and s is spoiled.

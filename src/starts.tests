@@ -2,7 +2,8 @@
 import json { Json }
 import server/scenarios { kill, Reply, start }
 import ./school {
-  begin, begin_at, Desk, enroll, hire, log_in, publish_opposites, refusal, with_server,
+  after_the_sample, begin, begin_at, Desk, enroll, hire, log_in, publish_opposites, refusal,
+  with_server,
 }
 
 with scenarios
@@ -132,6 +133,121 @@ test "a test with a fixed start refuses every choice" {
     begun = begin(ann, pupil, test_id, date)
     expect begun.int_at("starting_item") == 6 and begun.json_at("is_start_chosen") == "false"
     desk = Desk { teacher: ann, pupil, path: "/assessments/{begun.text_at("id")}", date }
+    for item in [3, 6, 13] { expect refusal(desk.change_start(item)) == "409 fixed_start" }
     expect start_changes(desk).is_empty()
+  })
+}
+
+test "after a drop back, the items that were jumped over are given, and the earlier marks count" {
+  with_server(() => {
+    desk = begun_at(10)
+    _ = desk.follow("+--")
+    dropped = desk.change_start(5)
+    expect dropped.status() == 200 and dropped.body == desk.status().body
+
+    done = desk.follow("+++++-")
+    expect outcome(done) == (3, 10, 7) and done.int_at("scores.standard_score") == 100
+    expect desk.counted()
+      == "1 null, 10 scored, 9 scored, 5 scored, 4 scored, 3 scored, 6 scored, 7 scored, 8 scored"
+    expect start_changes(desk)
+      == ["6 to 10 after 0 by ann: speech delay", "10 to 5 after 3 by ann: too hard"]
+
+    expect desk.correct(9, "correct").int_at("next.number") == 11
+    expect desk.counted()
+      == "1 null, 10 null, 9 null, 5 null, 4 null, 3 null, 6 null, 7 null, 8 null"
+  })
+}
+
+test "testing may end before it gets back to the items that were given first" {
+  with_server(() => {
+    desk = begun_at(11)
+    _ = desk.follow("++-")
+    expect desk.change_start(3).status() == 200
+
+    done = desk.follow("+++---")
+    expect outcome(done) == (1, 6, 3) and done.int_at("scores.standard_score") == 70
+    expect done.json_at("warnings") == `["start_not_for_age","correct_above_ceiling"]`
+    expect desk.counted()
+      == "1 null, 11 above_ceiling, 10 above_ceiling, "
+        + "3 scored, 2 scored, 1 scored, 4 scored, 5 scored, 6 scored"
+
+    reopened = desk.correct(5, "correct")
+    expect reopened.int_at("next.number") == 7
+    expect reopened.json_at("warnings") == `["start_not_for_age"]`
+  })
+}
+
+test "a change of start that's refused leaves the report as it was" {
+  with_server(() => {
+    desk = after_the_sample()
+    _ = desk.follow("--")
+    (before, stranger) = (desk.report().body, Desk { ..desk, teacher: hire("bo").0 })
+    for (item, wanted) in [
+      (0, "409 no_such_item"),
+      (13, "409 no_such_item"),
+      (6, "409 same_start"),
+      (5, "409 not_lower"),
+      (7, "409 not_lower"),
+    ] {
+      expect refusal(desk.change_start(item)) == wanted
+    }
+
+    for body in [
+      `{"starting_item":2}`,
+      `{"starting_item":2,"reason":" "}`,
+      `{"reason":"too hard"}`,
+    ] {
+      expect desk.teacher.post("{desk.path}/start_changes", body).status() == 400
+    }
+
+    for item in 0..=13 { expect stranger.change_start(item).status() == 404 }
+    expect desk.report().body == before
+
+    expect desk.change_start(1).status() == 200
+    expect Desk { ..desk, teacher: log_in("cora") }.change_start(4, "too easy").status() == 200
+    expect desk.follow("+++").int_at("next.number") == 7
+    for item in [1, 4, 7] { expect refusal(desk.change_start(item)) == "409 too_late" }
+    expect refusal(desk.change_start(13)) == "409 no_such_item"
+    expect start_changes(desk)
+      == ["6 to 1 after 3 by ann: too hard", "1 to 4 after 3 by cora: too easy"]
+  })
+}
+
+test "until an item is marked the start can go anywhere, and no mended date moves it back" {
+  with_server(() => {
+    desk = Desk(hire("ann").0, born: "2019-03-01", date)
+    expect desk.status().json_at("is_start_chosen") == "false"
+    expect desk.change_start(8).text_at("next.kind") == "sample"
+
+    _ = desk.follow("+")
+    expect desk.amend("2020-03-01").status() == 200
+    expect desk.status().int_at("starting_item") == 8 and desk.status().int_at("next.number") == 8
+    expect desk.move(date, "2026-02-28").int_at("starting_item") == 8
+
+    changed = desk.change_start(4)
+    expect changed.json_at("warnings") == "[]" and changed.json_at("is_start_chosen") == "true"
+    expect start_changes(desk)
+      == ["6 to 8 after 0 by ann: too hard", "8 to 4 after 1 by ann: too hard"]
+  })
+}
+
+test "a start that only followed a mended date isn't listed" {
+  with_server(() => {
+    desk = after_the_sample()
+    expect desk.move(date, "2026-02-28").json_at("is_start_chosen") == "false"
+    expect desk.change_start(2).status() == 200
+    expect start_changes(desk) == ["4 to 2 after 1 by ann: too hard"]
+  })
+}
+
+test "a correction that reopens the floor allows a drop back, and marks above it make no floor" {
+  with_server(() => {
+    desk = after_the_sample()
+    _ = desk.follow("+++---")
+    expect refusal(desk.change_start(2)) == "409 too_late"
+    expect desk.correct(5, "incorrect").int_at("next.number") == 3
+    expect desk.change_start(3).status() == 200
+    expect desk.follow("++").int_at("next.number") == 1
+    expect outcome(desk.follow("+")) == (1, 9, 5)
   })
 }

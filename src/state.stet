@@ -306,6 +306,7 @@ pub spec fn State.has_refreshed(self, earlier: State, id: Str) -> Bool {
     and contents(now).keeps_record_of(contents(was))
     and contents(now).path == contents(was).path
     and contents(now).sitting_corrections == contents(was).sitting_corrections
+    and contents(now).start_changes == contents(was).start_changes
     and earlier.item_for_age(was) == contents(now).start
 }
 

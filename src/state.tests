@@ -264,6 +264,15 @@ test "a choice of start is signed, and the test allows it" {
     expect broken_rule("ann", state => begin_at(edit state, untrue)) == rule
   }
 
+  var changed = marked([:correct])
+  changed.change_start(opposites(), 2, "too hard", signed)
+  expect is_allowed("ann", state => put_assessment(edit state, "pip", changed))
+  expect broken_rule("cora", state => put_assessment(edit state, "pip", changed)) == rule
+
+  // A second choice can't hide behind the first.
+  changed.change_start(opposites(), 3, "too easy", by_cora.signed)
+  expect broken_rule("ann", state => put_assessment(edit state, "pip", changed, "second")) == rule
+
   fixed_start = each(false, true)
   broken = broken_rule("cora", state => {
     instrument = Frozen.of(Instrument { ..opposites(), fixed_start })
