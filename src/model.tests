@@ -1,11 +1,11 @@
 // Takes the server and the paper form through the same drawn marks, corrections and changes of
-// date, on a drawn test, and compares them after each request.
+// date or start, on a drawn test, and compares them after each request.
 import json { Json }
 import random { Rng }
 import time { Date }
 import server/scenarios { kill, Reply, start, TestClient }
 import ./fixtures { day }
-import ./paper { DateChange, Form, Line, Manual, Summary }
+import ./paper { DateChange, Form, Line, Manual, StartChange, Summary }
 import ./school { Desk, enroll, log_in, refusal, with_server }
 
 with scenarios
@@ -21,6 +21,7 @@ fn draw_manual(edit rng: Rng) -> Manual {
     ceiling_run: rng.between(1, min(items, 3)),
     starts,
     scored_ages: [85, 82, 84, 83],
+    fixed_start: rng.chance(0.2),
   }
 }
 
@@ -38,6 +39,7 @@ data Definition is Json {
   items: List<Item>,
   starting_points: List<Point>,
   scoring_tables: List<Norms>,
+  fixed_start: Bool,
 }
 
 fn just(n: Int) -> Range { Range { from: n, to: n } }
@@ -54,6 +56,7 @@ fn definition_of(manual: Manual) -> Definition {
     name: "Drawn",
     floor_run: manual.floor_run,
     ceiling_run: manual.ceiling_run,
+    fixed_start: manual.fixed_start,
     samples: items("sample", manual.samples),
     items: items("item", manual.items),
     starting_points: manual.starts.map((age, item) => Point { months: just(age), item }),
@@ -79,7 +82,7 @@ const birth_dates = "2019-12-31 2020-01-30 2020-01-31 2020-02-01 2020-02-28 2020
 const first_sittings =
   "2026-12-31 2027-01-30 2027-01-31 2027-02-01 2027-02-27 2027-02-28 2027-03-01"
 
-// Tries pupils and days until one is of the test's age.
+// Tries pupils and days, some with a chosen start, until one can begin.
 fn begin(edit rng: Rng, teacher: TestClient) -> (Desk, Form) {
   manual = draw_manual(edit rng)
   test_id = teacher.post("/tests", json.encode(definition_of(manual))).text_at("id")
@@ -90,14 +93,26 @@ fn begin(edit rng: Rng, teacher: TestClient) -> (Desk, Form) {
     // An amendment that comes before the assessment is no part of its report.
     pupil = enroll(teacher, pick(edit rng, "{born} {born} 2019-06-01"))
     expect Desk { teacher, pupil, path: "" }.amend(born).status() == 200
-    reply = school.begin(teacher, pupil, test_id, date)
-    if manual.starts.get(paper.months_old(day(born), day(date))) is some(item) {
-      form = Form { manual, born: day(born), first_sitting: day(date), start: item }
+    from = manual.starts.get(paper.months_old(day(born), day(date)))
+    var form = Form { manual, born: day(born), first_sitting: day(date), start: from else 0 }
+    (reply, refused) = if rng.chance(0.1) {
+      to = rng.between(0, manual.items + 1)
+      form.start = to
+      form.start_changes.push(StartChange { from, to, after_steps: 0, reason: "speech delay" })
+      (school.begin_at(teacher, pupil, test_id, to, date), manual.forbids(to))
+    } else {
+      (
+        school.begin(teacher, pupil, test_id, date),
+        if from is none { some("409 age_out_of_range") } else { none },
+      )
+    }
+
+    if refused is none {
       expect json.decode<Summary>(reply.body) == form.summary()
       return (Desk { teacher, pupil, path: "/assessments/{reply.text_at("id")}" }, form)
     }
 
-    expect refusal(reply) == "409 age_out_of_range"
+    expect refusal(reply) == refused
   }
 }
 
@@ -177,6 +192,17 @@ fn move_sitting(edit rng: Rng, desk: Desk, edit form: Form) -> Reply {
   reply
 }
 
+// Mostly drops back.
+fn change_start(edit rng: Rng, desk: Desk, edit form: Form) -> Reply {
+  item = rng.between(0, if rng.chance(0.7) { form.start } else { form.manual.items + 1 })
+  reason = "hunch {rng.below(100)}"
+  reply = desk.change_start(item, reason)
+  wanted = form.change_start(item, reason)
+  expect outcome(reply) == wanted
+  if wanted == "200" { expect json.decode<Summary>(reply.body) == form.summary() }
+  reply
+}
+
 data Corrected { mark: Text }
 
 data Step {
@@ -199,6 +225,7 @@ fn expect_same_report(desk: Desk, form: Form) {
   expect json.decode<Summary>(report.body) == summary
   expect report.text_at("born") == "{form.born}"
   expect json.decode<List<DateChange>>(report.json_at("date_changes")) == form.date_changes
+  expect json.decode<List<StartChange>>(report.json_at("start_changes")) == form.start_changes
 
   sittings = json.decode<List<Sitting>>(report.json_at("sittings"))
   expect sittings.size == count_sittings(form)
@@ -223,9 +250,12 @@ fn compare(seed: Int) -> Set<Text> {
   var rng = random.new(seed), met = Set<Text>()
   (desk, blank) = begin(edit rng, log_in("cora"))
   var form = copy blank
-  for _ in 0..48 {
+  if form.start_changes.size > 0 { met.add("a choice at the beginning") }
+  for _ in 0..54 {
     (stage, first_item, sittings) = (form.summary().stage, form.start, count_sittings(form))
-    reply = match rng.below(12) {
+    reply = match rng.below(14) {
+      12 => change_start(edit rng, desk, edit form)
+      13 if stage == "seeking_floor" => change_start(edit rng, desk, edit form)
       10..=11 => move_sitting(edit rng, desk, edit form)
       0 => amend_birth(edit rng, desk, edit form)
       1..=2 if form.lines.all(line => line.kind == "sample") => {
@@ -238,8 +268,12 @@ fn compare(seed: Int) -> Set<Text> {
 
     expect_same_report(desk, form)
     met.add(outcome(reply))
-    if form.start != first_item and form.date_changes.last() is some(cause) {
-      met.add("a new start by {cause.kind}")
+    if form.start != first_item {
+      if form.start_changes.is_empty() and form.date_changes.last() is some(cause) {
+        met.add("a new start by {cause.kind}")
+      } else if form.lines.any(line => line.kind == "item") {
+        met.add("a drop back")
+      }
     }
 
     if count_sittings(form) < sittings { met.add("a merge") }
@@ -266,7 +300,7 @@ test "the drawn requests meet each refusal and warning, and reopen testing in ea
   set_time_limit(5m)
   with_server(() => {
     var met = Set<Text>()
-    for seed in 0..24 { met.add_all(compare(seed)) }
+    for seed in 0..48 { met.add_all(compare(seed)) }
     for wanted in [
       "complete to seeking_floor",
       "complete to seeking_ceiling",
@@ -274,6 +308,8 @@ test "the drawn requests meet each refusal and warning, and reopen testing in ea
       "seeking_floor to complete",
       "a new start by birth",
       "a new start by sitting",
+      "a choice at the beginning",
+      "a drop back",
       "a merge",
       "2 spoiled",
       "3 spoiled",
@@ -291,6 +327,11 @@ test "the drawn requests meet each refusal and warning, and reopen testing in ea
       "409 before_birth",
       "409 no_such_sitting",
       "409 same_date",
+      "409 fixed_start",
+      "409 no_such_item",
+      "409 too_late",
+      "409 same_start",
+      "409 not_lower",
     ] {
       expect met.has(wanted)
     }

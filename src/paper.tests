@@ -13,6 +13,7 @@ pub data Manual {
   ceiling_run: Int,
   starts: Map<Int, Int>,
   scored_ages: List<Int>,
+  fixed_start: Bool,
 }
 
 // No two rows are alike, so a score from the wrong one shows.
@@ -41,6 +42,7 @@ pub data Summary is Json {
   first_sitting: Date,
   age: Age,
   starting_item: Int,
+  is_start_chosen: Bool,
   stage: Text = "complete",
   next: Next? = none,
   floor: Edge? = none,
@@ -54,6 +56,8 @@ pub data Line { date: Date, first_date: Date, kind: Text, number: Int, marks: Li
 
 pub data DateChange is Json { kind: Text, from: Date, to: Date, reason: Text? = none }
 
+pub data StartChange is Json { from: Int?, to: Int, after_steps: Int, reason: Text }
+
 pub data Form {
   manual: Manual,
   born: Date,
@@ -61,6 +65,7 @@ pub data Form {
   start: Int,
   lines: List<Line> = [],
   date_changes: List<DateChange> = [],
+  start_changes: List<StartChange> = [],
 }
 
 // Counts the monthly birthdays that have come.
@@ -108,7 +113,14 @@ pub fn Form.summary(self) -> Summary {
   months = months_old(@born, @first_sitting)
   age = Age { years: months / 12, months: months % 12 }
   warnings = @early_warnings(months)
-  var known = Summary { first_sitting: @first_sitting, age, starting_item: @start, warnings }
+  var known = Summary {
+    first_sitting: @first_sitting,
+    age,
+    starting_item: @start,
+    is_start_chosen: @start_changes.size > 0,
+    warnings,
+  }
+
   for number in 1..=@manual.samples {
     if @find("sample", number) is none {
       return Summary { ..known, stage: "samples", next: question("sample", number) }
@@ -167,7 +179,13 @@ pub fn Summary.counts_as(self, line: Line) -> Text? {
   if line.number <= (try @scores).credited { "credited" } else { "scored" }
 }
 
-// This and the next three return "200", or else the refusal that the service should give.
+// The refusal that any choice of this start should get, at the beginning or later.
+pub fn Manual.forbids(self, item: Int) -> Text? {
+  if @fixed_start { return "409 fixed_start" }
+  if 1 <= item <= @items { none } else { "409 no_such_item" }
+}
+
+// This and the next four return "200", or else the refusal that the service should give.
 pub fn Form.mark(edit self, kind: Str, number: Int, mark: Str, date: Date) -> Text {
   if date > today { return "400 future_date" }
   next = @summary().next else return "409 finished"
@@ -193,7 +211,7 @@ pub fn Form.amend(edit self, born: Date) -> Text {
   }
 
   @born = born
-  @choose_start()
+  @follow_age()
   "200"
 }
 
@@ -208,12 +226,22 @@ pub fn Form.move(edit self, from: Date, to: Date, reason: Str) -> Text {
   @lines = lines
   @date_changes.push(DateChange { kind: "sitting", from, to, reason })
   @first_sitting = @lines[0].date
-  @choose_start()
+  @follow_age()
   "200"
 }
 
-fn Form.choose_start(edit self) {
-  if @lines.all(line => line.kind == "sample") {
+pub fn Form.change_start(edit self, item: Int, reason: Str) -> Text {
+  if @manual.forbids(item) is some(refusal) { return refusal }
+  if @summary().stage is "seeking_ceiling" | "complete" { return "409 too_late" }
+  if item == @start { return "409 same_start" }
+  if @letters(1, item) != "" { return "409 not_lower" }
+  @start_changes.push(StartChange { from: @start, to: item, after_steps: @lines.size, reason })
+  @start = item
+  "200"
+}
+
+fn Form.follow_age(edit self) {
+  if @start_changes.is_empty() and @lines.all(line => line.kind == "sample") {
     @start = @manual.starts.get(months_old(@born, @first_sitting)) else @start
   }
 }
