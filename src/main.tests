@@ -59,6 +59,50 @@ test "a mark on a sitting that's being moved goes with it, or else begins a new 
   })
 }
 
+test "when an item is marked as the start is moved above it, only one of the two is taken" {
+  with_server(() => {
+    desk = after_the_sample()
+    replies = simulate(only: [], () => tasks.map_index(2, i => {
+      if i == 0 { desk.mark(6, "correct") } else { desk.change_start(8) }
+    }))
+
+    was_marked = replies[0].status() == 200
+    expect replies.filter(reply => reply.status() != 200).map(refusal)
+      == [if was_marked { "409 not_lower" } else { "409 not_next" }]
+    expect desk.status().int_at("next.number") == if was_marked { 5 } else { 8 }
+  })
+}
+
+test "two choices and an amendment at the same time leave an unbroken record of the start" {
+  with_server(() => {
+    desk = after_the_sample()
+    desks = [desk, Desk { ..desk, teacher: log_in("cora") }]
+    replies = simulate(only: [], () => tasks.map_index(3, i => {
+      if i < 2 { desks[i].change_start(2 + i) } else { desk.amend("2020-03-01") }
+    }))
+
+    shown = desk.report()
+    expect replies.all(reply => reply.status() == 200) and shown.int_at("start_changes.size") == 2
+    expect shown.int_at("start_changes.1.from") == shown.int_at("start_changes.0.to")
+    expect shown.int_at("starting_item") == shown.int_at("start_changes.1.to")
+  })
+}
+
+test "whatever fails, a start and the record of its choice are saved together, and once" {
+  with_server(() => {
+    desk = after_the_sample()
+    keyed = Desk { ..desk, teacher: desk.teacher.with_header("idempotency-key", "drop") }
+    reply = simulate(() => keyed.change_start(3))
+    shown = desk.report()
+    is_saved = shown.int_at("starting_item") == 3
+    expect shown.int_at("start_changes.size") == if is_saved { 1 } else { 0 }
+    if reply.end is :status(200) { expect is_saved }
+
+    expect keyed.change_start(3).status() == 200
+    expect desk.report().int_at("start_changes.size") == 1
+  })
+}
+
 test "whatever fails, a date and the record of its change are saved together, and once" {
   is_birth = each(true, false)
   with_server(() => {
@@ -143,12 +187,12 @@ test "no other teacher can tell that Ann has a new pupil" {
   })
 }
 
-// Ann is one miss short of the ceiling when she acts. Bo's made-up requests wouldn't name the right
-// item, so he also sends those that would be accepted in just one of the two worlds.
-fn expect_hidden(act: concurrent fn(Desk) -> Reply) {
+// By default, Ann is one miss short of the ceiling when she acts. Bo's made-up requests wouldn't
+// name the right item, so he also sends those that would be accepted in just one of the two worlds.
+fn expect_hidden(act: concurrent fn(Desk) -> Reply, marks: Str = "++++--") {
   two_worlds.run(with_server, worlds => {
     (ann, bo) = (Desk(hire("ann").0), set_up_teacher("bo").people[0])
-    test_id = ann.follow("++++--").text_at("test_id")
+    test_id = ann.follow(marks).text_at("test_id")
     secret = worlds.secretly(owner: ann.teacher, outsiders: [bo, anonymous()], () => act(ann))
     expect secret.status() is 200 | 201
 
@@ -160,7 +204,9 @@ fn expect_hidden(act: concurrent fn(Desk) -> Reply) {
     }
 
     for date in ["2027-03-01", "2027-02-28"] { _ = prying.move(date, date) }
+    for item in 3..=4 { _ = prying.change_start(item) }
     _ = school.begin(bo, ann.pupil, test_id)
+    _ = school.begin_at(bo, ann.pupil, test_id, 3)
     _ = school.begin(bo, school.enroll(bo, "2020-03-01"), test_id)
   })
 }
@@ -183,4 +229,9 @@ test "no other teacher can tell that Ann has corrected a mark" {
 test "no other teacher can tell that Ann has moved a sitting" {
   set_time_limit(5m)
   expect_hidden(desk => desk.move("2027-03-01", "2027-02-28"))
+}
+
+test "no other teacher can tell that Ann has changed a start" {
+  set_time_limit(5m)
+  expect_hidden(desk => desk.change_start(3), "+--")
 }

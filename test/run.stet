@@ -1,6 +1,6 @@
 // Takes a child through the longest test that the built server allows, changes the dates as often
-// as it allows, kills it, and reads the report back. PROGRAM is the server's path, and URL is where
-// it listens.
+// as it allows, and does it again with as many choices of start. Then it kills the server, and
+// reads the reports back. PROGRAM is the server's path, and URL is where it listens.
 import exec
 import json { Json }
 import settings
@@ -14,7 +14,14 @@ data Scores { raw: Int, standard_score: Int }
 data Status is Json { next: Question? }
 data Sitting { path: List<Question> }
 data DateChange { kind: Text }
-data Report is Json { scores: Scores, sittings: List<Sitting>, date_changes: List<DateChange> }
+data StartChange { to: Int }
+
+data Report is Json {
+  scores: Scores,
+  sittings: List<Sitting>,
+  date_changes: List<DateChange>,
+  start_changes: List<StartChange>,
+}
 
 const date = "2024-05-06"
 
@@ -56,6 +63,31 @@ fn largest_test() -> Instrument {
   }
 }
 
+// A child who gets every other item right makes no run, and so is given them all.
+fn give(api: web.Client, id: Str, next: Question) -> Status {
+  mark = if next.number % 2 == 0 { "correct" } else { "incorrect" }
+  body = json.object().put("kind", next.kind).put("number", next.number).put("mark", mark)
+  api.post_json<Status>("/assessments/{id}/marks", body.put("date", date).finish())
+}
+
+// Begins at the last item, and drops back by one after each. Returns the assessment's id.
+fn drop_all_the_way(api: web.Client, pupil_id: Str, test_id: Str) -> Text {
+  explained = json.object().put("reason", "r".repeat(500))
+  opening = explained.put("test_id", test_id).put("date", date).put("starting_item", 1000).finish()
+  id = api.post_json<Saved>("/pupils/{pupil_id}/assessments", opening).id
+
+  var status = api.get_json<Status>("/assessments/{id}")
+  while status.next is some(next) {
+    status = give(api, id, next)
+    if status.next is some(below) and below.kind == "item" and below.number < 1000 {
+      choice = explained.put("starting_item", below.number).finish()
+      status = api.post_json<Status>("/assessments/{id}/start_changes", choice)
+    }
+  }
+
+  id
+}
+
 fn main() {
   url = settings.url("URL") else panic("URL isn't set")
   var api = web.Client { site: web.site(url) }, server = start()
@@ -67,13 +99,8 @@ fn main() {
   opening = json.object().put("test_id", test_id).put("date", date).finish()
   id = api.post_json<Saved>("/pupils/{pupil_id}/assessments", opening).id
 
-  // A child who gets every other item right makes no run, and so is given them all.
   var status = api.get_json<Status>("/assessments/{id}")
-  while status.next is some(next) {
-    mark = if next.number % 2 == 0 { "correct" } else { "incorrect" }
-    body = json.object().put("kind", next.kind).put("number", next.number).put("mark", mark)
-    status = api.post_json<Status>("/assessments/{id}/marks", body.put("date", date).finish())
-  }
+  while status.next is some(next) { status = give(api, id, next) }
 
   // Each date goes back and forth, and ends where it began.
   (days, births) = ([date, "2024-05-07"], ["2018-01-30", "2018-01-31"])
@@ -91,11 +118,21 @@ fn main() {
     }
   }
 
+  dropped_id = drop_all_the_way(api, pupil_id, test_id)
+
   _ = exec.stop(server, :kill, 0s)
   server = start()
   report = api.get_json<Report>("/assessments/{id}/report")
   if report.sittings[0].path.size != 1100 { panic("some marks are lost") }
   if report.date_changes.map(it => it.kind) != kinds { panic("the date changes are wrong") }
   if report.scores != Scores { raw: 500, standard_score: 100 } { panic("the scores are wrong") }
+
+  dropped = api.get_json<Report>("/assessments/{dropped_id}/report")
+  if dropped.sittings[0].path.size != 1100 { panic("a drop back lost some marks") }
+  if dropped.start_changes.map(it => it.to) != List.filled_by(1000, i => 1000 - i) {
+    panic("the start changes are wrong")
+  }
+
+  if dropped.scores != report.scores { panic("the scores after a drop back are wrong") }
   if exec.stop(server, :term, 10s) is not :exited(0) { panic("the server didn't stop cleanly") }
 }
