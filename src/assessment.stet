@@ -273,6 +273,11 @@ pub fn Assessment.record(edit self, instrument: Instrument, step: Step) {
   claim succeeds
     == ((old self).next(instrument) == step.question and (old self).may_sit_on(step.date))
 
+  // No other item is given until the starting item has been.
+  claim if succeeds and step.question.kind is :item {
+    @has_given(Question { kind: :item, number: @start })
+  }
+
   next = @next(instrument) else fail Refusal.finished
   if step.question != next { fail Refusal.not_next(next) }
   if @path.last() is some(last) {

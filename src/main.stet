@@ -17,6 +17,7 @@ import ./examining
 import ./privacy
 import ./pupils
 import ./reports
+import ./same_answers
 import ./state { coordinator_role, database }
 
 // Handlers can only read a pupil's records through access.stet, whose claims say for whom.

@@ -70,17 +70,20 @@ fn give(api: web.Client, id: Str, next: Question) -> Status {
   api.post_json<Status>("/assessments/{id}/marks", body.put("date", date).finish())
 }
 
+fn choice_of(item: Int) -> json.Writer {
+  json.object().put("starting_item", item).put("reason", "r".repeat(500))
+}
+
 // Begins at the last item, and drops back by one after each. Returns the assessment's id.
 fn drop_all_the_way(api: web.Client, pupil_id: Str, test_id: Str) -> Text {
-  explained = json.object().put("reason", "r".repeat(500))
-  opening = explained.put("test_id", test_id).put("date", date).put("starting_item", 1000).finish()
+  opening = choice_of(1000).put("test_id", test_id).put("date", date).finish()
   id = api.post_json<Saved>("/pupils/{pupil_id}/assessments", opening).id
 
   var status = api.get_json<Status>("/assessments/{id}")
   while status.next is some(next) {
     status = give(api, id, next)
     if status.next is some(below) and below.kind == "item" and below.number < 1000 {
-      choice = explained.put("starting_item", below.number).finish()
+      choice = choice_of(below.number).finish()
       status = api.post_json<Status>("/assessments/{id}/start_changes", choice)
     }
   }
