@@ -89,8 +89,6 @@ proof fn lower_start_scores_no_more(low: [Mark?], low_rules: Rules, high: [Mark?
       shares_runs(high, low, other.floor.item, other.ceiling.item, :incorrect, rules.ceiling_run)
     }
 
-    prove one.ceiling.item <= other.ceiling.item
-
     // What both count is the same, and all that's below it is credited from the higher start.
     if other.floor.item <= one.ceiling.item {
       (from, to) = (other.floor.item - 1, one.ceiling.item)
@@ -110,12 +108,4 @@ proof fn shares_runs(one: [Mark?], other: [Mark?], from: Int, to: Int, mark: Mar
   require agree(one, other), all_given(other, from, to), has_run(one, from, to, mark, length)
 
   claim has_run(other, from, to, mark, length)
-
-  prove every first in from..=to {
-    every last in from..=to {
-      if is_run(one, first, last, mark, length) {
-        one[first - 1..last] == other[first - 1..last] and is_run(other, first, last, mark, length)
-      }
-    }
-  }
 }
