@@ -1,6 +1,6 @@
 # Oral Assessment Examiner's Guide
 
-An HTTP service for one school or district, which tells a teacher which test item to give next. After the samples, it starts at the item for the child's age and steps backward until there's a run of successes, the **floor**. It then goes forward until there's a run of misses, the **ceiling**, and reports the scores with the exact path taken. NOTES.md has the finer rules.
+An HTTP service for one school or district, which tells a teacher which test item to give next. After the samples, it starts at the item for the child's age, or one that the teacher chooses, and steps backward until there's a run of successes, the **floor**. It then goes forward until there's a run of misses, the **ceiling**, and reports the scores with the exact path taken. NOTES.md has the finer rules.
 
 ## Running it
 
@@ -45,19 +45,20 @@ A star marks those for coordinators, and `?` an optional field.
 | `POST /join` | `code`, `password` | Accepts an invitation |
 | `POST /login` | `name`, `password` | Gives a bearer `token`, which `POST /logout` ends |
 | `PUT /password` | `old_password`, `new_password` | Changes your password, and gives a new `token` |
-| `POST /tests` ★ | as in [opposites.json](examples/opposites.json) | Publishes a test. Ages are in months, and ranges include both ends |
-| `GET /tests`, `GET /tests/:id` | | Lists tests, or shows one |
+| `POST /tests` ★ | as in [opposites.json](examples/opposites.json) | Publishes a test. Ages are in months, and ranges include both ends. Add `fixed_start: true` to forbid choosing a start |
+| `GET /tests`, `GET /tests/:id` | | Lists tests, or shows one with its `definition` |
 | `POST /tests/:id/retire` ★ | | Stops new assessments with a test |
 | `POST /pupils`, `PUT /pupils/:id` | `name`, `born` | Adds a pupil of your own, or amends one |
 | `GET /pupils`, `GET /pupils/:id` | | Lists pupils, or shows one |
 | `PUT /pupils/:id/teacher` ★ | `teacher_id` | Hands a pupil over, with their assessments |
 | `DELETE /pupils/:id` ★ | | Erases a pupil, with their assessments |
-| `POST /pupils/:id/assessments` | `test_id`, `date` | Begins an assessment |
+| `POST /pupils/:id/assessments` | `test_id`, `date`, `starting_item?`, `reason?` | Begins an assessment. The last two go together |
 | `GET /pupils/:id/assessments`, `GET /assessments/:id` | | Shows the `stage`, and what's `next` or else the `scores` |
 | `POST /assessments/:id/marks` | `kind?`, `number`, `mark`, `date`, `note?` | Marks what was next |
 | `POST /assessments/:id/corrections` | `kind?`, `number`, `mark`, `reason?` | Corrects a mark |
 | `POST /assessments/:id/sitting_corrections` | `date`, `new_date`, `reason?` | Moves a whole sitting to another date |
-| `GET /assessments/:id/report` | | Shows the scores, each sitting's path, every correction and the `date_changes` |
+| `POST /assessments/:id/start_changes` | `starting_item`, `reason` | Changes where to start, or drops back |
+| `GET /assessments/:id/report` | | Shows the scores, each sitting's path, every correction, the `date_changes` and the `start_changes` |
 | `DELETE /assessments/:id` | | Discards an assessment that has no marks |
 
 A `kind` is `item` (the default) or `sample`, and a `mark` is `correct`, `incorrect` or `spoiled`. A `stage` is `samples`, `seeking_floor`, `seeking_ceiling` or `complete`. A list is `{"items", "next"}`, and takes `?limit=` and `?from=NEXT`. An error is `{"error", "message"}`. To retry a change to tests, pupils or assessments safely, send an `Idempotency-Key` header.
@@ -85,35 +86,51 @@ A sitting can be moved whether or not testing is over. Moving it onto its neighb
 
 A report's `date_changes` has the assessment's sitting corrections, and each change of birth date since it was begun, oldest first. Each has `kind` (`birth` or `sitting`), `from`, `to`, `reason` and `recorded`, which says who and when. **Amendments made before the service kept this record can't be listed,** so an empty list doesn't rule one out.
 
+A teacher may begin at any item, even for a child whose age has no starting point, and may change the start until the floor is found. Any samples that remain come first, and the search then goes backward from the new start. Wherever there's a `stage`, `starting_item` is the start as it stands, and `is_start_chosen` says whether someone chose it. A mended date never moves a chosen start. A change is refused with 409 and the first of these that applies. At the beginning, the first two come after the usual refusals.
+
+| Refusal | Why |
+|-|-|
+| `fixed_start` | The test forbids it |
+| `no_such_item` | The test has no item of that number |
+| `too_late` | The stage is `seeking_ceiling` or `complete`. A correction that reopens the search for the floor lifts this |
+| `same_start` | That's the starting item already |
+| `not_lower` | It isn't below every item that has been marked |
+| `too_many_corrections` | The assessment has used its quota |
+
+A report's `start_changes` has every choice, oldest first. Each has `from`, `to`, `after_steps` (how many samples and items had been marked), `reason` and `recorded`. For a choice at the beginning, `from` is the item for the age, or null if there was none.
+
 Each step in a report has `counts_as`, which is `credited` below the floor, `scored` from floor to ceiling, or `above_ceiling`. It's null for samples, and until testing is complete.
 
-A test may have 1,000 items and 100 samples, in 4 MiB. A teacher may have 10,000 pupils, a pupil 1,000 assessments and 100 changes of birth date, and an assessment 1,000 corrections, of marks and sittings together.
+A test may have 1,000 items and 100 samples, in 4 MiB. A teacher may have 10,000 pupils, a pupil 1,000 assessments and 100 changes of birth date, and an assessment 1,000 corrections, counting those of marks, those of sittings and every choice of start.
 
 ## What's proved, and what isn't
 
 **Proved:**
-- A test is accepted only if each age that it starts has just one starting point and one table, and each table has just one row for every raw score. So every child who can begin it has a row for their score, unless a mended date takes them outside its tables. The check refuses no test that meets the rules.
-- An assessment is saved with its test's starting item for the child's age, and is steered by that test's two run lengths. If the birth date is amended or the first sitting moved before any item is marked, the start moves to the item for the new age, where the test has one. An age is the whole months completed by the first sitting, never rounded up.
+- A test is accepted only if each age that it starts has just one starting point and one table, and each table has just one row for every raw score. So every child whose age has a starting point has a row for their score, unless a mended date takes them outside its tables. The check refuses no test that meets the rules.
+- An assessment is saved with the start that was chosen, or else its test's item for the child's age, and is steered by that test's two run lengths. If the birth date is amended or the first sitting moved before any item is marked, the start moves to the item for the new age, where the test has one and nobody chose the start. An age is the whole months completed by the first sitting, never rounded up.
 - The next item is the nearest one not yet given, backward from the start until there's a floor, and then forward until there's a ceiling. Each is the first such run, or the end of the test if there's none.
 - The samples come in order before any item, and never count. Nothing is given twice in an assessment.
 - A mark is accepted exactly when it comes from the pupil's teacher or a coordinator, names what's next, and has a date that's in order and not in the future. Their correction is accepted exactly when it changes a mark that was given, up to the quota. Each is saved as it was sent, in that assessment alone, and the latest correction counts.
 - A move is accepted exactly when it comes from the same people, and none of the refusals above applies. It gives that sitting's steps the new date, and changes no other step's date, no mark and nothing in the order of the path.
+- A change of start is accepted exactly when it comes from the same people, and none of its refusals above applies. It changes no step. No route saves a choice that the test forbids, or moves a chosen start except by another choice.
+- Each choice, at the beginning too, is saved with the old start, the new one, the count of steps, the reason, the caller and the time, and no route rewrites it. A report lists them all, in order. They're lost only with the assessment.
+- If a child gives the same answers, they finish with the same floor, ceiling and raw score as if they had begun at the last start chosen. After a change, their raw score is no higher than it would have been from any start that an item was given from. It may be higher than from a start that was chosen and never used, as NOTES.md explains.
 - An assessment's sittings are in order, and begin on its `first_sitting`. No route puts one before the child's birth, or the birth after one.
 - No route changes a birth date or a sitting's date without saving the old date, the new one, the caller and the time, and none rewrites that record. A report lists all of the assessment's moves, all changes of birth date since it was begun, and nothing else.
 - The raw score is the items below the floor plus the correct answers from floor to ceiling. There's no score while an item is still needed.
 - If a correction leaves no run of successes from the start down, or no run of misses above the floor where there was one, its reply has no scores and names the nearest item not yet given in that direction. That holds whatever misses lie below the floor. If every item in that direction has been given, the end of the test stands in.
-- A reply has the right stage, age, floor, ceiling, counts and raw score, and the prompt and answer of the question that it names. Its standard score and percentile come from a table for that age, and the row for that raw score. Both are withheld if three or more items from floor to ceiling are spoiled, or all are, so nobody gets them without answering an item. A report's sittings have each mark, first date, note and correction, in order.
+- A reply has the right stage, age, start, `is_start_chosen`, floor, ceiling, counts and raw score, and the prompt and answer of the question that it names. Its standard score and percentile come from a table for that age, and the row for that raw score. Both are withheld if three or more items from floor to ceiling are spoiled, or all are, so nobody gets them without answering an item. A report's sittings have each mark, first date, note and correction, in order, and what each step counts as.
 - A reply has each warning exactly when it holds, in order. A finished assessment has no standard score exactly when it has the warning `no_table` or `too_many_spoiled`.
 - No route rewrites a mark or a correction, or loses one unless a coordinator erases the pupil. None lets a teacher change another's pupils, publishes a flawed test, changes a published one, or begins at the wrong item.
-- A pupil or an assessment can be fetched by that pupil's teacher or a coordinator, and nobody else. When a teacher fetches one, amends a pupil, begins an assessment, marks, corrects or moves a sitting, other teachers' records make no difference to the answer, even if it's a refusal.
+- A pupil or an assessment can be fetched by that pupil's teacher or a coordinator, and nobody else. When a teacher fetches one, amends a pupil, begins an assessment, marks, corrects, moves a sitting or changes a start, other teachers' records make no difference to the answer, even if it's a refusal.
 
 **Where the proofs stop.** They trust the server library, and say nothing of a request that panics, which gets 500 and saves nothing. Those about requests run from the parsed body to the record that becomes the reply. They leave out JSON, sign-in, and the few lines in each handler that pass the caller in and the answer out. The one about other teachers also leaves out lists, the other routes that write, the choice of a new id, and timing.
 
 **Checked on every change,** which saves nothing if it fails: the quotas of pupils and assessments, and once more, all that "no route" does above.
 
 **Only tested:**
-- That the whole server agrees with a paper form, after each of a drawn sequence of marks, corrections, moved sittings and amended birth dates, on drawn tests of up to 14 items. A script takes the largest test, with the most date changes, through the built server.
-- That no route tells another teacher of a new pupil, an assessment, a mark, a correction or a move, and that a repeated request doesn't show a teacher a pupil whom they've lost, or anyone a pupil who's been erased. Timing isn't tested.
+- That the whole server agrees with a paper form, after each of a drawn sequence of marks, corrections, choices of start, moved sittings and amended birth dates, on drawn tests of up to 14 items. A script takes the largest test, with the most date changes and the most choices of start, through the built server.
+- That no route tells another teacher of a new pupil, an assessment, a mark, a correction, a move or a change of start, and that a repeated request doesn't show a teacher a pupil whom they've lost, or anyone a pupil who's been erased. Timing isn't tested.
 - That a better answer never lowers the raw score, on tests of seven items.
 - Which dates are in the future, which code a refusal has, the names in a report, the order of its date changes, lists and accounts.
-- That marks and date changes survive races, crashes and a full disk.
+- That marks, date changes and changes of start survive races, crashes and a full disk.
