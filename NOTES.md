@@ -1,7 +1,7 @@
 # Notes
 
 ## Open questions
-- May a teacher raise a start that they've given no item from? The ticket says that a change after an item is marked never raises the raw score, but its case 4 accepts a change to item 1 and then to item 4. A child who misses only item 1 of those four would score 3 from the first and 4 from the second. The service follows the case, so rule 12 compares with the starts that items were given from.
+- Should a teacher be warned when the matching pupil is another teacher's? The ticket refuses any pupil who matches one on record, but that would tell a teacher that a child whom they may not see is on record, with that name, birth date and id, against rule 7. So the service compares only with the pupils whom the caller may see: a teacher's own, or everyone's for a coordinator. Two teachers can still each add the same child.
 
 ## Rules that must always hold
 1. I'm told the right item to give next: backward from the start until the floor, then forward until the ceiling, and no further. The start is the one for the child's age, unless someone chose another.
@@ -17,6 +17,8 @@
 11. With the same answers, a child gets the same floor, ceiling and raw score as if they had begun at the last start chosen.
 12. With the same answers, changing the start after an item is marked never raises the raw score above what it would have been from any start that an item was given from.
 13. The report shows every start that anyone chose, with who, when and why. Changing the start never changes or loses a mark.
+14. A pupil is never refused as a duplicate unless the name and the birth date both match.
+15. A request that's refused as a duplicate saves nothing.
 
 ## Other rules
 - The search steps backward first, even when the starting item is right. So the floor is never above the start, and marks above a new start never make one.
@@ -46,6 +48,9 @@
 - To mend a test, publish a new one and retire the old. Assessments that were begun keep the old one, and can be finished.
 - An assessment that's never finished has no scores. Discarding one that has no marks discards its choices of start too.
 - Scores and warnings are worked out afresh for each reply, so an assessment that was saved earlier follows today's rules too.
+- An accented letter is the same whether it's typed as one character or two, and a no-break space is white space. Capitals follow Unicode's default rules, so "Strauß" matches "STRAUSS", but the Turkish "Işık" doesn't match "IŞIK".
+- A handover isn't checked for duplicates, so it can give a teacher two pupils who match.
+- A refusal isn't stored under its `Idempotency-Key`. So a repeat is checked afresh, and the same key can be sent again with `is_namesake`.
 - Coordinators of equal rank can't dismiss each other.
 - A dismissed teacher's pupils wait for a coordinator to hand them over, and their name stays on their marks. There's no password reset, so a teacher who forgets theirs is invited under a new name.
 - After a pupil is handed over, their old teacher's repeat of any earlier request gets 409 `already_done` in place of its first reply. After an erasure, so does every coordinator's.

@@ -114,7 +114,7 @@ A test may have 1,000 items and 100 samples, in 4 MiB. A teacher may have 10,000
 - A move is accepted exactly when it comes from the same people, and none of the refusals above applies. It gives that sitting's steps the new date, and changes no other step's date, no mark and nothing in the order of the path.
 - A change of start is accepted exactly when it comes from the same people, and none of its refusals above applies. It changes no step. No route saves a choice that the test forbids, or moves a chosen start except by another choice.
 - Each choice, at the beginning too, is saved with the old start, the new one, the count of steps, the reason, the caller and the time, and no route rewrites it. A report lists them all, in order. They're lost only with the assessment.
-- If a child gives the same answers, they finish with the same floor, ceiling and raw score as if they had begun at the last start chosen. After a change, their raw score is no higher than it would have been from any start that an item was given from. It may be higher than from a start that was chosen and never used, as NOTES.md explains.
+- If a child gives the same answers, they finish with the same floor, ceiling and raw score as if they had begun at the last start chosen. After a change, their raw score is no higher than it would have been from any start that an item was given from. It may be higher than from a start that was chosen and never used, since a teacher may raise that one.
 - An assessment's sittings are in order, and begin on its `first_sitting`. No route puts one before the child's birth, or the birth after one.
 - No route changes a birth date or a sitting's date without saving the old date, the new one, the caller and the time, and none rewrites that record. A report lists all of the assessment's moves, all changes of birth date since it was begun, and nothing else.
 - The raw score is the items below the floor plus the correct answers from floor to ceiling. There's no score while an item is still needed.
