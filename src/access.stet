@@ -54,6 +54,13 @@ pub fn pupil_file(state: State, viewer: Viewer, id: Str) -> PupilFile {
   PupilFile { id, teacher_id: stored.owner, pupil: error.found(stored.read(reader)) }
 }
 
+// The id of the first pupil in the viewer's list who matches this one. Another teacher's pupil is
+// passed over, as if they didn't exist.
+pub fn first_match(state: State, viewer: Viewer, pupil: Pupil) -> Text? {
+  ids = state.pupils.all_with_key(it => it.matching, pupil.match_key()).keys()
+  ids.first_where(id => viewer.is_coordinator or state.pupils.get(id)?.owner == viewer.id)
+}
+
 // An assessment, with its pupil and its test.
 pub data AssessmentFile {
   id: Text,

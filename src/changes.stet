@@ -1,6 +1,6 @@
-// The changes that a teacher makes to an assessment. Each takes the request's body, edits the
-// stored data and returns any new status, so that its claims reach from one to the other. Keep
-// logic here, and not in the handlers.
+// The changes that a teacher makes to a pupil or an assessment. Each takes the request's body,
+// edits the stored data and returns any new status, so that its claims reach from one to the other.
+// Keep logic here, and not in the handlers.
 import error
 import json { Json }
 import time { Date }
@@ -371,15 +371,31 @@ fn explain(refusal: Refusal) -> error.Error {
 
 const max_birth_changes = 100
 
-pub data PupilForm is Json { name: Name, born: Date }
+pub data PupilForm is Json { name: Name, born: Date, is_namesake: Bool = false }
 
-pub fn PupilForm.checked(self, now: Moment) -> Pupil {
+fn PupilForm.checked(self, now: Moment) -> Pupil {
   error.check(
     not age.is_in_future(@born, now),
     "that birth date is in the future",
     code: "future_date",
   )
   Pupil { name: @name, born: @born }
+}
+
+// An error's own message can't hold text, so main.stet's `error_reply` fills in the id.
+fn duplicate_of(id: Text) -> error.Error {
+  refusal = error.conflict("that pupil is on record", code: "duplicate_pupil")
+  error.with_sentence(refusal, `pupil {id} has that name and birth date`, [("id", id)])
+}
+
+fn refuse_duplicate(state: State, viewer: Viewer, pupil: Pupil) {
+  if access.first_match(state, viewer, pupil) is some(id) { fail duplicate_of(id) }
+}
+
+pub fn add_pupil(edit state: State, viewer: Viewer, now: Moment, new_id: Str, form: PupilForm) {
+  pupil = form.checked(now)
+  if not form.is_namesake { refuse_duplicate(state, viewer, pupil) }
+  state.pupils.insert(new_id, Private(viewer.id, pupil))
 }
 
 pub fn amend_pupil(edit state: State, viewer: Viewer, now: Moment, id: Str, form: PupilForm) {

@@ -2,6 +2,8 @@
 // that must always hold, and README.md says what checks each of them.
 
 import cores
+import error
+import json
 import settings
 import system
 import server/auth
@@ -40,6 +42,17 @@ fn sign_in(request: http.SignInRequest) -> auth.SignIn<Text> {
   members.identify_caller(request, database.members())
 }
 
+// The library's reply leaves out an error's values, and a duplicate's message has to give the id.
+fn error_reply(request: http.Request, failure: error.Error) -> http.Response {
+  code = failure.client_code()
+  if code == "duplicate_pupil" and failure.sentence() is some((sentence, [(_, id)])) {
+    body = json.object().put("error", code).put("message", sentence.replace(`{id}`, id))
+    return http.json(failure.status, body.finish())
+  }
+
+  http.coded_errors(request, failure)
+}
+
 pub fn main() {
   system.private_file_modes()  // so that this machine's other users can't read what it saves
   host = settings.host("HOST") else "127.0.0.1"
@@ -64,7 +77,7 @@ pub fn main() {
         port,
         http_config,
         sign_in,
-        http.coded_errors,
+        error_reply,
         add_routes,
         store: database.upkeep(),
       )

@@ -46,9 +46,9 @@ fn show(caller: SignedIn<Text>, request: Request, id: Str) -> PupilView {
 
 fn add(caller: SignedIn<Text>, request: Request, form: PupilForm) -> Response {
   database.write(request, caller, (state, tx) => {
-    id = tx.new_id()
-    state.pupils.insert(id, Private(tx.user_id, form.checked(tx.now)))
-    http.json_of(201, view_of(state, access.writer_for(tx), id))
+    (viewer, id) = (access.writer_for(tx), tx.new_id())
+    changes.add_pupil(edit state, viewer, tx.now, id, form)
+    http.json_of(201, view_of(state, viewer, id))
   })
 }
 

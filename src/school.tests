@@ -47,10 +47,10 @@ pub fn hire(name: Str) -> (TestClient, Text) {
 // Returns the status and the error's code, as in "409 not_next".
 pub fn refusal(reply: Reply) -> Text { "{reply.status()} {reply.text_at("error")}" }
 
-// Returns the new pupil's path.
+// Returns the new pupil's path. All whom a teacher enrolls are namesakes.
 pub fn enroll(teacher: TestClient, born: Str) -> Text {
-  pupil = json.object().put("name", "pupil of {teacher.name}").put("born", born).finish()
-  "/pupils/{teacher.post("/pupils", pupil).text_at("id")}"
+  pupil = json.object().put("name", "pupil of {teacher.name}").put("born", born)
+  "/pupils/{teacher.post("/pupils", pupil.put("is_namesake", true).finish()).text_at("id")}"
 }
 
 // Returns the test's id.

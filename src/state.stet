@@ -30,10 +30,18 @@ pub fn Pupil.continues(self, earlier: Pupil, signed: Signature) -> Bool {
     }
 }
 
-pub data PupilIndexes { teacher: store.Index<Text> }
+// Two pupils match if this is the same for both.
+pub fn Pupil.match_key(self) -> (Date, Text) { (@born, text.name_key(@name)) }
+
+// `matching` isn't unique, since there are real namesakes. It spans teachers, so search it only
+// through access.stet.
+pub data PupilIndexes { teacher: store.Index<Text>, matching: store.Index<(Date, Text)> }
 
 pub PupilIndexes is store.Indexes<Text, Private<Pupil>> {
-  fn add_keys(edit self, _id: Text, row: Private<Pupil>) { @teacher.add(row.owner) }
+  fn add_keys(edit self, _id: Text, row: Private<Pupil>) {
+    @teacher.add(row.owner)
+    @matching.add(row.read_for_index(@matching).match_key())
+  }
 }
 
 pub data AssessmentIndexes { pupil: store.Index<Text> }

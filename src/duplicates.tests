@@ -1,0 +1,118 @@
+// Tests of the check for a pupil who's added twice.
+import json
+import server/scenarios { kill, Reply, start, TestClient }
+import ./school { hire, log_in, refusal, with_server }
+
+with scenarios
+
+const birthday = "2019-03-01"
+
+fn form(name: Str, born: Str, is_namesake: Bool?) -> Text {
+  body = json.object().put("name", name).put("born", born)
+  if is_namesake is some(flag) { body.put("is_namesake", flag).finish() } else { body.finish() }
+}
+
+fn add(teacher: TestClient, name: Str, born: Str = birthday, is_namesake: Bool? = none) -> Reply {
+  teacher.post("/pupils", form(name, born, is_namesake))
+}
+
+fn new_id(reply: Reply) -> Text {
+  expect reply.status() == 201
+  reply.text_at("id")
+}
+
+fn expect_duplicate(reply: Reply, of: Str) {
+  expect refusal(reply) == "409 duplicate_pupil"
+  expect reply.text_at("message") == "pupil {of} has that name and birth date"
+}
+
+fn count_pupils(teacher: TestClient) -> Int { teacher.get("/pupils").int_at("items.size") }
+
+// Ann has added Pip Lee. The scene is given her, and Pip's id.
+fn with_pip(scene: fn(TestClient, Str)) {
+  with_server(() => {
+    (ann, _) = hire("ann")
+    scene(ann, new_id(add(ann, "Pip Lee")))
+  })
+}
+
+test "a pupil who's on record is refused, however the name is typed, and after a restart" {
+  with_pip((ann, pip) => {
+    for name in ["Pip Lee", " pip  LEE ", "Pip\tLee"] { expect_duplicate(add(ann, name), of: pip) }
+    expect count_pupils(ann) == 1
+
+    kill()
+    start([])
+    expect_duplicate(add(ann, "Pip Lee"), of: pip)
+  })
+}
+
+test "a pupil with another birth date or another spelling is added" {
+  with_pip((ann, _) => {
+    expect add(ann, "Pip Lee", "2019-03-02").status() == 201
+    for name in ["Pip Lea", "PipLee", "Pip-Lee", "Pip", "Pip Lee\u{0}"] {
+      expect add(ann, name).status() == 201
+    }
+
+    zoe = new_id(add(ann, "Zoë Ng"))
+    expect_duplicate(add(ann, "ZOË NG"), of: zoe)
+    expect add(ann, "Zoe Ng").status() == 201
+  })
+}
+
+test "a namesake is added as typed, and a refusal names whichever is listed first" {
+  with_pip((ann, pip) => {
+    second = add(ann, "PIP LEE", is_namesake: true)
+    expect new_id(second) != pip and second.text_at("name") == "PIP LEE"
+    expect add(ann, " pip\tlee", is_namesake: true).text_at("name") == " pip\tlee"
+
+    listed = ann.get("/pupils")
+    expect not second.contains("namesake") and not listed.contains("namesake")
+    expect_duplicate(add(ann, "Pip Lee", is_namesake: false), of: listed.text_at("items.0.id"))
+
+    unsure = `{"name":"Pip Lee","born":"2019-03-01","is_namesake":"yes"}`
+    expect ann.post("/pupils", unsure).status() == 400
+  })
+}
+
+test "a retry gets its first reply, and another key is refused" {
+  with_pip((ann, _) => {
+    keyed = ann.with_header("idempotency-key", "one")
+    sam = new_id(add(keyed, "Sam Roe"))
+    expect new_id(add(keyed, "Sam Roe")) == sam
+
+    // The refusal doesn't use up its key.
+    other = ann.with_header("idempotency-key", "two")
+    for _ in 0..2 { expect_duplicate(add(other, "Sam Roe"), of: sam) }
+    expect new_id(add(other, "Sam Roe", is_namesake: true)) != sam
+  })
+}
+
+test "an erased pupil matches nobody" {
+  with_pip((ann, pip) => {
+    expect log_in("cora").delete("/pupils/{pip}").status() == 204
+    expect new_id(add(ann, "Pip Lee")) != pip
+  })
+}
+
+test "a teacher's pupil is compared with their own, and a coordinator's with everyone's" {
+  with_pip((ann, pip) => {
+    (bo, cora) = (hire("bo").0, log_in("cora"))
+    bos_pip = new_id(add(bo, "Pip Lee"))
+    expect_duplicate(add(bo, "Pip Lee"), of: bos_pip)
+    expect_duplicate(add(ann, "Pip Lee"), of: pip)
+    expect_duplicate(add(cora, "Pip Lee"), of: cora.get("/pupils").text_at("items.0.id"))
+  })
+}
+
+test "a pupil who's handed over is matched for their new teacher, and not their old one" {
+  with_pip((ann, pip) => {
+    (bo, bo_id) = hire("bo")
+    expect add(bo, "Pip Lee").status() == 201
+
+    handover = json.object().put("teacher_id", bo_id).finish()
+    expect log_in("cora").put("/pupils/{pip}/teacher", handover).status() == 200
+    expect_duplicate(add(bo, "Pip Lee"), of: pip)
+    expect add(ann, "Pip Lee").status() == 201
+  })
+}
