@@ -437,6 +437,11 @@ pub fn amend_pupil(edit state: State, viewer: Viewer, now: Moment, id: Str, form
     pupil.birth_changes.push(BirthChange { from: file.pupil.born, to: pupil.born, signed })
   }
 
+  // With the same key, any pupil who matches did so already. With a new one, none of them did.
+  if not form.is_namesake and pupil.match_key() != file.pupil.match_key() {
+    refuse_duplicate(state, viewer, pupil)
+  }
+
   state.pupils.put(id, Private(file.teacher_id, pupil))
   refresh_starts(edit state, viewer, id)
 }

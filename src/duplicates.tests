@@ -1,7 +1,7 @@
 // Tests of the check for a pupil who's added twice.
 import json
 import server/scenarios { kill, Reply, start, TestClient }
-import ./school { hire, log_in, refusal, with_server }
+import ./school { begin, begin_at, Desk, hire, publish_opposites, log_in, refusal, with_server }
 
 with scenarios
 
@@ -14,6 +14,16 @@ fn form(name: Str, born: Str, is_namesake: Bool?) -> Text {
 
 fn add(teacher: TestClient, name: Str, born: Str = birthday, is_namesake: Bool? = none) -> Reply {
   teacher.post("/pupils", form(name, born, is_namesake))
+}
+
+fn amend(
+  teacher: TestClient,
+  id: Str,
+  name: Str,
+  born: Str = birthday,
+  is_namesake: Bool? = none,
+) -> Reply {
+  teacher.put("/pupils/{id}", form(name, born, is_namesake))
 }
 
 fn new_id(reply: Reply) -> Text {
@@ -114,5 +124,76 @@ test "a pupil who's handed over is matched for their new teacher, and not their 
     expect log_in("cora").put("/pupils/{pip}/teacher", handover).status() == 200
     expect_duplicate(add(bo, "Pip Lee"), of: pip)
     expect add(ann, "Pip Lee").status() == 201
+  })
+}
+
+test "two pupils who match already can still be amended and tested" {
+  with_pip((ann, pip) => {
+    second = new_id(add(ann, "PIP LEE", is_namesake: true))
+    expect amend(ann, second, "pip lee").text_at("name") == "pip lee"
+    expect amend(ann, pip, "Pip  Lee").status() == 200
+    expect begin(ann, "/pupils/{second}", publish_opposites()).status() == 201
+
+    unsure = `{"name":"Pip Lee","born":"2019-03-01","is_namesake":"yes"}`
+    expect ann.put("/pupils/{second}", unsure).status() == 400
+
+    // Being a namesake isn't saved, so it doesn't excuse a new match, or the old one once it's
+    // lost.
+    sam = new_id(add(ann, "Sam Roe"))
+    expect_duplicate(amend(ann, second, "Sam Roe"), of: sam)
+    expect amend(ann, second, "Pip Lea").status() == 200
+    expect_duplicate(amend(ann, second, "Pip Lee"), of: pip)
+  })
+}
+
+test "an amendment that would make a duplicate saves nothing, unless it's for a namesake" {
+  with_pip((ann, pip) => {
+    other = new_id(add(ann, "Pip Lee", "2019-01-03"))
+    begun = begin(ann, "/pupils/{other}", publish_opposites(), "2026-03-02")
+    desk = Desk { teacher: ann, pupil: "/pupils/{other}", path: "/assessments/{new_id(begun)}" }
+
+    expect_duplicate(amend(ann, other, "Pip Lee"), of: pip)
+    expect ann.get(desk.pupil).text_at("born") == "2019-01-03"
+    expect desk.report().int_at("date_changes.size") == 0
+
+    expect amend(ann, other, "Pip Lee", is_namesake: true).status() == 200
+    expect desk.report().int_at("date_changes.size") == 1
+  })
+}
+
+test "nobody matches themselves, and an amended pupil is matched by their new name" {
+  with_pip((ann, pip) => {
+    for name in ["PIP LEE", "Philippa Lee"] { expect amend(ann, pip, name).status() == 200 }
+    expect add(ann, "Pip Lee").status() == 201
+    expect_duplicate(add(ann, "philippa lee"), of: pip)
+  })
+}
+
+test "an amendment's other refusals come first" {
+  with_pip((ann, _) => {
+    other = new_id(add(ann, "Pip Lee", "2018-03-01"))
+    begun = begin_at(ann, "/pupils/{other}", publish_opposites(), 1, "2019-02-01")
+    path = "/assessments/{new_id(begun)}"
+    _ = Desk { teacher: ann, pupil: "/pupils/{other}", path, date: "2019-02-01" }.follow("+")
+    expect refusal(amend(ann, other, "Pip Lee")) == "409 before_birth"
+
+    sam = new_id(add(ann, "Sam Roe", "2017-01-01"))
+    for i in 1..=100 {
+      expect amend(ann, sam, "Sam Roe", "2017-01-0{1 + i % 2}").status() == 200
+    }
+
+    expect refusal(amend(ann, sam, "Pip Lee")) == "409 too_many_corrections"
+
+    bos_pupil = new_id(add(hire("bo").0, "Kit Orr"))
+    for id in [bos_pupil, "nobody"] { expect amend(ann, id, "Pip Lee").status() == 404 }
+  })
+}
+
+test "a teacher's amendment is compared with their own pupils, and a coordinator's with all" {
+  with_pip((_, pip) => {
+    (bo, _) = hire("bo")
+    sam = new_id(add(bo, "Sam Roe"))
+    expect_duplicate(amend(log_in("cora"), sam, "Pip Lee"), of: pip)
+    expect amend(bo, sam, "Pip Lee").status() == 200
   })
 }

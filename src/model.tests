@@ -76,7 +76,8 @@ fn pick(edit rng: Rng, words: Str) -> Text {
   choices[rng.below(choices.size)]
 }
 
-// These lie around the ends of months, where an age is easiest to get wrong.
+// These lie around the ends of months, where an age is easiest to get wrong. Every pupil is called
+// Pip, so those who share one are namesakes.
 const birth_dates = "2019-12-31 2020-01-30 2020-01-31 2020-02-01 2020-02-28 2020-02-29 2020-03-31"
 
 const first_sittings =
@@ -92,7 +93,7 @@ fn begin(edit rng: Rng, teacher: TestClient) -> (Desk, Form) {
 
     // An amendment that comes before the assessment is no part of its report.
     pupil = enroll(teacher, pick(edit rng, "{born} {born} 2019-06-01"))
-    expect Desk { teacher, pupil, path: "" }.amend(born).status() == 200
+    expect Desk { teacher, pupil, path: "" }.amend(born, is_namesake: true).status() == 200
     from = manual.starts.get(paper.months_old(day(born), day(date)))
     var form = Form { manual, born: day(born), first_sitting: day(date), start: from else 0 }
     (reply, refused) = if rng.chance(0.1) {
@@ -168,7 +169,7 @@ fn correct_mark(edit rng: Rng, desk: Desk, edit form: Form) -> Reply {
 
 fn amend_birth(edit rng: Rng, desk: Desk, edit form: Form) -> Reply {
   born = pick(edit rng, "{birth_dates} 2027-01-31 2027-03-01 2027-03-02")
-  reply = desk.amend(born)
+  reply = desk.amend(born, is_namesake: true)
   wanted = form.amend(day(born))
   expect outcome(reply) == wanted
   reply

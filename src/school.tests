@@ -119,8 +119,9 @@ pub fn Desk.counted(self) -> Text {
   steps.map(step => "{step.number} {step.counts_as else "null"}").join(", ")
 }
 
-pub fn Desk.amend(self, born: Str, name: Str = "Pip") -> Reply {
-  @teacher.put(@pupil, json.object().put("name", name).put("born", born).finish())
+pub fn Desk.amend(self, born: Str, name: Str = "Pip", is_namesake: Bool = false) -> Reply {
+  body = json.object().put("name", name).put("born", born).put("is_namesake", is_namesake)
+  @teacher.put(@pupil, body.finish())
 }
 
 pub fn Desk.mark(self, number: Int, mark: Str, kind: Str = "item") -> Reply {
