@@ -1,5 +1,6 @@
 // Tests of the check for a pupil who's added twice.
 import json
+import tasks
 import server/scenarios { kill, Reply, start, TestClient }
 import ./school { begin, begin_at, Desk, hire, publish_opposites, log_in, refusal, with_server }
 
@@ -195,5 +196,33 @@ test "a teacher's amendment is compared with their own pupils, and a coordinator
     sam = new_id(add(bo, "Sam Roe"))
     expect_duplicate(amend(log_in("cora"), sam, "Pip Lee"), of: pip)
     expect amend(bo, sam, "Pip Lee").status() == 200
+  })
+}
+
+test "when two additions and an amendment give one name at once, only one is taken" {
+  with_pip((ann, pip) => {
+    replies = simulate(only: [], () => tasks.map_index(3, i => {
+      if i < 2 { add(ann, "Sam Roe") } else { amend(ann, pip, "SAM ROE") }
+    }))
+
+    [taken] = replies.filter(reply => reply.status() != 409) else panic("just one should be taken")
+    for reply in replies {
+      if reply.status() == 409 { expect_duplicate(reply, of: taken.text_at("id")) }
+    }
+
+    expect count_pupils(ann) == if taken.status() == 201 { 2 } else { 1 }
+  })
+}
+
+test "whatever fails, a pupil who's sent again is on record just once" {
+  has_key = each(true, false)
+  with_pip((ann, _) => {
+    sender = if has_key { ann.with_header("idempotency-key", "sam") } else { ann }
+    first = simulate(() => add(sender, "Sam Roe"))
+    is_saved = count_pupils(ann) == 2
+    if first.end is :status(201) { expect is_saved }
+
+    expect add(sender, "Sam Roe").status() == if is_saved and not has_key { 409 } else { 201 }
+    expect count_pupils(ann) == 2
   })
 }

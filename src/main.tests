@@ -179,11 +179,13 @@ test "no other teacher can tell that Ann has a new pupil" {
   set_time_limit(5m)
   two_worlds.run(with_server, worlds => {
     (ann, bo) = (set_up_teacher("ann").people[0], set_up_teacher("bo").people[0])
-    _ = worlds.secretly(
-      owner: ann,
-      outsiders: [bo, anonymous()],
-      () => ann.post("/pupils", `{"name":"Pip","born":"2020-03-01"}`),
-    )
+    pip = `{"name":"Pip","born":"2020-03-01"}`
+    _ = worlds.secretly(owner: ann, outsiders: [bo, anonymous()], () => ann.post("/pupils", pip))
+
+    // Bo guesses the name and the birth date, by an amendment and then by adding the pupil.
+    own = school.enroll(bo, "2020-03-01")
+    for guess in [pip, pip.replace("Pip", "Sam")] { _ = bo.put(own, guess) }
+    for _ in 0..2 { _ = bo.post("/pupils", pip) }
   })
 }
 
