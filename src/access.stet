@@ -2,12 +2,14 @@
 // inside those rows only through these functions.
 
 import error
+import time { Date }
 import server/http
 import server/private_rows { Private }
 import server/saved_state { Tx }
 import ./state { coordinator_role, Pupil, State }
 import ./assessment { Assessment }
 import ./instrument { Instrument }
+import ./text
 
 // Who is asking.
 pub check Viewer { pub readonly id: Text, pub readonly is_coordinator: Bool }
@@ -54,10 +56,30 @@ pub fn pupil_file(state: State, viewer: Viewer, id: Str) -> PupilFile {
   PupilFile { id, teacher_id: stored.owner, pupil: error.found(stored.read(reader)) }
 }
 
+// Whether the viewer may see that pupil, and they have this name and this birth date.
+pub spec fn sees_match(state: State, viewer: Viewer, id: Str, name: Str, born: Date) -> Bool {
+  may_see_pupil(state, viewer, id)
+    and state.pupil(id) is some(pupil)
+    and pupil.born == born
+    and text.name_key(pupil.name) == text.name_key(name)
+}
+
 // The id of the first pupil in the viewer's list who matches this one. Another teacher's pupil is
 // passed over, as if they didn't exist.
 pub fn first_match(state: State, viewer: Viewer, pupil: Pupil) -> Text? {
+  claim if result is some(id) { sees_match(state, viewer, id, pupil.name, pupil.born) }
+  claim every id: Text {
+    if sees_match(state, viewer, id, pupil.name, pupil.born) {
+      result is some(first) and first <= id
+    }
+  }
+
   ids = state.pupils.all_with_key(it => it.matching, pupil.match_key()).keys()
+  prove every id: Text {
+    if sees_match(state, viewer, id, pupil.name, pupil.born) { ids.has(id) }
+  }
+
+  prove ids.is_sorted()
   ids.first_where(id => viewer.is_coordinator or state.pupils.get(id)?.owner == viewer.id)
 }
 

@@ -5,7 +5,7 @@ import error
 import json { Json }
 import time { Date }
 import server/private_rows { Private }
-import ./access { AssessmentFile, file_of, may_see_assessment, may_see_pupil, Viewer }
+import ./access { AssessmentFile, file_of, may_see_assessment, may_see_pupil, sees_match, Viewer }
 import ./age
 import ./assessment {
   Assessment, Correction, Kind, max_corrections, Question, Refusal, Signature, SittingCorrection,
@@ -388,11 +388,41 @@ fn duplicate_of(id: Text) -> error.Error {
   error.with_sentence(refusal, `pupil {id} has that name and birth date`, [("id", id)])
 }
 
+spec fn is_on_record(state: State, viewer: Viewer, form: PupilForm) -> Bool {
+  any id: Text { sees_match(state, viewer, id, form.name, form.born) }
+}
+
+// Whether that pupil would come to match another, whom they don't match now.
+spec fn makes_new_match(state: State, viewer: Viewer, id: Str, form: PupilForm) -> Bool {
+  was = state.pupil(id) else return false
+  any other: Text {
+    other != id
+      and sees_match(state, viewer, other, form.name, form.born)
+      and not sees_match(state, viewer, other, was.name, was.born)
+  }
+}
+
 fn refuse_duplicate(state: State, viewer: Viewer, pupil: Pupil) {
   if access.first_match(state, viewer, pupil) is some(id) { fail duplicate_of(id) }
 }
 
 pub fn add_pupil(edit state: State, viewer: Viewer, now: Moment, new_id: Str, form: PupilForm) {
+  claim succeeds
+    == (not age.is_in_future(form.born, now)
+      and (form.is_namesake or not is_on_record(old state, viewer, form)))
+
+  claim if succeeds {
+    state.pupil(new_id) == Pupil { name: form.name, born: form.born }
+      and state.pupils.row(new_id)?.owner == viewer.id
+  }
+
+  claim if fails error.Error(e) and e.code == "duplicate_pupil" {
+    is_on_record(old state, viewer, form)
+  }
+
+  claim if fails { identical(state, old state) }
+  claim state.pupils.differs_only_at((old state).pupils, new_id)
+
   pupil = form.checked(now)
   if not form.is_namesake { refuse_duplicate(state, viewer, pupil) }
   state.pupils.insert(new_id, Private(viewer.id, pupil))
@@ -404,7 +434,8 @@ pub fn amend_pupil(edit state: State, viewer: Viewer, now: Moment, id: Str, form
       and not age.is_in_future(form.born, now)
       and (old state).has_no_sitting_before(id, form.born)
       and (old state).pupil(id) is some(was)
-      and (was.born == form.born or was.birth_changes.size < 100))
+      and (was.born == form.born or was.birth_changes.size < 100)
+      and (form.is_namesake or not makes_new_match(old state, viewer, id, form)))
 
   claim if succeeds {
     (old state).pupil(id) is some(was)
@@ -414,6 +445,12 @@ pub fn amend_pupil(edit state: State, viewer: Viewer, now: Moment, id: Str, form
       and saved.continues(was, Signature { by: viewer.id, at: now })
       and state.has_no_stale_start(id)
   }
+
+  claim if fails error.Error(e) and e.code == "duplicate_pupil" {
+    makes_new_match(old state, viewer, id, form)
+  }
+
+  claim if fails { identical(state, old state) }
 
   // The pupil keeps their teacher, and no other pupil changes.
   claim state.pupils.row(id)?.owner == (old state).pupils.row(id)?.owner

@@ -14,6 +14,7 @@ pub type Ask =
   | correct(NewCorrection)
   | correct_sitting(NewSittingCorrection)
   | change_start(NewStart)
+  | add(PupilForm)
   | amend(PupilForm)
 
 type Told = pupil(Pupil) | assessment(AssessmentFile) | status(Status) | refusal(error.Error)
@@ -27,6 +28,10 @@ fn reply_to(edit state: State, viewer: Viewer, now: Moment, id: Str, ask: Ask) -
     :correct(form) => :status(changes.correct(edit state, viewer, now, id, form))
     :correct_sitting(form) => :status(changes.correct_sitting(edit state, viewer, now, id, form))
     :change_start(form) => :status(changes.change_start(edit state, viewer, now, id, form))
+    :add(form) => {
+      changes.add_pupil(edit state, viewer, now, id, form)
+      :pupil(access.pupil_file(state, viewer, id).pupil)
+    }
     :amend(form) => {
       changes.amend_pupil(edit state, viewer, now, id, form)
       :pupil(access.pupil_file(state, viewer, id).pupil)
@@ -49,6 +54,13 @@ spec fn has_records_of(state: State, other: State, teacher: Str) -> Bool {
   }
 }
 
+// The index of matching pupils spans teachers, but what a teacher finds in it is their own.
+proof fn same_match(one: State, other: State, viewer: Viewer, pupil: Pupil) {
+  require not viewer.is_coordinator
+  require has_records_of(one, other, viewer.id) and has_records_of(other, one, viewer.id)
+  claim access.first_match(one, viewer, pupil) == access.first_match(other, viewer, pupil)
+}
+
 // The two schools have the same tests, and the same records of this teacher's. All else may differ.
 pub fn other_teachers_records_change_nothing(
   edit one: State,
@@ -65,7 +77,16 @@ pub fn other_teachers_records_change_nothing(
     and has_records_of(one, other, viewer.id)
     and has_records_of(other, one, viewer.id)
 
+  prove every pupil: Pupil {
+    if look_alike {
+      access.first_match(one, viewer, pupil) == access.first_match(other, viewer, pupil)
+    }
+  } by {
+    if look_alike { same_match(one, other, viewer, pupil) }
+  }
+
   in_one = outcome_of(edit one, viewer, now, id, ask)
   in_other = outcome_of(edit other, viewer, now, id, ask)
+  prove if look_alike { identical(in_one, in_other) } by { cases ask }
   proof_only(if look_alike { identical(in_one, in_other) })
 }
