@@ -1,6 +1,7 @@
 // Takes a child through the longest test that the built server allows, changes the dates as often
-// as it allows, and does it again with as many choices of start. Then it kills the server, and
-// reads the reports back. PROGRAM is the server's path, and URL is where it listens.
+// as it allows, and does it again with as many choices of start. It fills the roll with namesakes.
+// Then it kills the server, reads the reports back and tries a duplicate. PROGRAM is the server's
+// path, and URL is where it listens.
 import exec
 import json { Json }
 import settings
@@ -91,6 +92,14 @@ fn drop_all_the_way(api: web.Client, pupil_id: Str, test_id: Str) -> Text {
   id
 }
 
+// Adds a pupil with the longest name, and returns the reply's status.
+fn add_pupil(api: web.Client, letter: Str, is_namesake: Bool) -> u16? {
+  pupil = json.object().put("name", letter.repeat(100)).put("born", "2019-03-01")
+  body = pupil.put("is_namesake", is_namesake).finish()
+  addition = web.Request { method: "POST", body: :bytes("application/json", body) }
+  api.send("/pupils", addition).status()
+}
+
 fn main() {
   url = settings.url("URL") else panic("URL isn't set")
   var api = web.Client { site: web.site(url) }, server = start()
@@ -123,6 +132,11 @@ fn main() {
 
   dropped_id = drop_all_the_way(api, pupil_id, test_id)
 
+  // With Pip, these leave room for one more pupil.
+  for _ in 0..9998 {
+    if add_pupil(api, "ë", is_namesake: true) != 201 { panic("a namesake was refused") }
+  }
+
   _ = exec.stop(server, :kill, 0s)
   server = start()
   report = api.get_json<Report>("/assessments/{id}/report")
@@ -137,5 +151,8 @@ fn main() {
   }
 
   if dropped.scores != report.scores { panic("the scores after a drop back are wrong") }
+
+  if add_pupil(api, "Ë", is_namesake: false) != 409 { panic("a duplicate wasn't refused") }
+  if add_pupil(api, "é", is_namesake: false) != 201 { panic("a new pupil was refused") }
   if exec.stop(server, :term, 10s) is not :exited(0) { panic("the server didn't stop cleanly") }
 }
