@@ -48,7 +48,7 @@ A star marks those for coordinators, and `?` an optional field.
 | `POST /tests` ★ | as in [opposites.json](examples/opposites.json) | Publishes a test. Ages are in months, and ranges include both ends. Add `fixed_start: true` to forbid choosing a start |
 | `GET /tests`, `GET /tests/:id` | | Lists tests, or shows one with its `definition` |
 | `POST /tests/:id/retire` ★ | | Stops new assessments with a test |
-| `POST /pupils`, `PUT /pupils/:id` | `name`, `born` | Adds a pupil of your own, or amends one |
+| `POST /pupils`, `PUT /pupils/:id` | `name`, `born`, `is_namesake?` | Adds a pupil of your own, or amends one, unless that makes a duplicate |
 | `GET /pupils`, `GET /pupils/:id` | | Lists pupils, or shows one |
 | `PUT /pupils/:id/teacher` ★ | `teacher_id` | Hands a pupil over, with their assessments |
 | `DELETE /pupils/:id` ★ | | Erases a pupil, with their assessments |
@@ -62,6 +62,8 @@ A star marks those for coordinators, and `?` an optional field.
 | `DELETE /assessments/:id` | | Discards an assessment that has no marks |
 
 A `kind` is `item` (the default) or `sample`, and a `mark` is `correct`, `incorrect` or `spoiled`. A `stage` is `samples`, `seeking_floor`, `seeking_ceiling` or `complete`. A list is `{"items", "next"}`, and takes `?limit=` and `?from=NEXT`. An error is `{"error", "message"}`. To retry a change to tests, pupils or assessments safely, send an `Idempotency-Key` header.
+
+Two pupils match if they have the same birth date and the same name, apart from capitals, white space at either end, and how much of it lies between words. Accents and punctuation matter, and names are saved as typed. Adding a pupil who matches one in your `GET /pupils` gets 409 `duplicate_pupil`, and the message has the id of the first who's listed. So does an amendment, unless the two matched already. **A teacher isn't warned about another teacher's pupil,** whom they may not see, but a coordinator is warned about anyone's. For a real namesake, send `is_namesake: true`, which skips the check for that request and isn't saved. The other refusals come first, except for the quota of pupils.
 
 Wherever there's a `stage`, there are `warnings`. They refuse nothing, and don't change what's next. Those that hold now are listed, in this order:
 
@@ -122,7 +124,8 @@ A test may have 1,000 items and 100 samples, in 4 MiB. A teacher may have 10,000
 - A reply has the right stage, age, start, `is_start_chosen`, floor, ceiling, counts and raw score, and the prompt and answer of the question that it names. Its standard score and percentile come from a table for that age, and the row for that raw score. Both are withheld if three or more items from floor to ceiling are spoiled, or all are, so nobody gets them without answering an item. A report's sittings have each mark, first date, note and correction, in order, and what each step counts as.
 - A reply has each warning exactly when it holds, in order. A finished assessment has no standard score exactly when it has the warning `no_table` or `too_many_spoiled`.
 - No route rewrites a mark or a correction, or loses one unless a coordinator erases the pupil. None lets a teacher change another's pupils, publishes a flawed test, changes a published one, or begins at the wrong item.
-- A pupil or an assessment can be fetched by that pupil's teacher or a coordinator, and nobody else. When a teacher fetches one, amends a pupil, begins an assessment, marks, corrects, moves a sitting or changes a start, other teachers' records make no difference to the answer, even if it's a refusal.
+- A new pupil is accepted exactly when their birth date isn't in the future, and they match nobody whom the caller may see or `is_namesake` is set, up to the quota. An amendment that's otherwise in order is accepted exactly when it makes no new match with such a pupil, or `is_namesake` is set. Neither gets `duplicate_pupil` unless both the name and the birth date match, and neither changes anything when it's refused. Which spellings count as one name is only tested.
+- A pupil or an assessment can be fetched by that pupil's teacher or a coordinator, and nobody else. When a teacher fetches one, adds or amends a pupil, begins an assessment, marks, corrects, moves a sitting or changes a start, other teachers' records make no difference to the answer, even if it's a refusal.
 
 **Where the proofs stop.** They trust the server library, and say nothing of a request that panics, which gets 500 and saves nothing. Those about requests run from the parsed body to the record that becomes the reply. They leave out JSON, sign-in, and the few lines in each handler that pass the caller in and the answer out. The one about other teachers also leaves out lists, the other routes that write, the choice of a new id, and timing.
 
@@ -130,7 +133,8 @@ A test may have 1,000 items and 100 samples, in 4 MiB. A teacher may have 10,000
 
 **Only tested:**
 - That the whole server agrees with a paper form, after each of a drawn sequence of marks, corrections, choices of start, moved sittings and amended birth dates, on drawn tests of up to 14 items. A script takes the largest test, with the most date changes and the most choices of start, through the built server.
+- That the server agrees with a plain register, after each of a drawn sequence of additions, amendments, handovers and erasures, and that a duplicate's message has the right id. The script also tries a duplicate among 9,998 namesakes.
 - That no route tells another teacher of a new pupil, an assessment, a mark, a correction, a move or a change of start, and that a repeated request doesn't show a teacher a pupil whom they've lost, or anyone a pupil who's been erased. Timing isn't tested.
 - That a better answer never lowers the raw score, on tests of seven items.
 - Which dates are in the future, which code a refusal has, the names in a report, the order of its date changes, lists and accounts.
-- That marks, date changes and changes of start survive races, crashes and a full disk.
+- That marks, date changes and changes of start survive races, crashes and a full disk, and that none of those lets a duplicate in.
