@@ -108,33 +108,55 @@ A test may have 1,000 items and 100 samples, in 4 MiB. A teacher may have 10,000
 ## What's proved, and what isn't
 
 **Proved:**
-- A test is accepted only if each age that it starts has just one starting point and one table, and each table has just one row for every raw score. So every child whose age has a starting point has a row for their score, unless a mended date takes them outside its tables. The check refuses no test that meets the rules.
-- An assessment is saved with the start that was chosen, or else its test's item for the child's age, and is steered by that test's two run lengths. If the birth date is amended or the first sitting moved before any item is marked, the start moves to the item for the new age, where the test has one and nobody chose the start. An age is the whole months completed by the first sitting, never rounded up.
-- The next item is the nearest one not yet given, backward from the start until there's a floor, and then forward until there's a ceiling. Each is the first such run, or the end of the test if there's none.
-- The samples come in order before any item, and never count. Nothing is given twice in an assessment.
-- A mark is accepted exactly when it comes from the pupil's teacher or a coordinator, names what's next, and has a date that's in order and not in the future. Their correction is accepted exactly when it changes a mark that was given, up to the quota. Each is saved as it was sent, in that assessment alone, and the latest correction counts.
-- A move is accepted exactly when it comes from the same people, and none of the refusals above applies. It gives that sitting's steps the new date, and changes no other step's date, no mark and nothing in the order of the path.
-- A change of start is accepted exactly when it comes from the same people, and none of its refusals above applies. It changes no step. No route saves a choice that the test forbids, or moves a chosen start except by another choice.
-- Each choice, at the beginning too, is saved with the old start, the new one, the count of steps, the reason, the caller and the time, and no route rewrites it. A report lists them all, in order. They're lost only with the assessment.
-- If a child gives the same answers, they finish with the same floor, ceiling and raw score as if they had begun at the last start chosen. After a change, their raw score is no higher than it would have been from any start that an item was given from. It may be higher than from a start that was chosen and never used, since a teacher may raise that one.
-- An assessment's sittings are in order, and begin on its `first_sitting`. No route puts one before the child's birth, or the birth after one.
-- No route changes a birth date or a sitting's date without saving the old date, the new one, the caller and the time, and none rewrites that record. A report lists all of the assessment's moves, all changes of birth date since it was begun, and nothing else.
+
+*Tests*
+- A test is accepted exactly when it has a starting point, its runs and starting points fit its items, no age has two starting points or two tables, each age with a starting point has a table, and each table has just one row for every raw score.
+- No route publishes any other test, or changes a published one except to retire it.
+
+*What to give next*
+- An age is the whole months completed by the first sitting, never rounded up.
+- An assessment begins at the item that was chosen, or else at its test's item for the child's age. Until an item is marked or a start is chosen, mending the birth date or the first sitting moves the start to the item for the new age, if the test has one.
+- The samples come first, in order, and never count. Nothing is given twice in an assessment.
+- The next item is the nearest one not yet given, backward from the start until there's a floor, and then forward until there's a ceiling. Each is the first run of the length that the test sets, or the end of the test if there's none.
+- If a correction leaves no floor or no ceiling, testing reopens: the reply has no scores, and names the nearest item not yet given in that direction. Misses below the floor don't prevent that. If every item in that direction has been given, the end of the test stands in.
+
+*Scores*
 - The raw score is the items below the floor plus the correct answers from floor to ceiling. There's no score while an item is still needed.
-- If a correction leaves no run of successes from the start down, or no run of misses above the floor where there was one, its reply has no scores and names the nearest item not yet given in that direction. That holds whatever misses lie below the floor. If every item in that direction has been given, the end of the test stands in.
-- A reply has the right stage, age, start, `is_start_chosen`, floor, ceiling, counts and raw score, and the prompt and answer of the question that it names. Its standard score and percentile come from a table for that age, and the row for that raw score. Both are withheld if three or more items from floor to ceiling are spoiled, or all are, so nobody gets them without answering an item. A report's sittings have each mark, first date, note and correction, in order, and what each step counts as.
+- The standard score and percentile come from the table for the child's age, and the row for their raw score. Both are withheld if three or more items from floor to ceiling are spoiled, or all are, so nobody gets them without answering an item.
+- A reply has the right stage, age, start, `is_start_chosen`, floor, ceiling and scores, and the prompt and answer of the question that it names.
 - A reply has each warning exactly when it holds, in order. A finished assessment has no standard score exactly when it has the warning `no_table` or `too_many_spoiled`.
-- No route rewrites a mark or a correction, or loses one unless a coordinator erases the pupil. None lets a teacher change another's pupils, publishes a flawed test, changes a published one, or begins at the wrong item.
-- A new pupil is accepted exactly when their birth date isn't in the future, and they match nobody whom the caller may see or `is_namesake` is set, up to the quota. An amendment that's otherwise in order is accepted exactly when it makes no new match with such a pupil, or `is_namesake` is set. Neither gets `duplicate_pupil` unless both the name and the birth date match, and neither changes anything when it's refused. Which spellings count as one name is only tested.
-- A pupil or an assessment can be fetched by that pupil's teacher or a coordinator, and nobody else. When a teacher fetches one, adds or amends a pupil, begins an assessment, marks, corrects, moves a sitting or changes a start, other teachers' records make no difference to the answer, even if it's a refusal.
+- If a child gives the same answers, they finish with the same floor, ceiling and raw score as if they had begun at the last start chosen.
+- With the same answers, their raw score after a change of start is no higher than it would have been from any start that an item was given from. Raising the start before any item is marked can raise the score.
 
-**Where the proofs stop.** They trust the server library, and say nothing of a request that panics, which gets 500 and saves nothing. Those about requests run from the parsed body to the record that becomes the reply. They leave out JSON, sign-in, and the few lines in each handler that pass the caller in and the answer out. The one about other teachers also leaves out lists, the other routes that write, the choice of a new id, and timing.
+*Changing an assessment,* which only the pupil's teacher or a coordinator may do
+- A mark is accepted exactly when it names what's next, and its date is in order and not in the future. The first mark needs the date that the assessment began with.
+- A correction is accepted exactly when it changes a mark that was given, up to the quota. The latest correction counts.
+- Each mark and correction is saved as it was sent, in that assessment alone. No route rewrites one, or loses one unless a coordinator erases the pupil.
+- Moving a sitting is accepted exactly when none of its refusals above applies. It gives that sitting's steps the new date, and changes no other step's date, no mark and nothing in the order of the path.
+- Sittings are in order, and begin on `first_sitting`. No route puts one before the child's birth, or the birth after one.
+- A change of start is accepted exactly when none of its refusals above applies. It changes no step. No route saves a choice that the test forbids, or moves a chosen start except by another choice.
 
-**Checked on every change,** which saves nothing if it fails: the quotas of pupils and assessments, and once more, all that "no route" does above.
+*The record*
+- Each choice of start, at the beginning too, is saved with the old start, the new one, the count of steps, the reason, the caller and the time. No route rewrites it, and it's lost only with the assessment.
+- No route changes a birth date or a sitting's date without saving the old date, the new one, the caller and the time, and none rewrites that record.
+- A report's `sittings` have each mark, first date, note and correction, in order, and what each step counts as. Its `start_changes` have every choice, in order. Its `date_changes` have every move of a sitting, every change of birth date recorded since the assessment was begun, and nothing else. Putting those lists together into the report is only tested.
+
+*Pupils*
+- A new pupil is accepted exactly when their birth date isn't in the future and they aren't a duplicate, up to the quota. An amendment that's otherwise in order is accepted exactly when it makes no new duplicate. A duplicate is a match with a pupil whom the caller may see, unless `is_namesake` is set.
+- Nobody is refused as a duplicate unless both the name and the birth date match, and that refusal changes no record. How two names are compared is only tested.
+- A pupil or an assessment can be fetched by that pupil's teacher or a coordinator, and nobody else. No route lets a teacher change another's pupils.
+- Other teachers' records make no difference to what a teacher is told, even in a refusal, when they fetch a pupil or an assessment, add or amend a pupil, begin an assessment, mark, correct, move a sitting or change a start. That doesn't cover lists, the other routes that write, the choice of a new id, or timing.
+
+**Where the proofs stop.** They trust the server library, and leave out JSON, sign-in, and the few lines in each handler that pass the caller in and the answer out. So "accepted exactly when" is about a request that's well formed: a mark whose `note` is blank or over 500 bytes, say, gets 400 first. They also say nothing of a request that panics, which gets 500 and saves nothing.
+
+**Checked on every change,** which saves nothing if a check fails: the quotas of pupils and assessments. Each rule above that says "no route" is checked then too, as well as proved.
 
 **Only tested:**
 - That the whole server agrees with a paper form, after each of a drawn sequence of marks, corrections, choices of start, moved sittings and amended birth dates, on drawn tests of up to 14 items. A script takes the largest test, with the most date changes and the most choices of start, through the built server.
 - That the server agrees with a plain register, after each of a drawn sequence of additions, amendments, handovers and erasures, and that a duplicate's message has the right id. The script also tries a duplicate among 9,998 namesakes.
 - That no route tells another teacher of a new pupil, an assessment, a mark, a correction, a move or a change of start, and that a repeated request doesn't show a teacher a pupil whom they've lost, or anyone a pupil who's been erased. Timing isn't tested.
-- That a better answer never lowers the raw score, on tests of seven items.
-- Which dates are in the future, which code a refusal has, the names in a report, the order of its date changes, lists and accounts.
+- That a right answer in place of any other never lowers the raw score, on tests of seven items with runs of two.
+- Which dates are in the future, and which code a refusal has.
+- A report's names, including who did each thing, its birth date and the order of its date changes.
+- Lists and accounts.
 - That marks, date changes and changes of start survive races, crashes and a full disk, and that none of those lets a duplicate in.
