@@ -2,7 +2,8 @@ import server/scenarios
 import ./fixtures { opposites }
 import ./instrument { Ages, RawScores, ScoreRow, ScoringTable, StartingPoint }
 import ./school {
-  after_the_sample, after_the_usual_run, begin, Desk, enroll, hire, log_in, with_server,
+  after_the_sample, after_the_usual_run, begin, begin_at, Desk, enroll, hire, log_in,
+  publish_opposites, with_server,
 }
 
 with scenarios
@@ -112,5 +113,37 @@ test "a right answer above the ceiling earns nothing, and its warning comes last
     expect desk.report().json_at("warnings") == `["start_not_for_age","correct_above_ceiling"]`
     expect desk.correct(6, each("incorrect", "spoiled")).json_at("warnings")
       == `["start_not_for_age"]`
+  })
+}
+
+test "a spoiled item that lowers the score brings a warning, and one below the floor doesn't" {
+  with_server(() => {
+    desk = after_the_sample()
+    expect desk.follow("+s+++--").json_at("warnings") == "[]"
+
+    done = desk.follow("-")
+    expect done.int_at("floor.item") == 3 and done.int_at("ceiling.item") == 10
+    expect done.int_at("scores.raw") == 6 and done.int_at("scores.standard_score") == 85
+    expect done.json_at("warnings") == `["some_spoiled"]`
+
+    mended = desk.correct(5, "correct")
+    expect mended.int_at("floor.item") == 4 and mended.json_at("warnings") == "[]"
+    expect mended.int_at("scores.raw") == 7 and mended.int_at("scores.standard_score") == 100
+
+    for reply in [desk.correct(3, "spoiled"), desk.correct(1, "spoiled", "sample")] {
+      expect reply.int_at("scores.raw") == 7 and reply.json_at("warnings") == "[]"
+    }
+  })
+}
+
+test "a spoiled item above the ceiling brings a warning too" {
+  with_server(() => {
+    teacher = hire("ann").0
+    pupil = enroll(teacher, "2019-03-01")
+    id = begin_at(teacher, pupil, publish_opposites(), 10, "2026-03-02").text_at("id")
+    done = Desk { teacher, pupil, path: "/assessments/{id}", date: "2026-03-02" }.follow("+s---+++")
+    expect done.int_at("floor.item") == 4 and done.int_at("ceiling.item") == 9
+    expect done.int_at("scores.raw") == 6 and done.int_at("scores.spoiled") == 0
+    expect done.json_at("warnings") == `["start_not_for_age","some_spoiled"]`
   })
 }
