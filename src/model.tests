@@ -319,6 +319,7 @@ test "the drawn requests meet each refusal and warning, and reopen testing in ea
       "start_not_for_age",
       "too_many_spoiled",
       "correct_above_ceiling",
+      "some_spoiled",
       "400 future_date",
       "409 finished",
       "409 not_next",

@@ -159,6 +159,10 @@ pub fn Form.summary(self) -> Summary {
     known.warnings.push("correct_above_ceiling")
   }
 
+  if not is_spoiled and @letters(floor, @manual.items).contains("s") {
+    known.warnings.push("some_spoiled")
+  }
+
   is_scored = @manual.scored_ages.has(months) and not is_spoiled
   known.scores = Totals {
     credited: floor - 1,

@@ -41,6 +41,7 @@ pub type Warning =
   | start_not_for_age
   | too_many_spoiled
   | correct_above_ceiling
+  | some_spoiled
 
 pub data Status {
   id: Text,
@@ -135,6 +136,16 @@ pub fn Status.of(file: AssessmentFile) -> Status {
         and step.question.number > ceiling.item
         and step.mark() == :correct
     })
+
+  claim result.warnings.has(:some_spoiled)
+    == (result.stage is :complete
+      and not result.warnings.has(:too_many_spoiled)
+      and result.floor is some(floor)
+      and any step in file.assessment.path {
+        step.question.kind is :item
+          and step.question.number >= floor.item
+          and step.mark() == :spoiled
+      })
 
   claim every at in 1..result.warnings.size {
     Int(result.warnings[at - 1]) < Int(result.warnings[at])
