@@ -19,13 +19,14 @@
 13. The report shows every start that anyone chose, with who, when and why. Changing the start never changes or loses a mark.
 14. A pupil is never refused as a duplicate unless the name and the birth date both match.
 15. A request that's refused as a duplicate saves nothing.
+16. If a correct answer in place of a spoiled item would have changed the raw score, a finished assessment has a warning about spoiled items.
 
 ## Other rules
 - The search steps backward first, even when the starting item is right. So the floor is never above the start, and marks above a new start never make one.
 - After a drop back, the items that were jumped over are given on the way up. Those already given count like any others, unless the ceiling comes first.
 - A spoiled item is a marked one, so a new start has to be below it too. Samples don't limit the start.
 - Misses on the way down count toward the ceiling, which is the first run of misses above the floor. A right answer above it is reported, but earns nothing.
-- A spoiled item earns no point, and isn't given again. It neither adds to a run nor breaks it.
+- A spoiled item below the floor is credited, like any other item there, and elsewhere it earns no point. It isn't given again, and it neither adds to a run nor breaks it.
 - The age is that at the first sitting, for both the starting point and the scoring table.
 - If item 1 is reached with no run of successes, it stands in for the floor, and nothing is credited. The last item stands in for a ceiling in the same way. Both show `is_established: false`.
 - Every sample is given once, in order, before the first item. Missing one doesn't stop the test.

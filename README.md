@@ -74,6 +74,7 @@ Wherever there's a `stage`, there are `warnings`. They refuse nothing, and don't
 | `start_not_for_age` | The starting item isn't the test's for the age, or the test has none for it |
 | `too_many_spoiled` | Testing is complete, and three or more items from floor to ceiling are spoiled, or all are. There's a raw score, but no standard score or percentile |
 | `correct_above_ceiling` | Testing is complete, and an item above the ceiling is marked correct. That answer earns nothing |
+| `some_spoiled` | Testing is complete, an item at or above the floor is spoiled, even above the ceiling, and `too_many_spoiled` doesn't hold. The scores may understate the child. Samples never count |
 
 A sitting can be moved whether or not testing is over. Moving it onto its neighbor's date merges them, and moving the first changes `first_sitting` and the age. Each step in the report keeps the date that it was sent with, as `first_date`. A move is refused with the first of these that applies:
 
@@ -125,6 +126,7 @@ A test may have 1,000 items and 100 samples, in 4 MiB. A teacher may have 10,000
 - The standard score and percentile come from the table for the child's age, and the row for their raw score. Both are withheld if three or more items from floor to ceiling are spoiled, or all are, so nobody gets them without answering an item.
 - A reply has the right stage, age, start, `is_start_chosen`, floor, ceiling and scores, and the prompt and answer of the question that it names.
 - A reply has each warning exactly when it holds, in order. A finished assessment has no standard score exactly when it has the warning `no_table` or `too_many_spoiled`.
+- If a finished assessment has neither `some_spoiled` nor `too_many_spoiled`, other answers in place of its spoiled items would give the same raw score.
 - If a child gives the same answers, they finish with the same floor, ceiling and raw score as if they had begun at the last start chosen.
 - With the same answers, their raw score after a change of start is no higher than it would have been from any start that an item was given from. Raising the start before any item is marked can raise the score.
 

@@ -5,7 +5,7 @@ import ./access { AssessmentFile }
 import ./age
 import ./assessment { Assessment, Kind, Question }
 import ./instrument { Instrument, Percentile, table_has_every_score, tables_for }
-import ./routing { Boundary, Score }
+import ./routing { Boundary, Mark, Score }
 
 pub type Stage = samples | seeking_floor | seeking_ceiling | complete
 pub data Age { years: Int, months: Int }
@@ -190,8 +190,12 @@ pub fn Status.of(file: AssessmentFile) -> Status {
       status.scores = scores_for(instrument.value, months, score)
       proof table_has_every_score(instrument.value, months, score.raw)
       if has_too_many_spoiled(score) { status.warnings.push(:too_many_spoiled) }
-      if has_correct_above(assessment, score.ceiling.item) {
+      if has_mark_above(assessment, :correct, score.ceiling.item) {
         status.warnings.push(:correct_above_ceiling)
+      }
+
+      if not has_too_many_spoiled(score) and has_mark_above(assessment, :spoiled, score.credited) {
+        status.warnings.push(:some_spoiled)
       }
     }
   }
@@ -228,9 +232,9 @@ fn has_too_many_spoiled(score: Score) -> Bool {
   score.spoiled >= min(3, score.ceiling.item - score.credited)
 }
 
-fn has_correct_above(assessment: Assessment, item: Int) -> Bool {
+fn has_mark_above(assessment: Assessment, mark: Mark, item: Int) -> Bool {
   assessment.path.any(step => {
-    step.question.kind is :item and step.question.number > item and step.mark() == :correct
+    step.question.kind is :item and step.question.number > item and step.mark() == mark
   })
 }
 

@@ -31,7 +31,7 @@ test "three spoiled items withhold the standard score, and two don't" {
 
     mended = desk.correct(7, "correct")
     expect mended.int_at("scores.raw") == 6 and mended.int_at("scores.standard_score") == 85
-    expect mended.json_at("warnings") == "[]"
+    expect mended.json_at("warnings") == `["some_spoiled"]`
   })
 }
 
@@ -100,19 +100,20 @@ test "the first four warnings can hold at once, and none stops the test" {
   })
 }
 
-test "a right answer above the ceiling earns nothing, and its warning comes last" {
+test "a right answer above the ceiling earns nothing, and brings a warning" {
   with_server(() => {
     desk = after_the_sample()
     expect desk.follow("+---s").json_at("warnings") == "[]"
 
     done = desk.follow("s")
     expect done.int_at("ceiling.item") == 5 and done.int_at("scores.raw") == 0
-    expect done.json_at("warnings") == `["correct_above_ceiling"]`
+    expect done.json_at("warnings") == `["correct_above_ceiling","some_spoiled"]`
 
     expect desk.amend("2020-03-01").status() == 200
-    expect desk.report().json_at("warnings") == `["start_not_for_age","correct_above_ceiling"]`
+    expect desk.report().json_at("warnings")
+      == `["start_not_for_age","correct_above_ceiling","some_spoiled"]`
     expect desk.correct(6, each("incorrect", "spoiled")).json_at("warnings")
-      == `["start_not_for_age"]`
+      == `["start_not_for_age","some_spoiled"]`
   })
 }
 
