@@ -1,5 +1,6 @@
-import server/scenarios
+import server/scenarios { Reply }
 import ./fixtures { opposites, opposites_json }
+import ./instrument { ScoreRow }
 import ./school { hire, log_in, publish_opposites, refusal, with_server }
 
 with scenarios
@@ -33,5 +34,48 @@ test "a test with a mistake in it is refused, with the reason" {
     }
 
     expect cora.get("/tests").int_at("items.size") == 0
+  })
+}
+
+// The second table's rows are 70 at percentile 2.3, 85 at 16, and 100 at 50.
+fn publish_with_second_table(change: fn(edit List<ScoreRow>)) -> Reply {
+  var changed = opposites()
+  change(edit changed.scoring_tables[1].rows)
+  log_in("cora").post("/tests", json.encode(changed))
+}
+
+fn expect_fall(reply: Reply, measure: Str, raw: Int) {
+  expect reply.status() == 400 and reply.text_at("error") == "flawed_test"
+  expect reply.text_at("message") == "scoring table 2's {measure} falls at a raw score of {raw}"
+}
+
+test "a table whose standard score or percentile falls is refused" {
+  with_server(() => {
+    expect_fall(
+      publish_with_second_table(rows => { rows[0].standard_score = 170 }),
+      "standard score",
+      4,
+    )
+    expect_fall(publish_with_second_table(rows => { rows[0].percentile = 23 }), "percentile", 4)
+
+    across_a_gap = publish_with_second_table(rows => {
+      rows[0].percentile = 60
+      rows[1].percentile = none
+    })
+
+    expect_fall(across_a_gap, "percentile", 7)
+    expect log_in("cora").get("/tests").int_at("items.size") == 0
+  })
+}
+
+test "a table's rows may be in any order, have equal scores or lack a percentile" {
+  with_server(() => {
+    for reply in [
+      publish_with_second_table(rows => rows.reverse()),
+      publish_with_second_table(rows => { rows[0] = ScoreRow { ..rows[1], raw: rows[0].raw } }),
+      publish_with_second_table(rows => { rows[1].percentile = none }),
+    ] {
+      expect reply.status() == 201
+    }
   })
 }
