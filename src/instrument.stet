@@ -116,7 +116,20 @@ pub spec fn has_each_score_once(rows: [ScoreRow], top_score: Int) -> Bool {
     and every raw in 0..=top_score { rows_for(rows, raw) == 1 }
 }
 
-// Whether a test is fit to publish.
+pub spec fn ScoreRow.ranks_below(self, other: ScoreRow) -> Bool {
+  @standard_score < other.standard_score
+    or (@percentile is some(own) and other.percentile is some(others) and own < others)
+}
+
+pub spec fn never_falls(rows: [ScoreRow]) -> Bool {
+  every low in rows {
+    every high in rows {
+      if low.raw.to < high.raw.from { not high.ranks_below(low) }
+    }
+  }
+}
+
+// Every published test is sound. It leaves out `never_falls`, which an older one may break.
 pub spec fn Instrument.is_sound(self) -> Bool {
   @floor_run <= @items.size
     and @ceiling_run <= @items.size
@@ -128,9 +141,11 @@ pub spec fn Instrument.is_sound(self) -> Bool {
     }
 }
 
-// Returns the first thing that could leave a child with no starting item or score, or with two.
+// Returns the first thing that could leave a child with no starting item or score, or with two, or
+// else the first table that scores a better child lower.
 pub fn Instrument.flaw(self) -> Flaw? {
-  claim (result is none) == @is_sound()
+  claim (result is none)
+    == (@is_sound() and every norms in @scoring_tables { never_falls(norms.rows) })
 
   if max(@floor_run, @ceiling_run) > @items.size { return :run_too_long }
   if @starting_points.is_empty() { return :no_starting_points }
@@ -220,6 +235,19 @@ pub proof fn accepted_test_scores_every_child(instrument: Instrument, age: Int, 
   claim every norms in instrument.scoring_tables { rows_for(norms.rows, raw) == 1 }
   claim instrument.starting_item(age) is some(item) and item <= instrument.items.size
   claim instrument.look_up(age, raw) is not none
+}
+
+// On an accepted test, no child is ranked below one of the same age who has a lower raw score.
+pub proof fn more_never_scores_less(instrument: Instrument, age: Int, low: Int, high: Int) {
+  require instrument.flaw() is none, low < high
+
+  claim if instrument.look_up(age, low) is some(worse)
+      and instrument.look_up(age, high) is some(better) {
+    worse.standard_score <= better.standard_score
+      and if worse.percentile is some(lower) and better.percentile is some(higher) {
+        lower <= higher
+      }
+  }
 }
 
 pub proof fn table_has_every_score(instrument: Instrument, age: Int, raw: Int) {
