@@ -20,6 +20,7 @@
 14. A pupil is never refused as a duplicate unless the name and the birth date both match.
 15. A request that's refused as a duplicate saves nothing.
 16. If a correct answer in place of a spoiled item would have changed the raw score, a finished assessment has a warning about spoiled items.
+17. In a newly published test, a higher raw score never gets a lower standard score or percentile at the same age.
 
 ## Other rules
 - The search steps backward first, even when the starting item is right. So the floor is never above the start, and marks above a new start never make one.

@@ -63,6 +63,8 @@ A star marks those for coordinators, and `?` an optional field.
 
 A `kind` is `item` (the default) or `sample`, and a `mark` is `correct`, `incorrect` or `spoiled`. A `stage` is `samples`, `seeking_floor`, `seeking_ceiling` or `complete`. A list is `{"items", "next"}`, and takes `?limit=` and `?from=NEXT`. An error is `{"error", "message"}`. To retry a change to tests, pupils or assessments safely, send an `Idempotency-Key` header.
 
+A test gets 400 `flawed_test` if, within one table, a higher raw score has a lower standard score or a lower percentile. Equal values are fine, rows may come in any order, and percentiles are compared among all the rows that have one. The message names the table and the raw score where it first falls, unless the test has another flaw. **A typo that keeps the order isn't caught,** such as 7 for 70 in the lowest row. Tests that were published before this check stay usable, even if a table falls.
+
 Two pupils match if they have the same birth date and the same name, apart from capitals, white space at either end, and how much of it lies between words. Accents and punctuation matter, and names are saved as typed. Adding a pupil who matches one in your `GET /pupils` gets 409 `duplicate_pupil`, and the message has the id of the first who's listed. So does an amendment, unless the two matched already. **A teacher isn't warned about another teacher's pupil,** whom they may not see, but a coordinator is warned about anyone's. For a real namesake, send `is_namesake: true`, which skips the check for that request and isn't saved. The other refusals come first, except for the quota of pupils.
 
 Wherever there's a `stage`, there are `warnings`. They refuse nothing, and don't change what's next. Those that hold now are listed, in this order:
@@ -111,8 +113,8 @@ A test may have 1,000 items and 100 samples, in 4 MiB. A teacher may have 10,000
 **Proved:**
 
 *Tests*
-- A test is accepted exactly when it has a starting point, its runs and starting points fit its items, no age has two starting points or two tables, each age with a starting point has a table, and each table has just one row for every raw score.
-- No route publishes any other test, or changes a published one except to retire it.
+- A test is accepted exactly when it has a starting point, its runs and starting points fit its items, no age has two starting points or two tables, each age with a starting point has a table, each table has just one row for every raw score, and no table's standard scores or percentiles fall. So on an accepted test, a higher raw score never gets a lower one at the same age.
+- No route publishes any other test, or changes a published one except to retire it. One that an earlier build published may have a table that falls.
 
 *What to give next*
 - An age is the whole months completed by the first sitting, never rounded up.

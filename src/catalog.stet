@@ -60,6 +60,10 @@ fn explain(flaw: Flaw) -> error.Sentence {
     :row_past_end(number) => "scoring table {number} has a raw score above the number of items"
     :no_row(number, raw) => "scoring table {number} has no row for a raw score of {raw}"
     :two_rows(number, raw) => "scoring table {number} has two rows for a raw score of {raw}"
+    :standard_score_falls(number, raw) =>
+      "scoring table {number}'s standard score falls at a raw score of {raw}"
+    :percentile_falls(number, raw) =>
+      "scoring table {number}'s percentile falls at a raw score of {raw}"
   }
 }
 

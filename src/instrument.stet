@@ -97,6 +97,8 @@ pub type Flaw =
   | row_past_end(table_number: Int)
   | no_row(table_number: Int, raw: Int)
   | two_rows(table_number: Int, raw: Int)
+  | standard_score_falls(table_number: Int, raw: Int)
+  | percentile_falls(table_number: Int, raw: Int)
 
 pub spec fn starting_points_for(points: [StartingPoint], age: Int) -> Int {
   points.count(point => point.months.from <= age <= point.months.to)
@@ -193,6 +195,10 @@ pub fn Instrument.flaw(self) -> Flaw? {
     }
   }
 
+  for at, norms in @scoring_tables {
+    if norms.first_fall(at + 1, @items.size) is some(flaw) { return flaw }
+  }
+
   none
 }
 
@@ -224,6 +230,43 @@ fn ScoringTable.flaw(self, number: Int, top_score: Size) -> Flaw? {
   if next <= top_score { :no_row(number, next) } else { none }
 }
 
+fn ScoringTable.first_fall(self, number: Int, top_score: Size) -> Flaw? {
+  proved require has_each_score_once(@rows, top_score)
+  claim (result is none) == never_falls(@rows)
+
+  rows = @rows.sorted_by(each => each.raw.from)
+  var highest: Percentile? = none  // so far, since a row may have none
+  for at, row in rows {
+    invariant never_falls(rows[..at])
+    invariant every i in 0..at { rows[i].standard_score <= rows[at - 1].standard_score }
+    invariant every i in 0..at {
+      if rows[i].percentile is some(p) { highest is some(h) and p <= h }
+    }
+
+    invariant highest is none or any i in 0..at { rows[i].percentile == highest }
+
+    // Otherwise the first raw score in this row would have two.
+    prove rows_for(rows, row.raw.from) == 1
+    prove rows_for(rows[..at + 1], row.raw.from) == 1
+    prove rows_for(rows[..at], row.raw.from) == 0
+    prove every i in 0..at { rows[i].raw.to < row.raw.from }
+
+    if at > 0 and row.standard_score < rows[at - 1].standard_score {
+      return :standard_score_falls(number, row.raw.from)
+    }
+
+    if row.percentile is some(percentile) {
+      if highest is some(earlier) and percentile < earlier {
+        return :percentile_falls(number, row.raw.from)
+      }
+
+      highest = percentile
+    }
+  }
+
+  none
+}
+
 // A child who can begin an accepted test has one place to start, and one score whatever they
 // answer.
 pub proof fn accepted_test_scores_every_child(instrument: Instrument, age: Int, raw: Int) {
@@ -247,6 +290,19 @@ pub proof fn more_never_scores_less(instrument: Instrument, age: Int, low: Int, 
       and if worse.percentile is some(lower) and better.percentile is some(higher) {
         lower <= higher
       }
+  }
+
+  tables = instrument.scoring_tables
+  prove tables_for(tables, age) <= 1
+  if tables.find_where(norms => norms.months.has(age)) is some(at)
+      and instrument.look_up(age, low) is some(worse)
+      and instrument.look_up(age, high) is some(better) {
+    // Both rows come from the one table for that age, and are the same or else don't overlap.
+    prove tables_for(tables[at + 1..], age) == 0
+    rows = tables[at].rows
+    prove rows.has(worse) and rows.has(better)
+    prove rows_for(rows, low) == 1 and rows_for(rows, better.raw.from) == 1
+    prove worse == better or worse.raw.to < better.raw.from
   }
 }
 

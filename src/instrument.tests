@@ -41,6 +41,23 @@ test "each raw score has one row" {
   expect flaw_after(it => { it.scoring_tables[0].rows[2].raw.to = 13 }) == :row_past_end(1)
 }
 
+test "a fall is found in rows of any order, and after every other flaw" {
+  expect flaw_after(it => {
+    it.scoring_tables[0].rows[2].standard_score = 99
+    it.scoring_tables[0].rows.reverse()
+  }) == :standard_score_falls(1, 7)
+
+  expect flaw_after(it => {
+    it.scoring_tables[0].rows[0].standard_score = 185
+    it.scoring_tables[1].rows.clear()
+  }) == :no_row(2, 0)
+
+  expect flaw_after(it => {
+    it.scoring_tables[0].rows[0].percentile = 61
+    it.starting_points[1].months.to = 108
+  }) == :no_table(108)
+}
+
 test "starting points, tables and rows may come in any order" {
   expect flaw_after(it => {
     it.starting_points.reverse()
