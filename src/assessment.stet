@@ -71,9 +71,10 @@ pub type Assessment {
   pub readonly start: Positive,
   pub readonly path: List<Step> = [],
 
-  // How often the pupil's birth date had changed when this was begun. The clock can't say which
-  // came first, since it may be set back.
+  // How often the pupil's birth date and name had changed when this was begun. The clock can't say
+  // which came first, since it may be set back.
   pub readonly earlier_birth_changes: Size = 0,
+  pub readonly earlier_name_changes: Size = 0,
   pub readonly sitting_corrections: List<SittingCorrection> = [],
   pub readonly start_changes: List<StartChange> = [],
 }
@@ -101,8 +102,9 @@ pub fn Assessment.new(
   first_sitting: Date,
   start: Positive,
   earlier_birth_changes: Size = 0,
+  earlier_name_changes: Size = 0,
 ) -> Assessment {
-  Assessment { instrument_id, first_sitting, start, earlier_birth_changes }
+  Assessment { instrument_id, first_sitting, start, earlier_birth_changes, earlier_name_changes }
 }
 
 pub fn Assessment.with_chosen_start(
@@ -110,12 +112,14 @@ pub fn Assessment.with_chosen_start(
   first_sitting: Date,
   choice: StartChange,
   earlier_birth_changes: Size = 0,
+  earlier_name_changes: Size = 0,
 ) -> Assessment {
   Assessment {
     instrument_id,
     first_sitting,
     start: choice.to,
     earlier_birth_changes,
+    earlier_name_changes,
     start_changes: [choice],
   }
 }
@@ -511,6 +515,7 @@ pub fn Assessment.continues(self, earlier: Assessment) -> Bool {
 
   @instrument_id == earlier.instrument_id
     and @earlier_birth_changes == earlier.earlier_birth_changes
+    and @earlier_name_changes == earlier.earlier_name_changes
     and @sitting_corrections.first_items(earlier.sitting_corrections.size)
       == earlier.sitting_corrections
     and @sitting_corrections.size <= earlier.sitting_corrections.size + 1

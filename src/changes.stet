@@ -68,6 +68,7 @@ pub fn begin(
       and saved.assessment.path.is_empty()
       and saved.assessment.sitting_corrections.is_empty()
       and saved.assessment.earlier_birth_changes == saved.pupil.birth_changes.size
+      and saved.assessment.earlier_name_changes == saved.pupil.name_changes.size
       and result == Status.of(saved)
   }
 

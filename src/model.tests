@@ -1,11 +1,11 @@
 // Takes the server and the paper form through the same drawn marks, corrections and changes of
-// date or start, on a drawn test, and compares them after each request.
+// date, name or start, on a drawn test, and compares them after each request.
 import json { Json }
 import random { Rng }
 import time { Date }
 import server/scenarios { kill, Reply, start, TestClient }
 import ./fixtures { day }
-import ./paper { DateChange, Form, Line, Manual, StartChange, Summary }
+import ./paper { DateChange, Form, Line, Manual, NameChange, StartChange, Summary }
 import ./school { Desk, enroll, log_in, refusal, with_server }
 
 with scenarios
@@ -76,7 +76,7 @@ fn pick(edit rng: Rng, words: Str) -> Text {
   choices[rng.below(choices.size)]
 }
 
-// These lie around the ends of months, where an age is easiest to get wrong. Every pupil is called
+// These lie around the ends of months, where an age is easiest to get wrong. Every pupil begins as
 // Pip, so those who share one are namesakes.
 const birth_dates = "2019-12-31 2020-01-30 2020-01-31 2020-02-01 2020-02-28 2020-02-29 2020-03-31"
 
@@ -167,10 +167,11 @@ fn correct_mark(edit rng: Rng, desk: Desk, edit form: Form) -> Reply {
   reply
 }
 
-fn amend_birth(edit rng: Rng, desk: Desk, edit form: Form) -> Reply {
+fn amend_pupil(edit rng: Rng, desk: Desk, edit form: Form) -> Reply {
   born = pick(edit rng, "{birth_dates} 2027-01-31 2027-03-01 2027-03-02")
-  reply = desk.amend(born, is_namesake: true)
-  wanted = form.amend(day(born))
+  name = pick(edit rng, "Pip Pip PIP Sam")
+  reply = desk.amend(born, name, is_namesake: true)
+  wanted = form.amend(day(born), name)
   expect outcome(reply) == wanted
   reply
 }
@@ -224,7 +225,8 @@ fn expect_same_report(desk: Desk, form: Form) {
   report = desk.teacher.get("{desk.path}/report")
   summary = form.summary()
   expect json.decode<Summary>(report.body) == summary
-  expect report.text_at("born") == "{form.born}"
+  expect report.text_at("born") == "{form.born}" and report.text_at("pupil_name") == form.name
+  expect json.decode<List<NameChange>>(report.json_at("name_changes")) == form.name_changes
   expect json.decode<List<DateChange>>(report.json_at("date_changes")) == form.date_changes
   expect json.decode<List<StartChange>>(report.json_at("start_changes")) == form.start_changes
 
@@ -258,9 +260,9 @@ fn compare(seed: Int) -> Set<Text> {
       12 => change_start(edit rng, desk, edit form)
       13 if stage == "seeking_floor" => change_start(edit rng, desk, edit form)
       10..=11 => move_sitting(edit rng, desk, edit form)
-      0 => amend_birth(edit rng, desk, edit form)
+      0 => amend_pupil(edit rng, desk, edit form)
       1..=2 if form.lines.all(line => line.kind == "sample") => {
-        amend_birth(edit rng, desk, edit form)
+        amend_pupil(edit rng, desk, edit form)
       }
       1..=3 => correct_mark(edit rng, desk, edit form)
       4..=8 if stage == "complete" => correct_mark(edit rng, desk, edit form)

@@ -56,6 +56,8 @@ pub data Line { date: Date, first_date: Date, kind: Text, number: Int, marks: Li
 
 pub data DateChange is Json { kind: Text, from: Date, to: Date, reason: Text? = none }
 
+pub data NameChange is Json { from: Text, to: Text }
+
 pub data StartChange is Json { from: Int?, to: Int, after_steps: Int, reason: Text }
 
 pub data Form {
@@ -63,8 +65,10 @@ pub data Form {
   born: Date,
   first_sitting: Date,
   start: Int,
+  name: Text = "Pip",
   lines: List<Line> = [],
   date_changes: List<DateChange> = [],
+  name_changes: List<NameChange> = [],
   start_changes: List<StartChange> = [],
 }
 
@@ -207,14 +211,17 @@ pub fn Form.correct(edit self, kind: Str, number: Int, mark: Str) -> Text {
   "200"
 }
 
-pub fn Form.amend(edit self, born: Date) -> Text {
+pub fn Form.amend(edit self, born: Date, name: Str) -> Text {
   if born > today { return "400 future_date" }
   if born > @first_sitting { return "409 before_birth" }
   if born != @born {
     @date_changes.push(DateChange { kind: "birth", from: @born, to: born })
   }
 
+  if name != @name { @name_changes.push(NameChange { from: @name, to: name }) }
+
   @born = born
+  @name = name
   @follow_age()
   "200"
 }

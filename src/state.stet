@@ -15,19 +15,30 @@ pub const coordinator_role = 1
 pub data Published { instrument: Frozen<Instrument>, is_retired: Bool = false }
 
 pub data BirthChange { from: Date, to: Date, signed: Signature }
+pub data NameChange { from: Name, to: Name, signed: Signature }
 
-// Changes of birth date are kept here, oldest first, and not in each assessment, since all of a
-// pupil's assessments together may be more than one change can write.
-pub data Pupil { name: Name, born: Date, birth_changes: List<BirthChange> = [] }
+// Changes of birth date and of name are kept here, oldest first, and not in each assessment, since
+// all of a pupil's assessments together may be more than one change can write.
+pub data Pupil {
+  name: Name,
+  born: Date,
+  birth_changes: List<BirthChange> = [],
+  name_changes: List<NameChange> = [],
+}
 
-// Whether its history is `earlier`'s, with any change of birth date added under that signature.
+// Whether its history is `earlier`'s, with any change of birth date or of name added under that
+// signature.
 pub fn Pupil.continues(self, earlier: Pupil, signed: Signature) -> Bool {
-  @birth_changes
-    == if @born == earlier.born {
-      earlier.birth_changes
-    } else {
-      earlier.birth_changes + [BirthChange { from: earlier.born, to: @born, signed }]
-    }
+  var births = earlier.birth_changes, names = earlier.name_changes
+  if @born != earlier.born {
+    births.push(BirthChange { from: earlier.born, to: @born, signed })
+  }
+
+  if @name != earlier.name {
+    names.push(NameChange { from: earlier.name, to: @name, signed })
+  }
+
+  @birth_changes == births and @name_changes == names
 }
 
 // Two pupils match if this is the same for both.
@@ -182,13 +193,15 @@ pub State is saved_state.Stored {
     tx.guard_rule("a start follows the birth date until an item is given", starts_follow_birth)
 
     signed = Signature { by: tx.user_id, at: tx.now }
-    births_recorded = pupils.all_changes(before.pupils, (_, was, now) => {
+    changes_recorded = pupils.all_changes(before.pupils, (_, was, now) => {
       pupil = contents(now else return true)
-      pupil.continues(contents(was else return pupil.birth_changes.is_empty()), signed)
+      earlier = was else return pupil.birth_changes.is_empty() and pupil.name_changes.is_empty()
+      pupil.continues(contents(earlier), signed)
     })
 
-    kept_births_recorded = tx.keeps_rule("every change of birth date is recorded", births_recorded)
-    proved require kept_births_recorded
+    kept_changes_recorded =
+      tx.keeps_rule("every change of birth date or name is recorded", changes_recorded)
+    proved require kept_changes_recorded
 
     // Its report leaves out that many, so a higher count would hide the next change.
     births_counted = assessments.all_changes(before.assessments, (_, was, now) => {
@@ -199,6 +212,15 @@ pub State is saved_state.Stored {
     kept_births_counted =
       tx.keeps_rule("an assessment begins with the count of birth changes", births_counted)
     proved require kept_births_counted
+
+    names_counted = assessments.all_changes(before.assessments, (_, was, now) => {
+      row = now else return true
+      was is not none or after.count_name_changes(row.owner) == contents(row).earlier_name_changes
+    })
+
+    kept_names_counted =
+      tx.keeps_rule("an assessment begins with the count of name changes", names_counted)
+    proved require kept_names_counted
 
     // `continues` has made sure that a sitting moves only by one of these.
     moves_signed = assessments.all_changes(before.assessments, (_, was, now) => {
@@ -286,6 +308,10 @@ fn State.allows_start(self, row: Private<Assessment>, item: Int) -> Bool {
 
 fn State.count_birth_changes(self, pupil_id: Str) -> Int? {
   contents(try @pupils.get(pupil_id)).birth_changes.size
+}
+
+fn State.count_name_changes(self, pupil_id: Str) -> Int? {
+  contents(try @pupils.get(pupil_id)).name_changes.size
 }
 
 // Its test's starting item for its pupil's age at the first sitting, if there is one.

@@ -188,7 +188,7 @@ test "every change of birth date is recorded" {
     BirthChange { ..change, signed: Signature { ..signed, at: signed.at + 1s } },
   ]
 
-  rule = "every change of birth date is recorded"
+  rule = "every change of birth date or name is recorded"
   expect broken_rule("ann", state => put_pip(edit state, "2021-03-01", [each(untrue)])) == rule
   expect broken_rule("ann", state => put_pip(edit state, "2021-03-01", [])) == rule
   expect broken_rule("ann", state => put_pip(edit state, "2020-03-02", [change])) == rule
@@ -202,6 +202,38 @@ test "an assessment begins with the count of birth changes, and keeps it" {
   ahead = Assessment("opposites", day("2027-03-01"), 4, earlier_birth_changes: 1)
   expect broken_rule("ann", state => put_assessment(edit state, "pip", ahead, "second"))
     == "an assessment begins with the count of birth changes"
+  expect not ahead.continues(marked([]))
+}
+
+fn rename_pip(edit state: State, name: Name, name_changes: List<NameChange>, id: Str = "pip") {
+  state.pupils.put(id, Private("ann", Pupil { name, born: day("2020-03-02"), name_changes }))
+}
+
+test "every change of name is recorded" {
+  change = NameChange { from: "Pip", to: "PIP", signed }
+  expect is_allowed("ann", state => rename_pip(edit state, "PIP", [change]))
+
+  untrue = each(
+    NameChange { ..change, from: "Sam" },
+    NameChange { ..change, to: "Sam" },
+    NameChange { ..change, signed: Signature { ..signed, by: "cora" } },
+    NameChange { ..change, signed: Signature { ..signed, at: signed.at + 1s } },
+  )
+
+  rule = "every change of birth date or name is recorded"
+  expect broken_rule("ann", state => rename_pip(edit state, "PIP", [untrue])) == rule
+  expect broken_rule("ann", state => rename_pip(edit state, "PIP", [])) == rule
+  expect broken_rule("ann", state => rename_pip(edit state, "Pip", [change])) == rule
+  expect broken_rule("ann", state => rename_pip(edit state, "PIP", [change], "new")) == rule
+
+  renamed = Pupil { name: "PIP", born: day("2020-03-02"), name_changes: [change] }
+  expect not Pupil { ..renamed, name_changes: [] }.continues(renamed, signed)
+}
+
+test "an assessment begins with the count of name changes, and keeps it" {
+  ahead = Assessment("opposites", day("2027-03-01"), 4, earlier_name_changes: 1)
+  expect broken_rule("ann", state => put_assessment(edit state, "pip", ahead, "second"))
+    == "an assessment begins with the count of name changes"
   expect not ahead.continues(marked([]))
 }
 
