@@ -21,6 +21,7 @@
 15. A request that's refused as a duplicate saves nothing.
 16. If a correct answer in place of a spoiled item would have changed the raw score, a finished assessment has a warning about spoiled items.
 17. In a newly published test, a higher raw score never gets a lower standard score or percentile at the same age.
+18. A pupil's name never changes without each of their existing assessments' reports showing the old name, the new one, who changed it and when.
 
 ## Other rules
 - The search steps backward first, even when the starting item is right. So the floor is never above the start, and marks above a new start never make one.
@@ -40,7 +41,7 @@
 - A mark can be corrected at any time. Floor and ceiling are then found afresh, so a correction can also end testing, and a broken run needs no more items if those already given make another. A miss that ends up below the floor is credited.
 - Amending a birth date rescores that pupil's assessments, and moving a first sitting rescores that one. Both keep the path. If no table has the new age, they show only a raw score. A birth date can't be after a sitting.
 - Date changes are listed in the order they were made, even if the server's clock was set back between them.
-- A birth date's 100 changes are counted for the pupil, whether or not they had an assessment then. The name can still be amended after that.
+- A birth date's 100 changes, and a name's, are counted for the pupil, whether or not they had an assessment then. When one has used its quota, the other can still be amended.
 - Until its first item is marked, an assessment's starting item follows the birth date and the first sitting. It stays as it was if someone chose it, or if the test has no starting point for the new age.
 - A choice of start can't be withdrawn. Choosing the age's own item is a choice like any other, so that start stays put too.
 - A start change's `from` is as it was at the time, even if a date is mended later.

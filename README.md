@@ -58,7 +58,7 @@ A star marks those for coordinators, and `?` an optional field.
 | `POST /assessments/:id/corrections` | `kind?`, `number`, `mark`, `reason?` | Corrects a mark |
 | `POST /assessments/:id/sitting_corrections` | `date`, `new_date`, `reason?` | Moves a whole sitting to another date |
 | `POST /assessments/:id/start_changes` | `starting_item`, `reason` | Changes where to start, or drops back |
-| `GET /assessments/:id/report` | | Shows the scores, each sitting's path, every correction, the `date_changes` and the `start_changes` |
+| `GET /assessments/:id/report` | | Shows the scores, each sitting's path, every correction, the `date_changes`, the `start_changes` and the `name_changes` |
 | `DELETE /assessments/:id` | | Discards an assessment that has no marks |
 
 A `kind` is `item` (the default) or `sample`, and a `mark` is `correct`, `incorrect` or `spoiled`. A `stage` is `samples`, `seeking_floor`, `seeking_ceiling` or `complete`. A list is `{"items", "next"}`, and takes `?limit=` and `?from=NEXT`. An error is `{"error", "message"}`. To retry a change to tests, pupils or assessments safely, send an `Idempotency-Key` header.
@@ -91,6 +91,8 @@ A sitting can be moved whether or not testing is over. Moving it onto its neighb
 
 A report's `date_changes` has the assessment's sitting corrections, and each change of birth date since it was begun, oldest first. Each has `kind` (`birth` or `sitting`), `from`, `to`, `reason` and `recorded`, which says who and when. **Amendments made before the service kept this record can't be listed,** so an empty list doesn't rule one out.
 
+A report's `name_changes` has each change of the pupil's name since the assessment was begun, oldest first, with `from`, `to` and `recorded`. Any difference in the name as typed is a change. After 100, another gets 409 `too_many_corrections`. An old name matches nobody, and is erased with the pupil. **Changes of name made before the service kept this record can't be listed.**
+
 A teacher may begin at any item, even for a child whose age has no starting point, and may change the start until the floor is found. Any samples that remain come first, and the search then goes backward from the new start. Wherever there's a `stage`, `starting_item` is the start as it stands, and `is_start_chosen` says whether someone chose it. A mended date never moves a chosen start. A change is refused with 409 and the first of these that applies. At the beginning, the first two come after the usual refusals.
 
 | Refusal | Why |
@@ -106,7 +108,7 @@ A report's `start_changes` has every choice, oldest first. Each has `from`, `to`
 
 Each step in a report has `counts_as`, which is `credited` below the floor, `scored` from floor to ceiling, or `above_ceiling`. It's null for samples, and until testing is complete.
 
-A test may have 1,000 items and 100 samples, in 4 MiB. A teacher may have 10,000 pupils, a pupil 1,000 assessments and 100 changes of birth date, and an assessment 1,000 corrections, counting those of marks, those of sittings and every choice of start.
+A test may have 1,000 items and 100 samples, in 4 MiB. A teacher may have 10,000 pupils, a pupil 1,000 assessments, 100 changes of birth date and 100 of name, and an assessment 1,000 corrections, counting those of marks, those of sittings and every choice of start.
 
 ## What's proved, and what isn't
 
@@ -142,8 +144,8 @@ A test may have 1,000 items and 100 samples, in 4 MiB. A teacher may have 10,000
 
 *The record*
 - Each choice of start, at the beginning too, is saved with the old start, the new one, the count of steps, the reason, the caller and the time. No route rewrites it, and it's lost only with the assessment.
-- No route changes a birth date or a sitting's date without saving the old date, the new one, the caller and the time, and none rewrites that record.
-- A report's `sittings` have each mark, first date, note and correction, in order, and what each step counts as. Its `start_changes` have every choice, in order. Its `date_changes` have every move of a sitting, every change of birth date recorded since the assessment was begun, and nothing else. Putting those lists together into the report is only tested.
+- No route changes a pupil's name, a birth date or a sitting's date without saving the old one, the new one, the caller and the time, and none rewrites that record.
+- A report's `sittings` have each mark, first date, note and correction, in order, and what each step counts as. Its `start_changes` have every choice, in order. Its `date_changes` have every move of a sitting, every change of birth date recorded since the assessment was begun, and nothing else. Its `name_changes` have just the changes of name recorded since then, in order. Putting those lists together into the report is only tested.
 
 *Pupils*
 - A new pupil is accepted exactly when their birth date isn't in the future and they aren't a duplicate, up to the quota. An amendment that's otherwise in order is accepted exactly when it makes no new duplicate. A duplicate is a match with a pupil whom the caller may see, unless `is_namesake` is set.
@@ -156,11 +158,12 @@ A test may have 1,000 items and 100 samples, in 4 MiB. A teacher may have 10,000
 **Checked on every change,** which saves nothing if a check fails: the quotas of pupils and assessments. Each rule above that says "no route" is checked then too, as well as proved.
 
 **Only tested:**
-- That the whole server agrees with a paper form, after each of a drawn sequence of marks, corrections, choices of start, moved sittings and amended birth dates, on drawn tests of up to 14 items. A script takes the largest test, with the most date changes and the most choices of start, through the built server.
+- That the whole server agrees with a paper form, after each of a drawn sequence of marks, corrections, choices of start, moved sittings and amended names and birth dates, on drawn tests of up to 14 items. A script takes the largest test, with the most date changes and the most choices of start, through the built server.
 - That the server agrees with a plain register, after each of a drawn sequence of additions, amendments, handovers and erasures, and that a duplicate's message has the right id. The script also tries a duplicate among 9,998 namesakes.
 - That no route tells another teacher of a new pupil, an assessment, a mark, a correction, a move or a change of start, and that a repeated request doesn't show a teacher a pupil whom they've lost, or anyone a pupil who's been erased. Timing isn't tested.
 - That a right answer in place of any other never lowers the raw score, on tests of seven items with runs of two.
 - Which dates are in the future, and which code a refusal has.
 - A report's names, including who did each thing, its birth date and the order of its date changes.
 - Lists and accounts.
-- That marks, date changes and changes of start survive races, crashes and a full disk, and that none of those lets a duplicate in.
+- That an erased pupil's names, old ones too, leave the data folder.
+- That marks and changes of date, name and start survive races, crashes and a full disk, and that none of those lets a duplicate in.

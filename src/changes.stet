@@ -14,7 +14,7 @@ import ./assessment {
 import ./instrument { Positive }
 import ./reopening
 import ./routing { Mark }
-import ./state { BirthChange, Pupil, State }
+import ./state { BirthChange, NameChange, Pupil, State }
 import ./status { Status }
 import ./text { Name, Remark }
 
@@ -99,18 +99,18 @@ pub fn begin(
   months = age.in_months(file.pupil.born, form.date)
     else fail error.conflict("the pupil wasn't born yet", code: "before_birth")
   from = published.instrument.value.starting_item(months)
-  births = file.pupil.birth_changes.size
+  (births, names) = (file.pupil.birth_changes.size, file.pupil.name_changes.size)
   begun = if form.starting_item is some(item) and form.reason is some(reason) {
     to = assessment.checked_start(published.instrument.value, item) catch why { fail explain(why) }
     signed = Signature { by: viewer.id, at: now }
     choice = StartChange { from, to, after_steps: 0, reason, signed }
-    Assessment.with_chosen_start(form.test_id, form.date, choice, births)
+    Assessment.with_chosen_start(form.test_id, form.date, choice, births, names)
   } else {
     start = from else fail error.conflict(
       "that test has no starting point for {months} months",
       code: "age_out_of_range",
     )
-    Assessment(form.test_id, form.date, start, births)
+    Assessment(form.test_id, form.date, start, births, names)
   }
 
   state.assessments.insert(new_id, Private(pupil_id, begun))
@@ -371,6 +371,7 @@ fn explain(refusal: Refusal) -> error.Error {
 }
 
 const max_birth_changes = 100
+const max_name_changes = 100
 
 pub data PupilForm is Json { name: Name, born: Date, is_namesake: Bool = false }
 
@@ -436,6 +437,7 @@ pub fn amend_pupil(edit state: State, viewer: Viewer, now: Moment, id: Str, form
       and (old state).has_no_sitting_before(id, form.born)
       and (old state).pupil(id) is some(was)
       and (was.born == form.born or was.birth_changes.size < 100)
+      and (was.name == form.name or was.name_changes.size < 100)
       and (form.is_namesake or not makes_new_match(old state, viewer, id, form)))
 
   claim if succeeds {
@@ -458,11 +460,13 @@ pub fn amend_pupil(edit state: State, viewer: Viewer, now: Moment, id: Str, form
   claim state.pupils.differs_only_at((old state).pupils, id)
 
   file = access.pupil_file(state, viewer, id)
-  var pupil = Pupil { ..form.checked(now), birth_changes: file.pupil.birth_changes }
+  Pupil { name, born, .. } = form.checked(now)
+  var pupil = Pupil { ..file.pupil, name, born }
   if was_assessed_before(state, viewer, id, pupil.born) {
     fail error.conflict("the pupil was assessed before that date", code: "before_birth")
   }
 
+  signed = Signature { by: viewer.id, at: now }
   if pupil.born != file.pupil.born {
     if pupil.birth_changes.size >= max_birth_changes {
       fail error.conflict(
@@ -471,8 +475,18 @@ pub fn amend_pupil(edit state: State, viewer: Viewer, now: Moment, id: Str, form
       )
     }
 
-    signed = Signature { by: viewer.id, at: now }
     pupil.birth_changes.push(BirthChange { from: file.pupil.born, to: pupil.born, signed })
+  }
+
+  if pupil.name != file.pupil.name {
+    if pupil.name_changes.size >= max_name_changes {
+      fail error.conflict(
+        "a name can change at most {max_name_changes} times",
+        code: "too_many_corrections",
+      )
+    }
+
+    pupil.name_changes.push(NameChange { from: file.pupil.name, to: pupil.name, signed })
   }
 
   // With the same key, any pupil who matches did so already. With a new one, none of them did.

@@ -1,6 +1,7 @@
 // Tests of amending a pupil's name, and of what a report then shows.
 import json { Json }
-import server/scenarios { kill, Reply, start }
+import tasks
+import server/scenarios { count_files_containing, day, kill, Reply, start, wait }
 import ./school { begin, Desk, hire, log_in, publish_opposites, refusal, with_server }
 
 with scenarios
@@ -69,5 +70,51 @@ test "a name may change 100 times, and the birth date after that" {
     expect desk.amend("2019-03-02", "Pip 100").status() == 200
     shown = desk.report()
     expect shown.int_at("name_changes.size") == 100 and shown.int_at("date_changes.size") == 1
+  })
+}
+
+test "old names go with a pupil who's handed over, and are erased with them" {
+  with_pip(desk => {
+    ((bo, bo_id), cora) = (hire("bo"), log_in("cora"))
+    keyed = Desk { ..desk, teacher: desk.teacher.with_header("idempotency-key", "rename") }
+    expect keyed.amend(birthday, "Sam Roe").status() == 200
+    expect desk.amend(birthday, "Kit Orr").status() == 200
+
+    handover = json.object().put("teacher_id", bo_id).finish()
+    expect cora.put("{desk.pupil}/teacher", handover).status() == 200
+    expect name_changes(Desk { ..desk, teacher: bo }.report())
+      == ["Pip Lee to Sam Roe by ann", "Sam Roe to Kit Orr by ann"]
+
+    expect count_files_containing("Pip Lee") > 0 and cora.delete(desk.pupil).status() == 204
+    wait(day * 3)
+    for name in ["Pip Lee", "Sam Roe", "Kit Orr"] { expect count_files_containing(name) == 0 }
+  })
+}
+
+test "two changes of name at the same time leave an unbroken record" {
+  with_pip(desk => {
+    desks = [desk, Desk { ..desk, teacher: log_in("cora") }]
+    replies = simulate(only: [], () => tasks.map_index(2, i => desks[i].amend(birthday, "Sam {i}")))
+    shown = desk.report()
+    expect replies.all(reply => reply.status() == 200)
+    expect name_changes(shown)
+      == if shown.text_at("pupil_name") == "Sam 1" {
+        ["Pip Lee to Sam 0 by ann", "Sam 0 to Sam 1 by cora"]
+      } else {
+        ["Pip Lee to Sam 1 by cora", "Sam 1 to Sam 0 by ann"]
+      }
+  })
+}
+
+test "whatever fails, a name and the record of its change are saved together, and once" {
+  with_pip(desk => {
+    reply = simulate(() => desk.amend(birthday, "Sam Roe"))
+    shown = desk.report()
+    is_saved = shown.text_at("pupil_name") == "Sam Roe"
+    expect shown.int_at("name_changes.size") == if is_saved { 1 } else { 0 }
+    if reply.end is :status(200) { expect is_saved }
+
+    expect desk.amend(birthday, "Sam Roe").status() == 200
+    expect name_changes(desk.report()) == ["Pip Lee to Sam Roe by ann"]
   })
 }

@@ -60,6 +60,8 @@ DateChange is Json { writes_null = true }
 data StartChangeView { from: Int?, to: Int, after_steps: Int, reason: Text, recorded: Recorded }
 StartChangeView is Json { writes_null = true }
 
+data NameChangeView { from: Text, to: Text, recorded: Recorded }
+
 data Report is Json {
   pupil_name: Text,
   born: Date,
@@ -68,6 +70,7 @@ data Report is Json {
   sittings: List<Sitting>,
   date_changes: List<DateChange>,
   start_changes: List<StartChangeView>,
+  name_changes: List<NameChangeView>,
 }
 
 fn report(caller: SignedIn<Text>, request: Request, id: Str) -> Report {
@@ -85,6 +88,7 @@ fn report(caller: SignedIn<Text>, request: Request, id: Str) -> Report {
     sittings: sittings_of(file.assessment.path, status, staff),
     date_changes: date_changes_of(file, staff),
     start_changes: start_changes_of(file.assessment.start_changes, staff),
+    name_changes: name_changes_of(file, staff),
   }
 }
 
@@ -223,6 +227,18 @@ fn start_changes_of(choices: [StartChange], staff: Members) -> List<StartChangeV
   choices.map(made => {
     StartChange { from, to, after_steps, reason, signed } = made
     StartChangeView { from, to, after_steps, reason, recorded: recorded(signed, staff) }
+  })
+}
+
+fn name_changes_of(file: AssessmentFile, staff: Members) -> List<NameChangeView> {
+  spec since_begun = file.pupil.name_changes[file.assessment.earlier_name_changes..]
+  claim result.size == since_begun.size and every at, made in since_begun {
+    shown = result[at]
+    shown.from == made.from and shown.to == made.to and shown.recorded.at == made.signed.at
+  }
+
+  file.pupil.name_changes[file.assessment.earlier_name_changes..].map(made => {
+    NameChangeView { from: made.from, to: made.to, recorded: recorded(made.signed, staff) }
   })
 }
 
