@@ -148,3 +148,38 @@ test "a spoiled item above the ceiling brings a warning too" {
     expect done.json_at("warnings") == `["start_not_for_age","some_spoiled"]`
   })
 }
+
+test "a child who outgrows their table after the sample keeps its score, with a warning" {
+  with_server(() => {
+    desk = Desk(hire("ann").0, born: "2019-03-01", date: "2026-02-27")
+    expect desk.follow("+").json_at("warnings") == "[]"
+
+    later = Desk { ..desk, date: "2026-03-27" }
+    expect later.mark(4, "correct").json_at("warnings") == `["outgrew_table"]`
+    expect later.follow("++++---").int_at("scores.raw") == 6
+
+    for (reply, standard_score, warnings) in [
+      (desk.report(), 100, `["outgrew_table"]`),
+      (desk.move("2026-03-27", "2026-02-28"), 100, "[]"),
+      (desk.move("2026-02-28", "2026-03-30"), 100, `["long_gap","outgrew_table"]`),
+      (desk.move("2026-02-27", "2026-03-01"), 85, `["start_not_for_age"]`),
+    ] {
+      expect reply.int_at("scores.standard_score") == standard_score
+      expect reply.json_at("warnings") == warnings
+    }
+  })
+}
+
+test "a child can outgrow the last table, but not one that they never had" {
+  with_server(() => {
+    desk = Desk(hire("ann").0, born: "2017-03-15", date: "2026-03-02")
+    _ = desk.follow("+")
+    expect Desk { ..desk, date: "2026-03-14" }.mark(6, "correct").json_at("warnings") == "[]"
+    expect Desk { ..desk, date: "2026-03-15" }.mark(5, "correct").json_at("warnings")
+      == `["outgrew_table"]`
+
+    // The second of these grows into the first table.
+    expect desk.amend(each("2010-03-15", "2021-03-15")).status() == 200
+    expect desk.status().json_at("warnings") == `["no_table","start_not_for_age"]`
+  })
+}
