@@ -322,6 +322,7 @@ test "the drawn requests meet each refusal and warning, and reopen testing in ea
       "too_many_spoiled",
       "correct_above_ceiling",
       "some_spoiled",
+      "outgrew_table",
       "400 future_date",
       "409 finished",
       "409 not_next",

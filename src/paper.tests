@@ -103,7 +103,7 @@ fn Form.has_run(self, from: Int, to: Int, run: Str) -> Bool {
   @letters(from, to).replace("s", "").contains(run)
 }
 
-// All but the warnings that have to wait until testing is over.
+// The warnings that come first, none of which has to wait until testing is over.
 fn Form.early_warnings(self, months: Int) -> List<Text> {
   var warnings = List<Text>()
   last_in_time = @first_sitting.plus_days(30) else panic("that's the end of the calendar")
@@ -114,6 +114,18 @@ fn Form.early_warnings(self, months: Int) -> List<Text> {
 }
 
 pub fn Form.summary(self) -> Summary {
+  var summary = @work_through()
+
+  // Each table is for just one month of age.
+  months = months_old(@born, @first_sitting)
+  if @manual.scored_ages.has(months) and @lines.any(line => months_old(@born, line.date) > months) {
+    summary.warnings.push("outgrew_table")
+  }
+
+  summary
+}
+
+fn Form.work_through(self) -> Summary {
   months = months_old(@born, @first_sitting)
   age = Age { years: months / 12, months: months % 12 }
   warnings = @early_warnings(months)

@@ -1,6 +1,8 @@
-// Proves what a change of start or a spoiled item can do to the score of a child who otherwise
-// gives the same answers. Nothing calls this code.
+// Proves what a change of start, a spoiled item or the day of a sitting can do to the score of a
+// child who otherwise gives the same answers. Nothing calls this code.
+import time { Date }
 import ./access { AssessmentFile }
+import ./age
 import ./assessment { Assessment, Question }
 import ./instrument { Instrument }
 import ./routing { all_given, has_run, is_ceiling, is_floor, is_run, Mark, progress, Rules }
@@ -117,6 +119,26 @@ proof fn items_below_the_floor_change_nothing(marks: [Mark?], other: [Mark?], ru
 // Whether `other` has each of the marks from that item up.
 spec fn agree_from(marks: [Mark?], other: [Mark?], item: Int) -> Bool {
   every at, mark in marks { at + 1 < item or mark is none or other.get(at) == some(mark) }
+}
+
+// Unless there's a warning, the child's age on any day from the first sitting to the last gives the
+// standard score and the percentile that they got.
+pub proof fn the_day_changes_no_score_unless_warned(
+  file: AssessmentFile,
+  reply: Status,
+  day: Date,
+) {
+  require reply == Status.of(file), file.instrument.value.is_sound()
+  require file.assessment.path.last() is some(last) and reply.first_sitting <= day <= last.date
+
+  claim if reply.scores is some(scores)
+      and scores.standard_score is not none
+      and not reply.warnings.has(:outgrew_table) {
+    age.in_months(file.pupil.born, day) is some(months)
+      and file.instrument.value.look_up(months, scores.raw) is some(row)
+      and scores.standard_score == row.standard_score
+      and scores.percentile == row.percentile
+  }
 }
 
 proof fn lower_start_scores_no_more(low: [Mark?], low_rules: Rules, high: [Mark?], rules: Rules) {

@@ -42,6 +42,7 @@ pub type Warning =
   | too_many_spoiled
   | correct_above_ceiling
   | some_spoiled
+  | outgrew_table
 
 pub data Status {
   id: Text,
@@ -145,6 +146,14 @@ pub fn Status.of(file: AssessmentFile) -> Status {
         step.question.kind is :item
           and step.question.number >= floor.item
           and step.mark() == :spoiled
+      })
+
+  claim result.warnings.has(:outgrew_table)
+    == (file.assessment.path.last() is some(last)
+      and age.in_months(file.pupil.born, file.assessment.first_sitting) is some(at_first)
+      and age.in_months(file.pupil.born, last.date) is some(at_last)
+      and any norms in file.instrument.scoring_tables {
+        norms.months.from <= at_first <= norms.months.to < at_last
       })
 
   claim every at in 1..result.warnings.size {
