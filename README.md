@@ -77,6 +77,7 @@ Wherever there's a `stage`, there are `warnings`. They refuse nothing, and don't
 | `too_many_spoiled` | Testing is complete, and three or more items from floor to ceiling are spoiled, or all are. There's a raw score, but no standard score or percentile |
 | `correct_above_ceiling` | Testing is complete, and an item above the ceiling is marked correct. That answer earns nothing |
 | `some_spoiled` | Testing is complete, an item at or above the floor is spoiled, even above the ceiling, and `too_many_spoiled` doesn't hold. The scores may understate the child. Samples never count |
+| `outgrew_table` | The test has a table for the age, and the child's age at the last sitting is past that table's ages. The age is still that at the first sitting |
 
 A sitting can be moved whether or not testing is over. Moving it onto its neighbor's date merges them, and moving the first changes `first_sitting` and the age. Each step in the report keeps the date that it was sent with, as `first_date`. A move is refused with the first of these that applies:
 
@@ -131,6 +132,7 @@ A test may have 1,000 items and 100 samples, in 4 MiB. A teacher may have 10,000
 - A reply has the right stage, age, start, `is_start_chosen`, floor, ceiling and scores, and the prompt and answer of the question that it names.
 - A reply has each warning exactly when it holds, in order. A finished assessment has no standard score exactly when it has the warning `no_table` or `too_many_spoiled`.
 - If a finished assessment has neither `some_spoiled` nor `too_many_spoiled`, other answers in place of its spoiled items would give the same raw score.
+- If it has a standard score and no `outgrew_table`, the child's age on any day from the first sitting to the last would give the same standard score and percentile for that raw score.
 - If a child gives the same answers, they finish with the same floor, ceiling and raw score as if they had begun at the last start chosen.
 - With the same answers, their raw score after a change of start is no higher than it would have been from any start that an item was given from. Raising the start before any item is marked can raise the score.
 

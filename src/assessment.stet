@@ -134,6 +134,8 @@ pub fn checked_start(instrument: Instrument, item: Int) -> Positive {
   item
 }
 
+pub fn Assessment.last_sitting(self) -> Date { @path.last()?.date else @first_sitting }
+
 pub fn Assessment.is_start_chosen(self) -> Bool { not @start_changes.is_empty() }
 
 fn Assessment.has_given(self, question: Question) -> Bool {

@@ -118,7 +118,7 @@ test "moving the first sitting changes the age and the table, and not the path" 
     expect moved.text_at("first_sitting") == "2026-02-28"
     expect moved.json_at("age") == `{"years":6,"months":11}` and moved.int_at("starting_item") == 6
     expect moved.int_at("scores.raw") == 6 and moved.int_at("scores.standard_score") == 100
-    expect moved.json_at("warnings") == `["start_not_for_age"]`
+    expect moved.json_at("warnings") == `["start_not_for_age","outgrew_table"]`
     expect refusal(desk.amend("2026-03-01")) == "409 before_birth"
 
     expect desk.move("2026-02-28", "2019-03-01").json_at("age") == `{"years":0,"months":0}`

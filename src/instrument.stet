@@ -61,6 +61,11 @@ pub fn Instrument.has_table(self, age: Int) -> Bool {
   @scoring_tables.any(norms => norms.months.has(age))
 }
 
+// Whether there's a table for `age`, and it ends before `later_age`.
+pub fn Instrument.is_table_outgrown(self, age: Int, later_age: Int) -> Bool {
+  @scoring_tables.any(norms => norms.months.has(age) and norms.months.to < later_age)
+}
+
 // Returns none if no table has this age and raw score. It never falls back on a nearby one.
 pub fn Instrument.look_up(self, age: Int, raw: Int) -> ScoreRow? {
   claim if result is some(row) {

@@ -209,15 +209,18 @@ pub fn Status.of(file: AssessmentFile) -> Status {
     }
   }
 
+  at_last = age.in_months(file.pupil.born, assessment.last_sitting())
+    else panic("no pupil is born after a sitting")
+  if instrument.value.is_table_outgrown(months, at_last) { status.warnings.push(:outgrew_table) }
+
   if next?.kind == :sample { status.stage = :samples }
   status
 }
 
-// The warnings that can hold at any stage.
+// The warnings that are listed first, which can hold at any stage.
 fn warnings_for(assessment: Assessment, instrument: Instrument, months: Int) -> List<Warning> {
   var warnings = List<Warning>()
-  last_sitting = assessment.path.last()?.date else assessment.first_sitting
-  if last_sitting.day_number() - assessment.first_sitting.day_number() > 30 {
+  if assessment.last_sitting().day_number() - assessment.first_sitting.day_number() > 30 {
     warnings.push(:long_gap)
   }
 

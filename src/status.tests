@@ -66,11 +66,11 @@ test "a child who's given the items 34 months after the sample is scored with a 
     done = Desk { ..desk, date: "2027-01-02" }.follow("+++---")
     expect done.int_at("age.years") == 5 and done.int_at("scores.standard_score") == 100
     for reply in [done, desk.status(), desk.report()] {
-      expect reply.json_at("warnings") == `["long_gap"]`
+      expect reply.json_at("warnings") == `["long_gap","outgrew_table"]`
     }
 
     expect desk.teacher.get("{desk.pupil}/assessments").json_at("items.0.warnings")
-      == `["long_gap"]`
+      == `["long_gap","outgrew_table"]`
   })
 }
 
