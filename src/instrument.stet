@@ -316,3 +316,24 @@ pub proof fn table_has_every_score(instrument: Instrument, age: Int, raw: Int) {
     (instrument.look_up(age, raw) is not none) == instrument.has_table(age)
   }
 }
+
+pub proof fn same_table_until_outgrown(instrument: Instrument, age: Int, later_age: Int, raw: Int) {
+  require instrument.is_sound(), age <= later_age
+
+  claim if instrument.has_table(age) and not instrument.is_table_outgrown(age, later_age) {
+    instrument.look_up(later_age, raw) == instrument.look_up(age, raw)
+  }
+
+  tables = instrument.scoring_tables
+  if tables.find_where(norms => norms.months.has(age)) is some(at)
+      and tables[at].months.has(later_age) {
+    // No other table has either age.
+    prove tables_for(tables, age) <= 1 and tables_for(tables, later_age) <= 1
+    prove tables_for(tables[at + 1..], age) == 0
+    prove tables_for(tables[..at], later_age) == 0 and tables_for(tables[at + 1..], later_age) == 0
+    rows = tables[at].rows
+    prove rows_for(rows, raw) <= 1
+    prove if instrument.look_up(age, raw) is some(row) { rows.has(row) }
+    prove if instrument.look_up(later_age, raw) is some(row) { rows.has(row) }
+  }
+}

@@ -4,7 +4,7 @@ import time { Date }
 import ./access { AssessmentFile }
 import ./age
 import ./assessment { Assessment, Question }
-import ./instrument { Instrument }
+import ./instrument { Instrument, same_table_until_outgrown }
 import ./routing { all_given, has_run, is_ceiling, is_floor, is_run, Mark, progress, Rules }
 import ./status { Status }
 
@@ -138,6 +138,14 @@ pub proof fn the_day_changes_no_score_unless_warned(
       and file.instrument.value.look_up(months, scores.raw) is some(row)
       and scores.standard_score == row.standard_score
       and scores.percentile == row.percentile
+  }
+
+  if age.in_months(file.pupil.born, reply.first_sitting) is some(at_first)
+      and age.in_months(file.pupil.born, day) is some(on_day)
+      and age.in_months(file.pupil.born, file.assessment.last_sitting()) is some(at_last)
+      and reply.scores is some(scores) {
+    prove at_first <= on_day <= at_last
+    same_table_until_outgrown(file.instrument.value, at_first, on_day, scores.raw)
   }
 }
 

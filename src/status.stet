@@ -139,7 +139,7 @@ pub fn Status.of(file: AssessmentFile) -> Status {
     })
 
   claim result.warnings.has(:some_spoiled)
-    == (result.stage is :complete
+    == (result.scores is not none
       and not result.warnings.has(:too_many_spoiled)
       and result.floor is some(floor)
       and any step in file.assessment.path {
