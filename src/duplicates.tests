@@ -71,6 +71,27 @@ test "a pupil with another birth date or another spelling is added" {
   })
 }
 
+test "a Turkish i, a curly apostrophe or an invisible character doesn't make a new pupil" {
+  with_pip((ann, pip) => {
+    for (saved, typed) in [
+      ("Aydın", "AYDIN"),
+      ("İpek", "ipek"),
+      ("Işık", "IŞIK"),
+      ("O'Neil", "O’Neil"),
+    ] {
+      id = new_id(add(ann, saved))
+      expect_duplicate(add(ann, typed), of: id)
+      expect ann.get("/pupils/{id}").text_at("name") == saved
+    }
+
+    for pasted in ["Pip Lee\u{200b}", "Pip Lee \u{200b}", "\u{feff}Pip Lee", "Pip L\u{ad}ee"] {
+      expect_duplicate(add(ann, pasted), of: pip)
+    }
+
+    for name in ["Isik", "ONeil", "Pip-Lee"] { expect add(ann, name).status() == 201 }
+  })
+}
+
 test "a namesake is added as typed, and a refusal names whichever is listed first" {
   with_pip((ann, pip) => {
     second = add(ann, "PIP LEE", is_namesake: true)
