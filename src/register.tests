@@ -9,7 +9,8 @@ with scenarios
 
 const spellings: List<List<Text>> = [
   ["Zoë Ng", "ZOË NG", " zoë\t ng ", "Zoe\u{308}\u{a0}Ng"],
-  ["Zoe Ng", "zoe  ng"],
+  ["Zoe Ng", "zoe  ng", "\u{feff}Zoe N\u{ad}g \u{200b}"],
+  ["Işık O'Neil", "IŞIK O’NEİL"],
   ["Zoë-Ng", "ZOË-NG\n"],
 ]
 
