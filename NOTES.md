@@ -1,7 +1,7 @@
 # Notes
 
 ## Open questions
-- Should a teacher be warned when the matching pupil is another teacher's? The ticket refuses any pupil who matches one on record, but that would tell a teacher that a child whom they may not see is on record, with that name, birth date and id, against rule 7. So the service compares only with the pupils whom the caller may see: a teacher's own, or everyone's for a coordinator. Two teachers can still each add the same child.
+None.
 
 ## Rules that must always hold
 1. I'm told the right item to give next: backward from the start until the floor, then forward until the ceiling, and no further. The start is the one for the child's age, unless someone chose another.
@@ -22,6 +22,7 @@
 16. If a correct answer in place of a spoiled item would have changed the raw score, a finished assessment has a warning about spoiled items.
 17. In a newly published test, a higher raw score never gets a lower standard score or percentile at the same age.
 18. A pupil's name never changes without each of their existing assessments' reports showing the old name, the new one, who changed it and when.
+19. A teacher isn't warned about another teacher's pupil, since that would give away a child's name, birth date and id. So two teachers can each add the same child.
 
 ## Other rules
 - The search steps backward first, even when the starting item is right. So the floor is never above the start, and marks above a new start never make one.
@@ -51,7 +52,8 @@
 - To mend a test, publish a new one and retire the old. Assessments that were begun keep the old one, and can be finished.
 - An assessment that's never finished has no scores. Discarding one that has no marks discards its choices of start too.
 - Scores and warnings are worked out afresh for each reply, so an assessment that was saved earlier follows today's rules too.
-- An accented letter is the same whether it's typed as one character or two, and a no-break space is white space. Capitals follow Unicode's default rules, so "Strauß" matches "STRAUSS", but the Turkish "Işık" doesn't match "IŞIK".
+- An accented letter is the same whether it's typed as one character or two, and a no-break space is white space. Capitals follow Unicode's default rules, so "Strauß" matches "STRAUSS". An i is the same with or without its dot, even if it has an accent too.
+- An ignored character isn't a break between words, so "Pip" and "Lee" with only U+200B between them match "PipLee". A name that has nothing but ignored characters isn't refused as blank.
 - A handover isn't checked for duplicates, so it can give a teacher two pupils who match.
 - A refusal isn't stored under its `Idempotency-Key`. So a repeat is checked afresh, and the same key can be sent again with `is_namesake`.
 - Coordinators of equal rank can't dismiss each other.

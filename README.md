@@ -65,7 +65,9 @@ A `kind` is `item` (the default) or `sample`, and a `mark` is `correct`, `incorr
 
 A test gets 400 `flawed_test` if, within one table, a higher raw score has a lower standard score or a lower percentile. Equal values are fine, rows may come in any order, and percentiles are compared among all the rows that have one. The message names the table and the raw score where it first falls, unless the test has another flaw. **A typo that keeps the order isn't caught,** such as 7 for 70 in the lowest row. Tests that were published before this check stay usable, even if a table falls.
 
-Two pupils match if they have the same birth date and the same name, apart from capitals, white space at either end, and how much of it lies between words. Accents and punctuation matter, and names are saved as typed. Adding a pupil who matches one in your `GET /pupils` gets 409 `duplicate_pupil`, and the message has the id of the first who's listed. So does an amendment, unless the two matched already. **A teacher isn't warned about another teacher's pupil,** whom they may not see, but a coordinator is warned about anyone's. For a real namesake, send `is_namesake: true`, which skips the check for that request and isn't saved. The other refusals come first, except for the quota of pupils.
+Two pupils match if they have the same birth date and the same name, apart from capitals, white space at either end, and how much of it lies between words. I, i, İ and ı are one letter, the apostrophes U+0027 and U+2019 are one, and U+00AD, U+200B to U+200F, U+2060 and U+FEFF are ignored wherever they are. **Other accents, punctuation and invisible characters still matter,** so "Isik" doesn't match "Işık", nor "ONeil" "O'Neil". Names are saved as typed. Pupils who are already saved are matched in the same way, and two of them who match both stay.
+
+Adding a pupil who matches one in your `GET /pupils` gets 409 `duplicate_pupil`, and the message has the id of the first who's listed. So does an amendment, unless the two matched already. **A teacher isn't warned about another teacher's pupil,** whom they may not see, but a coordinator is warned about anyone's. For a real namesake, send `is_namesake: true`, which skips the check for that request and isn't saved. The other refusals come first, except for the quota of pupils.
 
 Wherever there's a `stage`, there are `warnings`. They refuse nothing, and don't change what's next. Those that hold now are listed, in this order:
 
