@@ -162,7 +162,7 @@ A test may have 1,000 items and 100 samples, in 4 MiB. A teacher may have 10,000
 **Checked on every change,** which saves nothing if a check fails: the quotas of pupils and assessments. Each rule above that says "no route" is checked then too, as well as proved.
 
 **Only tested:**
-- That the whole server agrees with a paper form, after each of a drawn sequence of marks, corrections, choices of start, moved sittings and amended names and birth dates, on drawn tests of up to 14 items. A script takes the largest test, with the most date changes and the most choices of start, through the built server.
+- That the whole server agrees with a paper form, after each of a drawn sequence of marks, corrections, choices of start, moved sittings and amended names and birth dates, on drawn tests of up to 14 items. A script takes the largest test, with the most changes of date and name and the most choices of start, through the built server.
 - That the server agrees with a plain register, after each of a drawn sequence of additions, amendments, handovers and erasures, and that a duplicate's message has the right id. The script also tries a duplicate among 9,998 namesakes.
 - That no route tells another teacher of a new pupil, an assessment, a mark, a correction, a move or a change of start, and that a repeated request doesn't show a teacher a pupil whom they've lost, or anyone a pupil who's been erased. Timing isn't tested.
 - That a right answer in place of any other never lowers the raw score, on tests of seven items with runs of two.

@@ -1,7 +1,7 @@
-// Takes a child through the longest test that the built server allows, changes the dates as often
-// as it allows, and does it again with as many choices of start. It fills the roll with namesakes.
-// Then it kills the server, reads the reports back and tries a duplicate. PROGRAM is the server's
-// path, and URL is where it listens.
+// Takes a child through the longest test that the built server allows, changes the dates and the
+// name as often as it allows, and does it again with as many choices of start. It fills the roll
+// with namesakes. Then it kills the server, reads the reports back and tries a duplicate. PROGRAM
+// is the server's path, and URL is where it listens.
 import exec
 import json { Json }
 import settings
@@ -16,12 +16,14 @@ data Status is Json { next: Question? }
 data Sitting { path: List<Question> }
 data DateChange { kind: Text }
 data StartChange { to: Int }
+data NameChange { to: Text }
 
 data Report is Json {
   scores: Scores,
   sittings: List<Sitting>,
   date_changes: List<DateChange>,
   start_changes: List<StartChange>,
+  name_changes: List<NameChange>,
 }
 
 const date = "2024-05-06"
@@ -116,6 +118,7 @@ fn main() {
 
   // Each date goes back and forth, and ends where it began.
   (days, births) = ([date, "2024-05-07"], ["2018-01-30", "2018-01-31"])
+  names = List.filled_by(100, i => "{i}".pad_start(200, 'i'))
   var kinds = List<Text>()
   for i in 0..1000 {
     move = json.object().put("date", days[i % 2]).put("new_date", days[1 - i % 2])
@@ -123,7 +126,7 @@ fn main() {
     _ = api.post_json<Saved>("/assessments/{id}/sitting_corrections", explained)
     kinds.push("sitting")
     if i % 10 == 0 {
-      pupil = json.object().put("name", "Pip").put("born", births[i / 10 % 2]).finish()
+      pupil = json.object().put("name", names[i / 10]).put("born", births[i / 10 % 2]).finish()
       amendment = web.Request { method: "PUT", body: :bytes("application/json", pupil) }
       _ = api.request("/pupils/{pupil_id}", amendment)
       kinds.push("birth")
@@ -142,6 +145,7 @@ fn main() {
   report = api.get_json<Report>("/assessments/{id}/report")
   if report.sittings[0].path.size != 1100 { panic("some marks are lost") }
   if report.date_changes.map(it => it.kind) != kinds { panic("the date changes are wrong") }
+  if report.name_changes.map(it => it.to) != names { panic("the name changes are wrong") }
   if report.scores != Scores { raw: 500, standard_score: 100 } { panic("the scores are wrong") }
 
   dropped = api.get_json<Report>("/assessments/{dropped_id}/report")
