@@ -461,41 +461,62 @@ pub fn amend_pupil(edit state: State, viewer: Viewer, now: Moment, id: Str, form
 
   file = access.pupil_file(state, viewer, id)
   Pupil { name, born, .. } = form.checked(now)
-  var pupil = Pupil { ..file.pupil, name, born }
-  if was_assessed_before(state, viewer, id, pupil.born) {
+  if was_assessed_before(state, viewer, id, born) {
     fail error.conflict("the pupil was assessed before that date", code: "before_birth")
   }
 
-  signed = Signature { by: viewer.id, at: now }
-  if pupil.born != file.pupil.born {
-    if pupil.birth_changes.size >= max_birth_changes {
+  pupil = amended(file.pupil, name, born, Signature { by: viewer.id, at: now })
+
+  // With the same key, any pupil who matches did so already. With a new one, none of them did.
+  if not form.is_namesake and pupil.match_key() != file.pupil.match_key() {
+    prove if access.first_match(state, viewer, pupil) is some(other) {
+      other != id
+        and sees_match(state, viewer, other, form.name, form.born)
+        and not sees_match(state, viewer, other, file.pupil.name, file.pupil.born)
+    }
+
+    refuse_duplicate(state, viewer, pupil)
+  }
+
+  state.pupils.put(id, Private(file.teacher_id, pupil))
+  refresh_starts(edit state, viewer, id)
+}
+
+// That pupil with this name and birth date, and a record of each that changed.
+fn amended(was: Pupil, name: Name, born: Date, signed: Signature) -> Pupil {
+  claim succeeds
+    == ((was.born == born or was.birth_changes.size < 100)
+      and (was.name == name or was.name_changes.size < 100))
+  claim if succeeds {
+    result.name == name and result.born == born and result.continues(was, signed)
+  }
+
+  claim if fails error.Error(e) { e.code == "too_many_corrections" }
+
+  var pupil = Pupil { ..was, name, born }
+  if born != was.born {
+    if was.birth_changes.size >= max_birth_changes {
       fail error.conflict(
         "a birth date can change at most {max_birth_changes} times",
         code: "too_many_corrections",
       )
     }
 
-    pupil.birth_changes.push(BirthChange { from: file.pupil.born, to: pupil.born, signed })
+    pupil.birth_changes.push(BirthChange { from: was.born, to: born, signed })
   }
 
-  if pupil.name != file.pupil.name {
-    if pupil.name_changes.size >= max_name_changes {
+  if name != was.name {
+    if was.name_changes.size >= max_name_changes {
       fail error.conflict(
         "a name can change at most {max_name_changes} times",
         code: "too_many_corrections",
       )
     }
 
-    pupil.name_changes.push(NameChange { from: file.pupil.name, to: pupil.name, signed })
+    pupil.name_changes.push(NameChange { from: was.name, to: name, signed })
   }
 
-  // With the same key, any pupil who matches did so already. With a new one, none of them did.
-  if not form.is_namesake and pupil.match_key() != file.pupil.match_key() {
-    refuse_duplicate(state, viewer, pupil)
-  }
-
-  state.pupils.put(id, Private(file.teacher_id, pupil))
-  refresh_starts(edit state, viewer, id)
+  pupil
 }
 
 fn was_assessed_before(state: State, viewer: Viewer, pupil_id: Str, date: Date) -> Bool {
