@@ -166,8 +166,9 @@ A test may have 1,000 items and 100 samples, in 4 MiB. A teacher may have 10,000
 - That the server agrees with a plain register, after each of a drawn sequence of additions, amendments, handovers and erasures, and that a duplicate's message has the right id. The script also tries a duplicate among 9,998 namesakes.
 - That no route tells another teacher of a new pupil, an assessment, a mark, a correction, a move or a change of start, and that a repeated request doesn't show a teacher a pupil whom they've lost, or anyone a pupil who's been erased. Timing isn't tested.
 - That a right answer in place of any other never lowers the raw score, on tests of seven items with runs of two.
-- Which dates are in the future, and which code a refusal has.
-- A report's names, including who did each thing, its birth date and the order of its date changes.
+- Which dates are in the future, which code a refusal has, and which flaw a refused test's message names.
+- That a test, an assessment and pupils saved by an earlier build follow today's rules.
+- A report's `pupil_name`, `test_name` and `born`, who it says did each thing, and the order of its date changes.
 - Lists and accounts.
 - That an erased pupil's names, old ones too, leave the data folder.
 - That marks and changes of date, name and start survive races, crashes and a full disk, and that none of those lets a duplicate in.

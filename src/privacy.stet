@@ -87,6 +87,9 @@ pub fn other_teachers_records_change_nothing(
 
   in_one = outcome_of(edit one, viewer, now, id, ask)
   in_other = outcome_of(edit other, viewer, now, id, ask)
+
+  // An amendment has the most ways to end, so it's quicker to prove by itself.
+  prove if look_alike and ask is :amend(_) { identical(in_one, in_other) }
   prove if look_alike { identical(in_one, in_other) } by { cases ask }
   proof_only(if look_alike { identical(in_one, in_other) })
 }
