@@ -469,12 +469,6 @@ pub fn amend_pupil(edit state: State, viewer: Viewer, now: Moment, id: Str, form
 
   // With the same key, any pupil who matches did so already. With a new one, none of them did.
   if not form.is_namesake and pupil.match_key() != file.pupil.match_key() {
-    prove if access.first_match(state, viewer, pupil) is some(other) {
-      other != id
-        and sees_match(state, viewer, other, form.name, form.born)
-        and not sees_match(state, viewer, other, file.pupil.name, file.pupil.born)
-    }
-
     refuse_duplicate(state, viewer, pupil)
   }
 

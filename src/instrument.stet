@@ -250,10 +250,8 @@ fn ScoringTable.first_fall(self, number: Int, top_score: Size) -> Flaw? {
 
     invariant highest is none or any i in 0..at { rows[i].percentile == highest }
 
-    // Otherwise the first raw score in this row would have two.
+    // This row's first raw score is in no other, so it lies wholly above the rows before it.
     prove rows_for(rows, row.raw.from) == 1
-    prove rows_for(rows[..at + 1], row.raw.from) == 1
-    prove rows_for(rows[..at], row.raw.from) == 0
     prove every i in 0..at { rows[i].raw.to < row.raw.from }
 
     if at > 0 and row.standard_score < rows[at - 1].standard_score {
@@ -329,11 +327,8 @@ pub proof fn same_table_until_outgrown(instrument: Instrument, age: Int, later_a
       and tables[at].months.has(later_age) {
     // No other table has either age.
     prove tables_for(tables, age) <= 1 and tables_for(tables, later_age) <= 1
-    prove tables_for(tables[at + 1..], age) == 0
-    prove tables_for(tables[..at], later_age) == 0 and tables_for(tables[at + 1..], later_age) == 0
     rows = tables[at].rows
     prove rows_for(rows, raw) <= 1
-    prove if instrument.look_up(age, raw) is some(row) { rows.has(row) }
     prove if instrument.look_up(later_age, raw) is some(row) { rows.has(row) }
   }
 }

@@ -144,7 +144,6 @@ pub proof fn the_day_changes_no_score_unless_warned(
       and age.in_months(file.pupil.born, day) is some(on_day)
       and age.in_months(file.pupil.born, file.assessment.last_sitting()) is some(at_last)
       and reply.scores is some(scores) {
-    prove at_first <= on_day <= at_last
     same_table_until_outgrown(file.instrument.value, at_first, on_day, scores.raw)
   }
 }
