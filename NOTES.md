@@ -54,6 +54,7 @@ None.
 - Scores and warnings are worked out afresh for each reply, so an assessment that was saved earlier follows today's rules too.
 - An accented letter is the same whether it's typed as one character or two, and a no-break space is white space. Capitals follow Unicode's default rules, so "Strauß" matches "STRAUSS". An i is the same with or without its dot, even if it has an accent too.
 - An ignored character isn't a break between words, so "Pip" and "Lee" with only U+200B between them match "PipLee". A name that has nothing but ignored characters isn't refused as blank.
+- An ignored character between a Greek iota subscript and a separately typed accent does count, since names that matched before these were ignored have to match still.
 - A handover isn't checked for duplicates, so it can give a teacher two pupils who match.
 - A refusal isn't stored under its `Idempotency-Key`. So a repeat is checked afresh, and the same key can be sent again with `is_namesake`.
 - Coordinators of equal rank can't dismiss each other.
