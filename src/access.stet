@@ -4,7 +4,7 @@
 import error
 import time { Date }
 import server/http
-import server/private_rows { Private }
+import server/private_rows
 import server/saved_state { Tx }
 import ./state { coordinator_role, Pupil, State }
 import ./assessment { Assessment }

@@ -40,8 +40,7 @@ test "a report shows each change of birth date since its assessment was begun" {
       "birth 2010-03-01 to 2019-03-01 by ann: no reason",
     ]
 
-    id = begin(desk.teacher, desk.pupil, shown.text_at("test_id")).text_at("id")
-    later = Desk { ..desk, path: "/assessments/{id}" }
+    later = Desk.of(desk.teacher, begin(desk.teacher, desk.pupil, shown.text_at("test_id")))
     expect later.report().json_at("date_changes") == "[]"
     expect desk.amend("2019-03-02").status() == 200
     expect date_changes(later.report()) == ["birth 2019-03-01 to 2019-03-02 by ann: no reason"]

@@ -2,7 +2,9 @@
 import json
 import tasks
 import server/scenarios { kill, Reply, start, TestClient }
-import ./school { begin, begin_at, Desk, hire, publish_opposites, log_in, refusal, with_server }
+import ./school {
+  assess, assess_from, begin, hire, log_in, publish_opposites, refusal, with_server,
+}
 
 with scenarios
 
@@ -171,8 +173,7 @@ test "two pupils who match already can still be amended and tested" {
 test "an amendment that would make a duplicate saves nothing, unless it's for a namesake" {
   with_pip((ann, pip) => {
     other = new_id(add(ann, "Pip Lee", "2019-01-03"))
-    begun = begin(ann, "/pupils/{other}", publish_opposites(), "2026-03-02")
-    desk = Desk { teacher: ann, pupil: "/pupils/{other}", path: "/assessments/{new_id(begun)}" }
+    desk = assess(ann, "/pupils/{other}", "2026-03-02")
 
     expect_duplicate(amend(ann, other, "Pip Lee"), of: pip)
     expect ann.get(desk.pupil).text_at("born") == "2019-01-03"
@@ -194,9 +195,7 @@ test "nobody matches themselves, and an amended pupil is matched by their new na
 test "an amendment's other refusals come first" {
   with_pip((ann, _) => {
     other = new_id(add(ann, "Pip Lee", "2018-03-01"))
-    begun = begin_at(ann, "/pupils/{other}", publish_opposites(), 1, "2019-02-01")
-    path = "/assessments/{new_id(begun)}"
-    _ = Desk { teacher: ann, pupil: "/pupils/{other}", path, date: "2019-02-01" }.follow("+")
+    _ = assess_from(ann, "/pupils/{other}", 1, "2019-02-01").follow("+")
     expect refusal(amend(ann, other, "Pip Lee")) == "409 before_birth"
 
     sam = new_id(add(ann, "Sam Roe", "2017-01-01"))

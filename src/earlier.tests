@@ -2,7 +2,7 @@
 // It has the example test with 170 typed for 70, and four pupils born on 2019-03-01. The first was
 // assessed as "Pip Lea", with item 3 spoiled and a birthday after the sample, and then renamed.
 import json { Json }
-import server/scenarios { start, TestClient, write_file }
+import server/scenarios { TestClient, write_file }
 import ./main as service
 import ./school { appoint, begin, Desk, refusal }
 
@@ -20,7 +20,7 @@ fn with_earlier_data(scene: fn(TestClient)) {
 fn pips_desk(teacher: TestClient) -> Desk {
   pupil = "/pupils/{teacher.get("/pupils").text_at("items.0.id")}"
   id = teacher.get("{pupil}/assessments").text_at("items.0.id")
-  Desk { teacher, pupil, path: "/assessments/{id}" }
+  Desk.of(teacher, teacher.get("/assessments/{id}"))
 }
 
 test "a test that was published with a table that falls can still be used and retired" {
@@ -30,8 +30,7 @@ test "a test that was published with a table that falls can still be used and re
     expect shown.int_at("definition.scoring_tables.1.rows.0.standard_score") == 170
     expect refusal(cora.post("/tests", shown.json_at("definition"))) == "400 flawed_test"
 
-    desk = pips_desk(cora)
-    begun = Desk { ..desk, path: "/assessments/{begin(cora, desk.pupil, id).text_at("id")}" }
+    begun = Desk.of(cora, begin(cora, pips_desk(cora).pupil, id))
     expect begun.follow("+------").int_at("scores.standard_score") == 170
     expect cora.post("/tests/{id}/retire", "").status() == 200
   })

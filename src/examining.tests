@@ -50,12 +50,7 @@ test "an assessment needs a test that's in use, and a day on which the pupil was
     expect refusal(school.begin(ann, pupil, id, "2022-02-28")) == "409 before_birth"
     expect refusal(school.begin(ann, pupil, id, "2027-02-28")) == "409 age_out_of_range"
 
-    desk = Desk {
-      teacher: ann,
-      pupil,
-      path: "/assessments/{school.begin(ann, pupil, id).text_at("id")}",
-    }
-
+    desk = Desk.of(ann, school.begin(ann, pupil, id))
     expect log_in("cora").post("/tests/{id}/retire", "").status() == 200
     expect refusal(school.begin(ann, pupil, id)) == "409 retired"
     expect desk.follow("++++---").text_at("stage") == "complete"

@@ -91,7 +91,7 @@ test "two choices and an amendment at the same time leave an unbroken record of 
 test "whatever fails, a start and the record of its choice are saved together, and once" {
   with_server(() => {
     desk = after_the_sample()
-    keyed = Desk { ..desk, teacher: desk.teacher.with_header("idempotency-key", "drop") }
+    keyed = desk.with_key("drop")
     reply = simulate(() => keyed.change_start(3))
     shown = desk.report()
     is_saved = shown.int_at("starting_item") == 3
@@ -107,7 +107,7 @@ test "whatever fails, a date and the record of its change are saved together, an
   is_birth = each(true, false)
   with_server(() => {
     desk = after_the_usual_run()
-    keyed = Desk { ..desk, teacher: desk.teacher.with_header("idempotency-key", "mend") }
+    keyed = desk.with_key("mend")
     reply = simulate(() => make_younger(keyed, is_birth))
     shown = desk.report()
     is_saved = shown.int_at("age.years") == 6
@@ -127,12 +127,12 @@ test "whatever fails, an acknowledged mark is kept and a retry doesn't add anoth
   with_server(() => {
     desk = Desk(hire("ann").0)
     _ = desk.follow("+")
-    keyed = Desk { ..desk, teacher: desk.teacher.with_header("idempotency-key", "item-6") }
+    keyed = desk.with_key("item-6")
     reply = simulate(() => keyed.mark(6, "correct"))
     if reply.end is :status(200) { expect desk.status().int_at("next.number") == 5 }
 
     expect keyed.mark(6, "correct").status() == 200
-    expect desk.teacher.get("{desk.path}/report").int_at("sittings.0.path.size") == 2
+    expect desk.report().int_at("sittings.0.path.size") == 2
   })
 }
 
@@ -198,7 +198,7 @@ fn expect_hidden(act: concurrent fn(Desk) -> Reply, marks: Str = "++++--") {
     secret = worlds.secretly(owner: ann.teacher, outsiders: [bo, anonymous()], () => act(ann))
     expect secret.status() is 200 | 201
 
-    prying = Desk { ..ann, teacher: bo, path: "/assessments/{secret.text_at("id")}" }
+    prying = Desk { ..Desk.of(bo, secret), date: ann.date }
     _ = prying.mark(1, "correct", "sample")
     for item in 8..=10 {
       _ = prying.mark(item, "incorrect")

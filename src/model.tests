@@ -110,7 +110,7 @@ fn begin(edit rng: Rng, teacher: TestClient) -> (Desk, Form) {
 
     if refused is none {
       expect json.decode<Summary>(reply.body) == form.summary()
-      return (Desk { teacher, pupil, path: "/assessments/{reply.text_at("id")}" }, form)
+      return (Desk.of(teacher, reply), form)
     }
 
     expect refusal(reply) == refused
@@ -222,7 +222,7 @@ data Sitting is Json { date: Date, path: List<Step> }
 fn count_sittings(form: Form) -> Int { Set.of(form.lines.map(line => "{line.date}")).size }
 
 fn expect_same_report(desk: Desk, form: Form) {
-  report = desk.teacher.get("{desk.path}/report")
+  report = desk.report()
   summary = form.summary()
   expect json.decode<Summary>(report.body) == summary
   expect report.text_at("born") == "{form.born}" and report.text_at("pupil_name") == form.name

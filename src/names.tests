@@ -2,7 +2,7 @@
 import json { Json }
 import tasks
 import server/scenarios { count_files_containing, day, kill, Reply, start, wait }
-import ./school { begin, Desk, hire, log_in, publish_opposites, refusal, with_server }
+import ./school { assess, Desk, hire, log_in, refusal, with_server }
 
 with scenarios
 
@@ -18,17 +18,12 @@ fn name_changes(report: Reply) -> List<Text> {
     .map(it => { "{it.from} to {it.to} by {it.recorded.by}" })
 }
 
-fn assess(desk: Desk) -> Desk {
-  id = begin(desk.teacher, desk.pupil, publish_opposites(), desk.date).text_at("id")
-  Desk { ..desk, path: "/assessments/{id}" }
-}
-
 // Ann has added Pip Lee, and begun an assessment.
 fn with_pip(scene: fn(Desk)) {
   with_server(() => {
     teacher = hire("ann").0
     pupil = "/pupils/{teacher.post("/pupils", pip).text_at("id")}"
-    scene(assess(Desk { teacher, pupil, path: "", date: "2026-03-02" }))
+    scene(assess(teacher, pupil, "2026-03-02"))
   })
 }
 
@@ -48,7 +43,7 @@ test "a report shows each change of name since its assessment was begun" {
     start([])
     expect desk.report().body == shown.body
 
-    later = assess(desk)
+    later = assess(desk.teacher, desk.pupil, desk.date)
     expect later.report().json_at("name_changes") == "[]"
     expect desk.teacher.post("/pupils", pip).status() == 201
 
@@ -76,7 +71,7 @@ test "a name may change 100 times, and the birth date after that" {
 test "old names go with a pupil who's handed over, and are erased with them" {
   with_pip(desk => {
     ((bo, bo_id), cora) = (hire("bo"), log_in("cora"))
-    keyed = Desk { ..desk, teacher: desk.teacher.with_header("idempotency-key", "rename") }
+    keyed = desk.with_key("rename")
     expect keyed.amend(birthday, "Sam Roe").status() == 200
     expect desk.amend(birthday, "Kit Orr").status() == 200
 

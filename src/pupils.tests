@@ -74,7 +74,7 @@ test "a teacher who has lost a pupil can't get the scores by repeating a request
   with_server(() => {
     (desk, bo_id, cora) = (Desk(hire("ann").0), hire("bo").1, log_in("cora"))
     _ = desk.follow("++++--")
-    keyed = Desk { ..desk, teacher: desk.teacher.with_header("idempotency-key", "item-9") }
+    keyed = desk.with_key("item-9")
     expect keyed.mark(9, "incorrect").int_at("scores.raw") == 6
 
     if is_erased {

@@ -2,7 +2,7 @@
 // erasures. The register shares no code with the service, and is told which spellings are one name.
 import json { Json }
 import random { Rng }
-import server/scenarios { kill, Reply, start, TestClient }
+import server/scenarios { kill, start, TestClient }
 import ./school { hire, log_in, refusal, with_server }
 
 with scenarios

@@ -22,7 +22,7 @@ test "a report has each sitting's path, with who marked and who corrected" {
     wait(day * 3)
     handover = json.object().put("teacher_id", bo_id).finish()
     expect log_in("cora").put("{desk.pupil}/teacher", handover).status() == 200
-    expect desk.teacher.get("{desk.path}/report").status() == 404
+    expect desk.report().status() == 404
 
     desk = Desk { ..desk, teacher: bo, date: "2027-03-04" }
     _ = desk.follow("++---")

@@ -5,7 +5,7 @@ import ./access { AssessmentFile }
 import ./age
 import ./assessment { Assessment, Question }
 import ./instrument { Instrument, same_table_until_outgrown }
-import ./routing { all_given, has_run, is_ceiling, is_floor, is_run, Mark, progress, Rules }
+import ./routing { all_given, has_run, is_ceiling, is_floor, Mark, progress, Rules }
 import ./status { Status }
 
 // Whether each item that's on both sheets has the same mark on both.

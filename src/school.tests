@@ -80,14 +80,39 @@ pub fn begin_at(
   teacher.post("{pupil}/assessments", body.put("reason", "speech delay").finish())
 }
 
-// A teacher, and the paths of the pupil and the assessment that they're working on.
+// A teacher, the paths of the pupil and the assessment that they're working on, and the date that
+// they give to marks.
 pub data Desk { teacher: TestClient, pupil: Text, path: Text, date: Text = "2027-03-01" }
+
+// The desk for the assessment that a reply is about, on the day of its first sitting.
+pub fn Desk.of(teacher: TestClient, reply: Reply) -> Desk {
+  expect reply.status() is 200 | 201
+  Desk {
+    teacher,
+    pupil: "/pupils/{reply.text_at("pupil_id")}",
+    path: "/assessments/{reply.text_at("id")}",
+    date: reply.text_at("first_sitting"),
+  }
+}
+
+// Begins to assess that pupil with the example test.
+pub fn assess(teacher: TestClient, pupil: Str, date: Str = "2027-03-01") -> Desk {
+  Desk.of(teacher, begin(teacher, pupil, publish_opposites(), date))
+}
+
+// Like `assess`, but starts at a chosen item.
+pub fn assess_from(teacher: TestClient, pupil: Str, item: Int, date: Str = "2027-03-01") -> Desk {
+  Desk.of(teacher, begin_at(teacher, pupil, publish_opposites(), item, date))
+}
 
 // Begins to assess a new pupil. By default it's their seventh birthday, so they start at item 6.
 pub fn Desk.new(teacher: TestClient, born: Str = "2020-03-01", date: Str = "2027-03-01") -> Desk {
-  pupil = enroll(teacher, born)
-  id = begin(teacher, pupil, publish_opposites(), date).text_at("id")
-  Desk { teacher, pupil, path: "/assessments/{id}", date }
+  assess(teacher, enroll(teacher, born), date)
+}
+
+// The same desk, with that idempotency key on each request.
+pub fn Desk.with_key(self, key: Str) -> Desk {
+  Desk { ..self, teacher: @teacher.with_header("idempotency-key", key) }
 }
 
 // Ann gave the sample a year ago, the day after her pupil turned seven. Item 6 is next.

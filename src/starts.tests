@@ -2,8 +2,8 @@
 import json { Json }
 import server/scenarios { kill, Reply, start }
 import ./school {
-  after_the_sample, begin, begin_at, Desk, enroll, hire, log_in, publish_opposites, refusal,
-  with_server,
+  after_the_sample, assess_from, begin, begin_at, Desk, enroll, hire, log_in, publish_opposites,
+  refusal, with_server,
 }
 
 with scenarios
@@ -24,9 +24,7 @@ fn start_changes(desk: Desk) -> List<Text> {
 // By default the pupil has just turned seven, and their age starts at item 6.
 fn begun_at(item: Int, born: Str = "2019-03-01") -> Desk {
   teacher = hire("ann").0
-  pupil = enroll(teacher, born)
-  id = begin_at(teacher, pupil, publish_opposites(), item, date).text_at("id")
-  Desk { teacher, pupil, path: "/assessments/{id}", date }
+  assess_from(teacher, enroll(teacher, born), item, date)
 }
 
 // The floor, the ceiling and the raw score.
@@ -132,7 +130,7 @@ test "a test with a fixed start refuses every choice" {
 
     begun = begin(ann, pupil, test_id, date)
     expect begun.int_at("starting_item") == 6 and begun.json_at("is_start_chosen") == "false"
-    desk = Desk { teacher: ann, pupil, path: "/assessments/{begun.text_at("id")}", date }
+    desk = Desk.of(ann, begun)
     for item in [3, 6, 13] { expect refusal(desk.change_start(item)) == "409 fixed_start" }
     expect start_changes(desk).is_empty()
   })

@@ -2,8 +2,8 @@ import server/scenarios
 import ./fixtures { opposites }
 import ./instrument { Ages, RawScores, ScoreRow, ScoringTable, StartingPoint }
 import ./school {
-  after_the_sample, after_the_usual_run, begin, begin_at, Desk, enroll, hire, log_in,
-  publish_opposites, with_server,
+  after_the_sample, after_the_usual_run, assess_from, begin, Desk, enroll, hire, log_in,
+  with_server,
 }
 
 with scenarios
@@ -52,8 +52,7 @@ test "on a test of one or two items, it takes all of them to be spoiled" {
     teacher = log_in("cora")
     test_id = teacher.post("/tests", json.encode(short)).text_at("id")
     pupil = enroll(teacher, "2020-03-01")
-    id = begin(teacher, pupil, test_id).text_at("id")
-    done = Desk { teacher, pupil, path: "/assessments/{id}" }.follow(marks)
+    done = Desk.of(teacher, begin(teacher, pupil, test_id)).follow(marks)
     expect done.json_at("scores.standard_score") == if is_scored { "70" } else { "null" }
   })
 }
@@ -140,9 +139,7 @@ test "a spoiled item that lowers the score brings a warning, and one below the f
 test "a spoiled item above the ceiling brings a warning too" {
   with_server(() => {
     teacher = hire("ann").0
-    pupil = enroll(teacher, "2019-03-01")
-    id = begin_at(teacher, pupil, publish_opposites(), 10, "2026-03-02").text_at("id")
-    done = Desk { teacher, pupil, path: "/assessments/{id}", date: "2026-03-02" }.follow("+s---+++")
+    done = assess_from(teacher, enroll(teacher, "2019-03-01"), 10, "2026-03-02").follow("+s---+++")
     expect done.int_at("floor.item") == 4 and done.int_at("ceiling.item") == 9
     expect done.int_at("scores.raw") == 6 and done.int_at("scores.spoiled") == 0
     expect done.json_at("warnings") == `["start_not_for_age","some_spoiled"]`
