@@ -2,7 +2,7 @@
 import json { Json }
 import server/scenarios { day, kill, move_clock, Reply, start }
 import ./school {
-  after_the_sample, after_the_usual_run, begin, Desk, hire, log_in, refusal, with_server,
+  after_the_sample, after_the_usual_run, amend, begin, Desk, hire, log_in, refusal, with_server,
 }
 
 with scenarios
@@ -22,16 +22,16 @@ test "a report shows each change of birth date since its assessment was begun" {
     desk = after_the_usual_run()
     expect desk.report().json_at("date_changes") == "[]"
 
-    expect Desk { ..desk, teacher: log_in("cora") }.amend("2020-03-01").status() == 200
+    expect Desk { ..desk, teacher: log_in("cora") }.amend_birth("2020-03-01").status() == 200
     first = "birth 2019-03-01 to 2020-03-01 by cora: no reason"
     expect desk.report().int_at("scores.standard_score") == 100
     expect date_changes(desk.report()) == [first]
     expect desk.report().json_at("date_changes.0.reason") == "null"
 
-    expect desk.amend("2020-03-01", name: "Philippa").status() == 200
+    expect amend(desk.teacher, desk.pupil, "Philippa", "2020-03-01").status() == 200
     expect date_changes(desk.report()) == [first]
 
-    for born in ["2010-03-01", "2019-03-01"] { expect desk.amend(born).status() == 200 }
+    for born in ["2010-03-01", "2019-03-01"] { expect desk.amend_birth(born).status() == 200 }
     shown = desk.report()
     expect shown.int_at("scores.standard_score") == 85 and shown.json_at("warnings") == "[]"
     expect date_changes(shown) == [
@@ -42,7 +42,7 @@ test "a report shows each change of birth date since its assessment was begun" {
 
     later = Desk.of(desk.teacher, begin(desk.teacher, desk.pupil, shown.text_at("test_id")))
     expect later.report().json_at("date_changes") == "[]"
-    expect desk.amend("2019-03-02").status() == 200
+    expect desk.amend_birth("2019-03-02").status() == 200
     expect date_changes(later.report()) == ["birth 2019-03-01 to 2019-03-02 by ann: no reason"]
   })
 }
@@ -50,9 +50,12 @@ test "a report shows each change of birth date since its assessment was begun" {
 test "a birth date may change 100 times, and the name after that" {
   with_server(() => {
     desk = after_the_usual_run()
-    for i in 1..=100 { expect desk.amend("2019-03-0{1 + i % 2}").status() == 200 }
-    expect refusal(desk.amend("2019-03-02")) == "409 too_many_corrections"
-    expect desk.amend("2019-03-01", name: "Philippa").text_at("name") == "Philippa"
+    for i in 1..=100 {
+      expect desk.amend_birth("2019-03-0{1 + i % 2}").status() == 200
+    }
+
+    expect refusal(desk.amend_birth("2019-03-02")) == "409 too_many_corrections"
+    expect amend(desk.teacher, desk.pupil, "Philippa", "2019-03-01").text_at("name") == "Philippa"
     expect desk.report().int_at("date_changes.size") == 100
   })
 }
@@ -118,7 +121,7 @@ test "moving the first sitting changes the age and the table, and not the path" 
     expect moved.json_at("age") == `{"years":6,"months":11}` and moved.int_at("starting_item") == 6
     expect moved.int_at("scores.raw") == 6 and moved.int_at("scores.standard_score") == 100
     expect moved.json_at("warnings") == `["start_not_for_age","outgrew_table"]`
-    expect refusal(desk.amend("2026-03-01")) == "409 before_birth"
+    expect refusal(desk.amend_birth("2026-03-01")) == "409 before_birth"
 
     expect desk.move("2026-02-28", "2019-03-01").json_at("age") == `{"years":0,"months":0}`
   })
@@ -151,7 +154,7 @@ test "date changes are listed in the order they were made, though the clock is s
     desk = after_the_usual_run()
     expect desk.move("2026-03-04", "2026-03-05").status() == 200
     move_clock(day * -1)
-    expect desk.amend("2019-02-01").status() == 200
+    expect desk.amend_birth("2019-02-01").status() == 200
     move_clock(day * -1)
     expect Desk { ..desk, teacher: log_in("cora") }.move("2026-03-02", "2026-03-05").status() == 200
     expect date_changes(desk.report()) == [

@@ -4,7 +4,7 @@
 import json { Json }
 import server/scenarios { TestClient, write_file }
 import ./main as service
-import ./school { appoint, begin, Desk, refusal }
+import ./school { add_pupil, amend, appoint, begin, Desk, refusal }
 
 with scenarios
 
@@ -44,7 +44,7 @@ test "a saved assessment keeps its scores, gains the new warnings and lists late
     expect shown.json_at("warnings") == `["some_spoiled","outgrew_table"]`
     expect shown.json_at("name_changes") == "[]"
 
-    expect desk.amend("2019-03-01", "Sam Roe").status() == 200
+    expect amend(cora, desk.pupil, "Sam Roe").status() == 200
     expect desk.report().text_at("name_changes.0.from") == "Pip Lee"
   })
 }
@@ -56,8 +56,8 @@ test "saved pupils stay, even if they now match, and are matched the new way" {
     pupils = json.decode<List<Pupil>>(cora.get("/pupils").json_at("items"))
     expect pupils.map(it => it.name) == ["Pip Lee", "Aydın", "İpek", "ipek"]
 
-    refused = cora.post("/pupils", `{"name":"AYDIN","born":"2019-03-01"}`)
+    refused = add_pupil(cora, "AYDIN")
     expect refusal(refused) == "409 duplicate_pupil" and refused.contains(pupils[1].id)
-    expect cora.put("/pupils/{pupils[3].id}", `{"name":"IPEK","born":"2019-03-01"}`).status() == 200
+    expect amend(cora, "/pupils/{pupils[3].id}", "IPEK").status() == 200
   })
 }

@@ -63,7 +63,7 @@ test "a child whose birth date is mended before any item starts at the item for 
     desk = Desk(hire("ann").0)
     expect desk.follow(samples).int_at("starting_item") == 6
 
-    expect desk.teacher.put(desk.pupil, `{"name":"Pip","born":"2022-03-01"}`).status() == 200
+    expect desk.amend_birth("2022-03-01").status() == 200
     if samples.is_empty() { _ = desk.follow("+") }
     expect desk.status().int_at("next.number") == 4
 
@@ -77,16 +77,16 @@ test "mending a birth date changes the scoring table, and not the path" {
     desk = Desk(hire("ann").0)
     expect desk.follow("++++---").int_at("scores.standard_score") == 85
 
-    expect desk.teacher.put(desk.pupil, `{"name":"Pip","born":"2021-03-01"}`).status() == 200
+    expect desk.amend_birth("2021-03-01").status() == 200
     expect desk.status().int_at("scores.standard_score") == 100
     expect desk.status().int_at("starting_item") == 6
 
-    expect desk.teacher.put(desk.pupil, `{"name":"Pip","born":"2027-03-01"}`).status() == 200
+    expect desk.amend_birth("2027-03-01").status() == 200
     expect desk.status().json_at("scores.standard_score") == "null"
     expect desk.status().int_at("scores.raw") == 6
 
     wait(day)
-    unborn = desk.teacher.put(desk.pupil, `{"name":"Pip","born":"2027-03-02"}`)
+    unborn = desk.amend_birth("2027-03-02")
     expect refusal(unborn) == "409 before_birth"
   })
 }

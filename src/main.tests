@@ -36,7 +36,7 @@ test "a move and an amendment at the same time can't put a sitting before the bi
   with_server(() => {
     desk = after_the_usual_run()
     replies = simulate(only: [], () => tasks.map_index(2, i => {
-      if i == 0 { desk.move("2026-03-02", "2026-02-01") } else { desk.amend("2026-02-15") }
+      if i == 0 { desk.move("2026-03-02", "2026-02-01") } else { desk.amend_birth("2026-02-15") }
     }))
 
     expect replies.filter(reply => reply.status() != 200).map(refusal) == ["409 before_birth"]
@@ -78,7 +78,7 @@ test "two choices and an amendment at the same time leave an unbroken record of 
     desk = after_the_sample()
     desks = [desk, Desk { ..desk, teacher: log_in("cora") }]
     replies = simulate(only: [], () => tasks.map_index(3, i => {
-      if i < 2 { desks[i].change_start(2 + i) } else { desk.amend("2020-03-01") }
+      if i < 2 { desks[i].change_start(2 + i) } else { desk.amend_birth("2020-03-01") }
     }))
 
     shown = desk.report()
@@ -120,7 +120,7 @@ test "whatever fails, a date and the record of its change are saved together, an
 }
 
 fn make_younger(desk: Desk, is_birth: Bool) -> Reply {
-  if is_birth { desk.amend("2020-03-01") } else { desk.move("2026-03-02", "2026-02-28") }
+  if is_birth { desk.amend_birth("2020-03-01") } else { desk.move("2026-03-02", "2026-02-28") }
 }
 
 test "whatever fails, an acknowledged mark is kept and a retry doesn't add another" {

@@ -6,7 +6,7 @@ import time { Date }
 import server/scenarios { kill, Reply, start, TestClient }
 import ./fixtures { day }
 import ./paper { DateChange, Form, Line, Manual, NameChange, StartChange, Summary }
-import ./school { Desk, enroll, log_in, refusal, with_server }
+import ./school { amend, Desk, enroll, log_in, refusal, with_server }
 
 with scenarios
 
@@ -93,7 +93,7 @@ fn begin(edit rng: Rng, teacher: TestClient) -> (Desk, Form) {
 
     // An amendment that comes before the assessment is no part of its report.
     pupil = enroll(teacher, pick(edit rng, "{born} {born} 2019-06-01"))
-    expect Desk { teacher, pupil, path: "" }.amend(born, is_namesake: true).status() == 200
+    expect amend(teacher, pupil, "Pip", born, is_namesake: true).status() == 200
     from = manual.starts.get(paper.months_old(day(born), day(date)))
     var form = Form { manual, born: day(born), first_sitting: day(date), start: from else 0 }
     (reply, refused) = if rng.chance(0.1) {
@@ -170,7 +170,7 @@ fn correct_mark(edit rng: Rng, desk: Desk, edit form: Form) -> Reply {
 fn amend_pupil(edit rng: Rng, desk: Desk, edit form: Form) -> Reply {
   born = pick(edit rng, "{birth_dates} 2027-01-31 2027-03-01 2027-03-02")
   name = pick(edit rng, "Pip Pip PIP Sam")
-  reply = desk.amend(born, name, is_namesake: true)
+  reply = amend(desk.teacher, desk.pupil, name, born, is_namesake: true)
   wanted = form.amend(day(born), name)
   expect outcome(reply) == wanted
   reply

@@ -2,12 +2,11 @@
 import json { Json }
 import tasks
 import server/scenarios { count_files_containing, day, kill, Reply, start, wait }
-import ./school { assess, Desk, hire, log_in, refusal, with_server }
+import ./school { add_pupil, amend, assess, Desk, hand_over, hire, log_in, refusal, with_pip }
 
 with scenarios
 
-const birthday = "2019-03-01"
-const pip = `{"name":"Pip Lee","born":"2019-03-01"}`
+const date = "2026-03-02"
 
 data Recorded { by: Text }
 data Change is Json { from: Text, to: Text, recorded: Recorded }
@@ -18,22 +17,14 @@ fn name_changes(report: Reply) -> List<Text> {
     .map(it => { "{it.from} to {it.to} by {it.recorded.by}" })
 }
 
-// Ann has added Pip Lee, and begun an assessment.
-fn with_pip(scene: fn(Desk)) {
-  with_server(() => {
-    teacher = hire("ann").0
-    pupil = "/pupils/{teacher.post("/pupils", pip).text_at("id")}"
-    scene(assess(teacher, pupil, "2026-03-02"))
-  })
-}
-
 test "a report shows each change of name since its assessment was begun" {
-  with_pip(desk => {
+  with_pip((ann, pip) => {
+    desk = assess(ann, pip, date)
     _ = desk.follow("++++---")
     expect desk.report().json_at("name_changes") == "[]"
 
-    for _ in 0..2 { expect desk.amend(birthday, "Sam Roe").status() == 200 }
-    expect Desk { ..desk, teacher: log_in("cora") }.amend(birthday, "SAM ROE").status() == 200
+    for _ in 0..2 { expect amend(ann, pip, "Sam Roe").status() == 200 }
+    expect amend(log_in("cora"), pip, "SAM ROE").status() == 200
     shown = desk.report()
     expect name_changes(shown) == ["Pip Lee to Sam Roe by ann", "Sam Roe to SAM ROE by cora"]
     expect shown.is_time_near("name_changes.1.recorded.at", 0s)
@@ -43,53 +34,55 @@ test "a report shows each change of name since its assessment was begun" {
     start([])
     expect desk.report().body == shown.body
 
-    later = assess(desk.teacher, desk.pupil, desk.date)
+    later = assess(ann, pip, date)
     expect later.report().json_at("name_changes") == "[]"
-    expect desk.teacher.post("/pupils", pip).status() == 201
+    expect add_pupil(ann, "Pip Lee").status() == 201
 
-    expect desk.amend(birthday, "SAM ROE ").status() == 200
+    expect amend(ann, pip, "SAM ROE ").status() == 200
     expect name_changes(later.report()) == ["SAM ROE to SAM ROE  by ann"]
     expect desk.report().int_at("name_changes.size") == 3
   })
 }
 
 test "a name may change 100 times, and the birth date after that" {
-  with_pip(desk => {
-    for i in 1..=100 { expect desk.amend(birthday, "Pip {i}").status() == 200 }
+  with_pip((ann, pip) => {
+    desk = assess(ann, pip, date)
+    for i in 1..=100 { expect amend(ann, pip, "Pip {i}").status() == 200 }
     before = desk.report().body
-    expect refusal(desk.amend("2019-03-02", "Sam Roe")) == "409 too_many_corrections"
-    expect desk.teacher.post("/pupils", pip).status() == 201
-    expect refusal(desk.amend(birthday, "Pip Lee")) == "409 too_many_corrections"
+    expect refusal(amend(ann, pip, "Sam Roe", "2019-03-02")) == "409 too_many_corrections"
+    expect add_pupil(ann, "Pip Lee").status() == 201
+    expect refusal(amend(ann, pip, "Pip Lee")) == "409 too_many_corrections"
     expect desk.report().body == before
 
-    expect desk.amend("2019-03-02", "Pip 100").status() == 200
+    expect amend(ann, pip, "Pip 100", "2019-03-02").status() == 200
     shown = desk.report()
     expect shown.int_at("name_changes.size") == 100 and shown.int_at("date_changes.size") == 1
   })
 }
 
 test "old names go with a pupil who's handed over, and are erased with them" {
-  with_pip(desk => {
+  with_pip((ann, pip) => {
+    desk = assess(ann, pip, date)
     ((bo, bo_id), cora) = (hire("bo"), log_in("cora"))
-    keyed = desk.with_key("rename")
-    expect keyed.amend(birthday, "Sam Roe").status() == 200
-    expect desk.amend(birthday, "Kit Orr").status() == 200
+    keyed = ann.with_header("idempotency-key", "rename")
+    expect amend(keyed, pip, "Sam Roe").status() == 200
+    expect amend(ann, pip, "Kit Orr").status() == 200
 
-    handover = json.object().put("teacher_id", bo_id).finish()
-    expect cora.put("{desk.pupil}/teacher", handover).status() == 200
+    expect hand_over(cora, pip, bo_id).status() == 200
     expect name_changes(Desk { ..desk, teacher: bo }.report())
       == ["Pip Lee to Sam Roe by ann", "Sam Roe to Kit Orr by ann"]
 
-    expect count_files_containing("Pip Lee") > 0 and cora.delete(desk.pupil).status() == 204
+    expect count_files_containing("Pip Lee") > 0 and cora.delete(pip).status() == 204
     wait(day * 3)
     for name in ["Pip Lee", "Sam Roe", "Kit Orr"] { expect count_files_containing(name) == 0 }
   })
 }
 
 test "two changes of name at the same time leave an unbroken record" {
-  with_pip(desk => {
-    desks = [desk, Desk { ..desk, teacher: log_in("cora") }]
-    replies = simulate(only: [], () => tasks.map_index(2, i => desks[i].amend(birthday, "Sam {i}")))
+  with_pip((ann, pip) => {
+    desk = assess(ann, pip, date)
+    callers = [ann, log_in("cora")]
+    replies = simulate(only: [], () => tasks.map_index(2, i => amend(callers[i], pip, "Sam {i}")))
     shown = desk.report()
     expect replies.all(reply => reply.status() == 200)
     expect name_changes(shown)
@@ -102,14 +95,15 @@ test "two changes of name at the same time leave an unbroken record" {
 }
 
 test "whatever fails, a name and the record of its change are saved together, and once" {
-  with_pip(desk => {
-    reply = simulate(() => desk.amend(birthday, "Sam Roe"))
+  with_pip((ann, pip) => {
+    desk = assess(ann, pip, date)
+    reply = simulate(() => amend(ann, pip, "Sam Roe"))
     shown = desk.report()
     is_saved = shown.text_at("pupil_name") == "Sam Roe"
     expect shown.int_at("name_changes.size") == if is_saved { 1 } else { 0 }
     if reply.end is :status(200) { expect is_saved }
 
-    expect desk.amend(birthday, "Sam Roe").status() == 200
+    expect amend(ann, pip, "Sam Roe").status() == 200
     expect name_changes(desk.report()) == ["Pip Lee to Sam Roe by ann"]
   })
 }

@@ -40,19 +40,17 @@ test "a teacher sees their own pupils, and a coordinator sees them all" {
   })
 }
 
-fn handover(teacher_id: Str) -> Text { json.encode(Handover { teacher_id }) }
-
 test "a coordinator hands a pupil over, but only to an active teacher" {
   with_server(() => {
     ((ann, ann_id), (bo, bo_id), cora) = (hire("ann"), hire("bo"), log_in("cora"))
     pupil = enroll(ann, "2020-03-02")
-    expect ann.put("{pupil}/teacher", handover(bo_id)).status() == 403
-    expect cora.put("{pupil}/teacher", handover(bo_id)).status() == 200
+    expect school.hand_over(ann, pupil, bo_id).status() == 403
+    expect school.hand_over(cora, pupil, bo_id).status() == 200
     expect ann.get(pupil).status() == 404 and bo.get(pupil).status() == 200
 
     expect cora.delete("/teachers/{ann_id}").status() == 204
     for id in [ann_id, invite("cy").text_at("id"), "nobody"] {
-      expect refusal(cora.put("{pupil}/teacher", handover(id))) == "400 no_such_teacher"
+      expect refusal(school.hand_over(cora, pupil, id)) == "400 no_such_teacher"
     }
   })
 }
@@ -80,7 +78,7 @@ test "a teacher who has lost a pupil can't get the scores by repeating a request
     if is_erased {
       expect cora.delete(desk.pupil).status() == 204
     } else {
-      expect cora.put("{desk.pupil}/teacher", handover(bo_id)).status() == 200
+      expect school.hand_over(cora, desk.pupil, bo_id).status() == 200
     }
 
     expect refusal(keyed.mark(9, "incorrect")) == "409 already_done"
@@ -91,10 +89,10 @@ test "a coordinator can't get an erased pupil's name by repeating a request" {
   with_server(() => {
     (ann, bo_id, cora) = (hire("ann").0, hire("bo").1, log_in("cora"))
     (pupil, keyed) = (enroll(ann, "2020-03-02"), cora.with_header("idempotency-key", "to-bo"))
-    expect keyed.put("{pupil}/teacher", handover(bo_id)).contains("pupil of ann")
+    expect school.hand_over(keyed, pupil, bo_id).contains("pupil of ann")
 
     expect cora.delete(pupil).status() == 204
-    expect not keyed.put("{pupil}/teacher", handover(bo_id)).contains("pupil of ann")
+    expect not school.hand_over(keyed, pupil, bo_id).contains("pupil of ann")
   })
 }
 
@@ -103,7 +101,7 @@ fn body_for(route: Str, desk: Desk, teacher_id: Str) -> Text {
   test_id = desk.status().text_at("test_id")
   match route {
     "/pupils" | "/pupils/:id" => `{"name":"Pip","born":"2020-03-01"}`
-    "/pupils/:id/teacher" => handover(teacher_id)
+    "/pupils/:id/teacher" => school.handover_body(teacher_id)
     "/pupils/:id/assessments" =>
       json.object().put("test_id", test_id).put("date", desk.date).finish()
     "/assessments/:id/marks" => `{"number":6,"mark":"correct","date":"2027-03-01"}`

@@ -3,7 +3,7 @@
 import json { Json }
 import random { Rng }
 import server/scenarios { kill, start, TestClient }
-import ./school { hire, log_in, refusal, with_server }
+import ./school { add_pupil, amend, hand_over, hire, log_in, refusal, with_server }
 
 with scenarios
 
@@ -41,12 +41,10 @@ fn write(edit rng: Rng, caller: Caller, edit register: List<Entry>, was: Entry?)
   }
 
   is_namesake = rng.chance(0.25)
-  form = json.object().put("name", entry.name).put("born", entry.born)
-  body = form.put("is_namesake", is_namesake).finish()
   reply = if was is none {
-    caller.client.post("/pupils", body)
+    add_pupil(caller.client, entry.name, entry.born, is_namesake)
   } else {
-    caller.client.put("/pupils/{entry.id}", body)
+    amend(caller.client, "/pupils/{entry.id}", entry.name, entry.born, is_namesake)
   }
 
   clashes = caller.list(register).filter(other => {
@@ -73,7 +71,7 @@ fn teacher(name: Str) -> Caller {
 
 fn coordinator() -> Caller {
   client = log_in("cora")
-  pupil = client.post("/pupils", `{"name":"Pip","born":"2019-03-01"}`)
+  pupil = add_pupil(client, "Pip")
   expect client.delete("/pupils/{pupil.text_at("id")}").status() == 204
   Caller { client, id: pupil.text_at("teacher_id"), is_coordinator: true }
 }
@@ -93,8 +91,7 @@ fn compare(seed: Int) -> Set<Text> {
       }
       (1, some(entry)) => {
         teacher_id = pick(edit rng, callers).id
-        handover = json.object().put("teacher_id", teacher_id).finish()
-        expect cora.client.put("/pupils/{entry.id}/teacher", handover).status() == 200
+        expect hand_over(cora.client, "/pupils/{entry.id}", teacher_id).status() == 200
         for edit it in register {
           if it.id == entry.id { it.teacher_id = teacher_id }
         }

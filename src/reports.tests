@@ -1,5 +1,5 @@
 import server/scenarios { day, Reply, wait }
-import ./school { begin, Desk, hire, log_in, publish_opposites, with_server }
+import ./school { begin, Desk, hand_over, hire, log_in, publish_opposites, with_server }
 
 with scenarios
 
@@ -20,8 +20,7 @@ test "a report has each sitting's path, with who marked and who corrected" {
     expect desk.teacher.post("{desk.path}/marks", spoiled).status() == 200
 
     wait(day * 3)
-    handover = json.object().put("teacher_id", bo_id).finish()
-    expect log_in("cora").put("{desk.pupil}/teacher", handover).status() == 200
+    expect hand_over(log_in("cora"), desk.pupil, bo_id).status() == 200
     expect desk.report().status() == 404
 
     desk = Desk { ..desk, teacher: bo, date: "2027-03-04" }

@@ -47,10 +47,57 @@ pub fn hire(name: Str) -> (TestClient, Text) {
 // Returns the status and the error's code, as in "409 not_next".
 pub fn refusal(reply: Reply) -> Text { "{reply.status()} {reply.text_at("error")}" }
 
-// Returns the new pupil's path. All whom a teacher enrolls are namesakes.
+const pips_birth = "2019-03-01"
+
+fn pupil_body(name: Str, born: Str, is_namesake: Bool?) -> Text {
+  body = json.object().put("name", name).put("born", born)
+  if is_namesake is some(flag) { body.put("is_namesake", flag).finish() } else { body.finish() }
+}
+
+pub fn add_pupil(
+  teacher: TestClient,
+  name: Str,
+  born: Str = pips_birth,
+  is_namesake: Bool? = none,
+) -> Reply {
+  teacher.post("/pupils", pupil_body(name, born, is_namesake))
+}
+
+// Returns the path of the pupil who was just added, which is how the other helpers name a pupil.
+pub fn new_pupil(reply: Reply) -> Text {
+  expect reply.status() == 201
+  "/pupils/{reply.text_at("id")}"
+}
+
+// Adds a pupil whose name doesn't matter. All whom a teacher enrolls are namesakes.
 pub fn enroll(teacher: TestClient, born: Str) -> Text {
-  pupil = json.object().put("name", "pupil of {teacher.name}").put("born", born)
-  "/pupils/{teacher.post("/pupils", pupil.put("is_namesake", true).finish()).text_at("id")}"
+  new_pupil(add_pupil(teacher, "pupil of {teacher.name}", born, is_namesake: true))
+}
+
+// Runs a scene in which Ann has added Pip Lee, born on 2019-03-01. It's given her, and Pip's path.
+pub fn with_pip(scene: fn(TestClient, Str)) {
+  with_server(() => {
+    (ann, _) = hire("ann")
+    scene(ann, new_pupil(add_pupil(ann, "Pip Lee")))
+  })
+}
+
+pub fn amend(
+  teacher: TestClient,
+  pupil: Str,
+  name: Str,
+  born: Str = pips_birth,
+  is_namesake: Bool? = none,
+) -> Reply {
+  teacher.put(pupil, pupil_body(name, born, is_namesake))
+}
+
+pub fn handover_body(teacher_id: Str) -> Text {
+  json.object().put("teacher_id", teacher_id).finish()
+}
+
+pub fn hand_over(caller: TestClient, pupil: Str, teacher_id: Str) -> Reply {
+  caller.put("{pupil}/teacher", handover_body(teacher_id))
 }
 
 // Returns the test's id.
@@ -144,10 +191,8 @@ pub fn Desk.counted(self) -> Text {
   steps.map(step => "{step.number} {step.counts_as else "null"}").join(", ")
 }
 
-pub fn Desk.amend(self, born: Str, name: Str = "Pip", is_namesake: Bool = false) -> Reply {
-  body = json.object().put("name", name).put("born", born).put("is_namesake", is_namesake)
-  @teacher.put(@pupil, body.finish())
-}
+// An amendment has to give a name too, so this also names the pupil Pip.
+pub fn Desk.amend_birth(self, born: Str) -> Reply { amend(@teacher, @pupil, "Pip", born) }
 
 pub fn Desk.mark(self, number: Int, mark: Str, kind: Str = "item") -> Reply {
   body = json.object().put("kind", kind).put("number", number).put("mark", mark).put("date", @date)

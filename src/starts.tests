@@ -74,7 +74,7 @@ test "choosing the age's own item is on record, and a mended date doesn't move i
     desk = begun_at(6)
     expect desk.follow("+").json_at("warnings") == "[]"
     expect desk.move(date, "2026-02-28").int_at("starting_item") == 6
-    expect desk.amend("2020-03-01").status() == 200
+    expect desk.amend_birth("2020-03-01").status() == 200
     expect desk.status().int_at("next.number") == 6
     expect desk.status().json_at("warnings") == `["start_not_for_age"]`
     expect start_changes(desk) == ["6 to 6 after 0 by ann: speech delay"]
@@ -218,7 +218,7 @@ test "until an item is marked the start can go anywhere, and no mended date move
     expect desk.change_start(8).text_at("next.kind") == "sample"
 
     _ = desk.follow("+")
-    expect desk.amend("2020-03-01").status() == 200
+    expect desk.amend_birth("2020-03-01").status() == 200
     expect desk.status().int_at("starting_item") == 8 and desk.status().int_at("next.number") == 8
     expect desk.move(date, "2026-02-28").int_at("starting_item") == 8
 

@@ -81,7 +81,7 @@ test "the warnings follow an amended birth date" {
   )
   with_server(() => {
     desk = after_the_usual_run()
-    expect desk.amend(born).status() == 200
+    expect desk.amend_birth(born).status() == 200
 
     shown = desk.report()
     expect shown.int_at("scores.raw") == 6
@@ -93,7 +93,7 @@ test "the warnings follow an amended birth date" {
 test "the first four warnings can hold at once, and none stops the test" {
   with_server(() => {
     desk = Desk { ..after_the_sample(), date: "2026-04-02" }
-    expect desk.amend("2010-03-01").status() == 200
+    expect desk.amend_birth("2010-03-01").status() == 200
     expect desk.follow("s".repeat(12)).json_at("warnings")
       == `["long_gap","no_table","start_not_for_age","too_many_spoiled"]`
   })
@@ -108,7 +108,7 @@ test "a right answer above the ceiling earns nothing, and brings a warning" {
     expect done.int_at("ceiling.item") == 5 and done.int_at("scores.raw") == 0
     expect done.json_at("warnings") == `["correct_above_ceiling","some_spoiled"]`
 
-    expect desk.amend("2020-03-01").status() == 200
+    expect desk.amend_birth("2020-03-01").status() == 200
     expect desk.report().json_at("warnings")
       == `["start_not_for_age","correct_above_ceiling","some_spoiled"]`
     expect desk.correct(6, each("incorrect", "spoiled")).json_at("warnings")
@@ -176,7 +176,7 @@ test "a child can outgrow the last table, but not one that they never had" {
       == `["outgrew_table"]`
 
     // The second of these grows into the first table.
-    expect desk.amend(each("2010-03-15", "2021-03-15")).status() == 200
+    expect desk.amend_birth(each("2010-03-15", "2021-03-15")).status() == 200
     expect desk.status().json_at("warnings") == `["no_table","start_not_for_age"]`
   })
 }
