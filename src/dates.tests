@@ -1,21 +1,11 @@
 // Tests of mending a birth date or a sitting's date, and of what a report then shows.
-import json { Json }
-import server/scenarios { day, kill, move_clock, Reply, start }
+import server/scenarios { day, kill, move_clock, start }
+import ./report_lines { date_changes }
 import ./school {
   after_the_sample, after_the_usual_run, amend, begin, Desk, hire, log_in, refusal, with_server,
 }
 
 with scenarios
-
-data Recorded { by: Text }
-data Change is Json { kind: Text, from: Text, to: Text, reason: Text?, recorded: Recorded }
-
-// Returns one line for each of a report's date changes.
-fn date_changes(report: Reply) -> List<Text> {
-  json.decode<List<Change>>(report.json_at("date_changes")).map(it => {
-    "{it.kind} {it.from} to {it.to} by {it.recorded.by}: {it.reason else "no reason"}"
-  })
-}
 
 test "a report shows each change of birth date since its assessment was begun" {
   with_server(() => {

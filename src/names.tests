@@ -1,21 +1,12 @@
 // Tests of amending a pupil's name, and of what a report then shows.
-import json { Json }
 import tasks
-import server/scenarios { count_files_containing, day, kill, Reply, start, wait }
+import server/scenarios { count_files_containing, day, kill, start, wait }
+import ./report_lines { name_changes }
 import ./school { add_pupil, amend, assess, Desk, hand_over, hire, log_in, refusal, with_pip }
 
 with scenarios
 
 const date = "2026-03-02"
-
-data Recorded { by: Text }
-data Change is Json { from: Text, to: Text, recorded: Recorded }
-
-// Returns one line for each of a report's name changes.
-fn name_changes(report: Reply) -> List<Text> {
-  json.decode<List<Change>>(report.json_at("name_changes"))
-    .map(it => { "{it.from} to {it.to} by {it.recorded.by}" })
-}
 
 test "a report shows each change of name since its assessment was begun" {
   with_pip((ann, pip) => {

@@ -1,4 +1,5 @@
 import server/scenarios { day, Reply, wait }
+import ./report_lines { counted_path }
 import ./school { begin, Desk, hand_over, hire, log_in, publish_opposites, with_server }
 
 with scenarios
@@ -64,12 +65,12 @@ test "a finished report says what each item counts as" {
     desk = Desk(hire("ann").0)
     _ = desk.follow("+++-+++")
     expect desk.correct(4, "correct").text_at("stage") == "seeking_ceiling"
-    expect desk.counted() == "1 null, 6 null, 5 null, 4 null, 3 null, 2 null, 1 null"
+    expect counted_path(desk.report()) == "1 null, 6 null, 5 null, 4 null, 3 null, 2 null, 1 null"
     expect desk.report().json_at("sittings.0.path.1.counts_as") == "null"
 
     _ = desk.follow("--+-")
     expect desk.correct(9, "incorrect").int_at("scores.raw") == 6
-    expect desk.counted()
+    expect counted_path(desk.report())
       == "1 null, 6 scored, 5 scored, 4 scored, 3 credited, 2 credited, 1 credited, "
         + "7 scored, 8 scored, 9 scored, 10 above_ceiling"
   })

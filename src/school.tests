@@ -1,6 +1,6 @@
 // Helpers for the tests that run the real server, on a simulated network, disk and clock. Each
 // begins on 2027-03-01, with Cora as the coordinator.
-import json { Json }
+import json
 import server/scenarios { Reply, TestClient, anonymous, as_user, start }
 import ./fixtures { opposites_json }
 import ./main as service
@@ -180,16 +180,6 @@ pub fn after_the_usual_run() -> Desk {
 pub fn Desk.status(self) -> Reply { @teacher.get(@path) }
 
 pub fn Desk.report(self) -> Reply { @teacher.get("{@path}/report") }
-
-data Counted { number: Int, counts_as: Text? }
-data Sitting is Json { path: List<Counted> }
-
-// Returns the report's path, with what each step counts as, as in "1 null, 6 scored".
-pub fn Desk.counted(self) -> Text {
-  sittings = json.decode<List<Sitting>>(@report().json_at("sittings"))
-  steps = sittings.flat_map(sitting => sitting.path)
-  steps.map(step => "{step.number} {step.counts_as else "null"}").join(", ")
-}
 
 // An amendment has to give a name too, so this also names the pupil Pip.
 pub fn Desk.amend_birth(self, born: Str) -> Reply { amend(@teacher, @pupil, "Pip", born) }

@@ -1,6 +1,7 @@
 // Tests of choosing where to start, and of what a report then shows.
-import json { Json }
+import json
 import server/scenarios { kill, Reply, start }
+import ./report_lines { counted_path, start_changes }
 import ./school {
   after_the_sample, assess_from, begin, begin_at, Desk, enroll, hire, log_in, publish_opposites,
   refusal, with_server,
@@ -9,17 +10,6 @@ import ./school {
 with scenarios
 
 const date = "2026-03-02"
-
-data Recorded { by: Text }
-data Change is Json { from: Int?, to: Int, after_steps: Int, reason: Text, recorded: Recorded }
-
-// Returns one line for each of the report's start changes.
-fn start_changes(desk: Desk) -> List<Text> {
-  json.decode<List<Change>>(desk.report().json_at("start_changes")).map(it => {
-    from = it.from.map(item => "{item}") else "none"
-    "{from} to {it.to} after {it.after_steps} by {it.recorded.by}: {it.reason}"
-  })
-}
 
 // By default the pupil has just turned seven, and their age starts at item 6.
 fn begun_at(item: Int, born: Str = "2019-03-01") -> Desk {
@@ -41,9 +31,9 @@ test "a child begins at a chosen item, and is scored by the table for their age"
     done = desk.follow("+++++---")
     expect outcome(done) == (1, 7, 4) and done.int_at("scores.standard_score") == 85
     expect done.json_at("warnings") == `["start_not_for_age"]`
-    expect desk.counted()
+    expect counted_path(desk.report())
       == "1 null, 3 scored, 2 scored, 1 scored, 4 scored, 5 scored, 6 scored, 7 scored"
-    expect start_changes(desk) == ["6 to 3 after 0 by ann: speech delay"]
+    expect start_changes(desk.report()) == ["6 to 3 after 0 by ann: speech delay"]
 
     shown = desk.report()
     kill()
@@ -62,7 +52,7 @@ test "a child who's too old for a test's starting points may begin at a chosen i
     expect outcome(done) == (8, 12, 11) and done.json_at("scores.standard_score") == "null"
     expect done.json_at("warnings") == `["no_table","start_not_for_age"]`
     expect desk.report().json_at("start_changes.0.from") == "null"
-    expect start_changes(desk) == ["none to 10 after 0 by ann: speech delay"]
+    expect start_changes(desk.report()) == ["none to 10 after 0 by ann: speech delay"]
 
     unborn = enroll(ann, "2026-06-01")
     expect refusal(begin_at(ann, unborn, test_id, 10, date)) == "409 before_birth"
@@ -77,7 +67,7 @@ test "choosing the age's own item is on record, and a mended date doesn't move i
     expect desk.amend_birth("2020-03-01").status() == 200
     expect desk.status().int_at("next.number") == 6
     expect desk.status().json_at("warnings") == `["start_not_for_age"]`
-    expect start_changes(desk) == ["6 to 6 after 0 by ann: speech delay"]
+    expect start_changes(desk.report()) == ["6 to 6 after 0 by ann: speech delay"]
   })
 }
 
@@ -132,7 +122,7 @@ test "a test with a fixed start refuses every choice" {
     expect begun.int_at("starting_item") == 6 and begun.json_at("is_start_chosen") == "false"
     desk = Desk.of(ann, begun)
     for item in [3, 6, 13] { expect refusal(desk.change_start(item)) == "409 fixed_start" }
-    expect start_changes(desk).is_empty()
+    expect start_changes(desk.report()).is_empty()
   })
 }
 
@@ -145,13 +135,13 @@ test "after a drop back, the items that were jumped over are given, and the earl
 
     done = desk.follow("+++++-")
     expect outcome(done) == (3, 10, 7) and done.int_at("scores.standard_score") == 100
-    expect desk.counted()
+    expect counted_path(desk.report())
       == "1 null, 10 scored, 9 scored, 5 scored, 4 scored, 3 scored, 6 scored, 7 scored, 8 scored"
-    expect start_changes(desk)
+    expect start_changes(desk.report())
       == ["6 to 10 after 0 by ann: speech delay", "10 to 5 after 3 by ann: too hard"]
 
     expect desk.correct(9, "correct").int_at("next.number") == 11
-    expect desk.counted()
+    expect counted_path(desk.report())
       == "1 null, 10 null, 9 null, 5 null, 4 null, 3 null, 6 null, 7 null, 8 null"
   })
 }
@@ -165,7 +155,7 @@ test "testing may end before it gets back to the items that were given first" {
     done = desk.follow("+++---")
     expect outcome(done) == (1, 6, 3) and done.int_at("scores.standard_score") == 70
     expect done.json_at("warnings") == `["start_not_for_age","correct_above_ceiling"]`
-    expect desk.counted()
+    expect counted_path(desk.report())
       == "1 null, 11 above_ceiling, 10 above_ceiling, "
         + "3 scored, 2 scored, 1 scored, 4 scored, 5 scored, 6 scored"
 
@@ -206,7 +196,7 @@ test "a change of start that's refused leaves the report as it was" {
     expect desk.follow("+++").int_at("next.number") == 7
     for item in [1, 4, 7] { expect refusal(desk.change_start(item)) == "409 too_late" }
     expect refusal(desk.change_start(13)) == "409 no_such_item"
-    expect start_changes(desk)
+    expect start_changes(desk.report())
       == ["6 to 1 after 3 by ann: too hard", "1 to 4 after 3 by cora: too easy"]
   })
 }
@@ -224,7 +214,7 @@ test "until an item is marked the start can go anywhere, and no mended date move
 
     changed = desk.change_start(4)
     expect changed.json_at("warnings") == "[]" and changed.json_at("is_start_chosen") == "true"
-    expect start_changes(desk)
+    expect start_changes(desk.report())
       == ["6 to 8 after 0 by ann: too hard", "8 to 4 after 1 by ann: too hard"]
   })
 }
@@ -234,7 +224,7 @@ test "a start that only followed a mended date isn't listed" {
     desk = after_the_sample()
     expect desk.move(date, "2026-02-28").json_at("is_start_chosen") == "false"
     expect desk.change_start(2).status() == 200
-    expect start_changes(desk) == ["4 to 2 after 1 by ann: too hard"]
+    expect start_changes(desk.report()) == ["4 to 2 after 1 by ann: too hard"]
   })
 }
 
