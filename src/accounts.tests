@@ -1,3 +1,4 @@
+// Tests of invitations, dismissals and passwords.
 import server/scenarios { anonymous, start }
 import ./school { accept, appoint, Desk, hire, refusal, with_server }
 

@@ -1,3 +1,4 @@
+// Tests of publishing and retiring a test.
 import server/scenarios { Reply }
 import ./fixtures { opposites, opposites_json }
 import ./instrument { ScoreRow }

@@ -1,11 +1,46 @@
 // Tests of mending a birth date or a sitting's date, and of what a report then shows.
-import server/scenarios { day, kill, move_clock, start }
+import tasks
+import server/scenarios { day, kill, move_clock, Reply, start, wait }
 import ./report_lines { date_changes }
 import ./school {
   after_the_sample, after_the_usual_run, amend, begin, Desk, hire, log_in, refusal, with_server,
 }
 
 with scenarios
+
+test "a child whose birth date is mended before any item starts at the item for their age" {
+  samples = each("", "+")
+  with_server(() => {
+    desk = Desk(hire("ann").0)
+    expect desk.follow(samples).int_at("starting_item") == 6
+
+    expect desk.amend_birth("2022-03-01").status() == 200
+    if samples.is_empty() { _ = desk.follow("+") }
+    expect desk.status().int_at("next.number") == 4
+
+    // From item 6, this child would have a floor at 4, and credit for the two misses below it.
+    expect desk.follow("+--+++---").int_at("scores.raw") == 4
+  })
+}
+
+test "mending a birth date changes the scoring table, and not the path" {
+  with_server(() => {
+    desk = Desk(hire("ann").0)
+    expect desk.follow("++++---").int_at("scores.standard_score") == 85
+
+    expect desk.amend_birth("2021-03-01").status() == 200
+    expect desk.status().int_at("scores.standard_score") == 100
+    expect desk.status().int_at("starting_item") == 6
+
+    expect desk.amend_birth("2027-03-01").status() == 200
+    expect desk.status().json_at("scores.standard_score") == "null"
+    expect desk.status().int_at("scores.raw") == 6
+
+    wait(day)
+    unborn = desk.amend_birth("2027-03-02")
+    expect refusal(unborn) == "409 before_birth"
+  })
+}
 
 test "a report shows each change of birth date since its assessment was begun" {
   with_server(() => {
@@ -153,4 +188,51 @@ test "date changes are listed in the order they were made, though the clock is s
       "sitting 2026-03-02 to 2026-03-05 by cora: no reason",
     ]
   })
+}
+
+test "a move and an amendment at the same time can't put a sitting before the birth" {
+  with_server(() => {
+    desk = after_the_usual_run()
+    replies = simulate(only: [], () => tasks.map_index(2, i => {
+      if i == 0 { desk.move("2026-03-02", "2026-02-01") } else { desk.amend_birth("2026-02-15") }
+    }))
+
+    expect replies.filter(reply => reply.status() != 200).map(refusal) == ["409 before_birth"]
+    expect desk.report().int_at("date_changes.size") == 1
+  })
+}
+
+test "a mark on a sitting that's being moved goes with it, or else begins a new one" {
+  with_server(() => {
+    desk = Desk { ..after_the_sample(), date: "2026-12-02" }
+    _ = desk.follow("+")
+    replies = simulate(only: [], () => tasks.map_index(2, i => {
+      if i == 0 { desk.mark(5, "correct") } else { desk.move("2026-12-02", "2026-03-02") }
+    }))
+
+    expect replies.all(reply => reply.status() == 200)
+    was_marked_first = replies[1].int_at("next.number") == 4
+    expect desk.report().int_at("sittings.0.path.size") == if was_marked_first { 3 } else { 2 }
+    expect desk.status().int_at("next.number") == 4
+  })
+}
+
+test "whatever fails, a date and the record of its change are saved together, and once" {
+  is_birth = each(true, false)
+  with_server(() => {
+    desk = after_the_usual_run()
+    keyed = desk.with_key("mend")
+    reply = simulate(() => make_younger(keyed, is_birth))
+    shown = desk.report()
+    is_saved = shown.int_at("age.years") == 6
+    expect shown.int_at("date_changes.size") == if is_saved { 1 } else { 0 }
+    if reply.end is :status(200) { expect is_saved }
+
+    expect make_younger(keyed, is_birth).status() == 200
+    expect desk.report().int_at("date_changes.size") == 1
+  })
+}
+
+fn make_younger(desk: Desk, is_birth: Bool) -> Reply {
+  if is_birth { desk.amend_birth("2020-03-01") } else { desk.move("2026-03-02", "2026-02-28") }
 }

@@ -1,3 +1,5 @@
+// Tests of beginning an assessment, marking, correcting and discarding.
+import tasks
 import server/scenarios { day, wait }
 import ./school { Desk, enroll, hire, log_in, publish_opposites, refusal, with_server }
 
@@ -57,40 +59,6 @@ test "an assessment needs a test that's in use, and a day on which the pupil was
   })
 }
 
-test "a child whose birth date is mended before any item starts at the item for their age" {
-  samples = each("", "+")
-  with_server(() => {
-    desk = Desk(hire("ann").0)
-    expect desk.follow(samples).int_at("starting_item") == 6
-
-    expect desk.amend_birth("2022-03-01").status() == 200
-    if samples.is_empty() { _ = desk.follow("+") }
-    expect desk.status().int_at("next.number") == 4
-
-    // From item 6, this child would have a floor at 4, and credit for the two misses below it.
-    expect desk.follow("+--+++---").int_at("scores.raw") == 4
-  })
-}
-
-test "mending a birth date changes the scoring table, and not the path" {
-  with_server(() => {
-    desk = Desk(hire("ann").0)
-    expect desk.follow("++++---").int_at("scores.standard_score") == 85
-
-    expect desk.amend_birth("2021-03-01").status() == 200
-    expect desk.status().int_at("scores.standard_score") == 100
-    expect desk.status().int_at("starting_item") == 6
-
-    expect desk.amend_birth("2027-03-01").status() == 200
-    expect desk.status().json_at("scores.standard_score") == "null"
-    expect desk.status().int_at("scores.raw") == 6
-
-    wait(day)
-    unborn = desk.amend_birth("2027-03-02")
-    expect refusal(unborn) == "409 before_birth"
-  })
-}
-
 test "a correction that breaks a run withdraws the scores until testing ends again" {
   with_server(() => {
     desk = Desk(hire("ann").0)
@@ -125,5 +93,41 @@ test "an assessment can be discarded until it has a mark" {
     _ = used.follow("+")
     expect refusal(ann.delete(used.path)) == "409 has_marks"
     expect ann.delete(unused.path).status() == 204 and ann.get(unused.path).status() == 404
+  })
+}
+
+test "when two people mark the same item at once, only one mark is taken" {
+  with_server(() => {
+    ann = Desk(hire("ann").0)
+    desks = [ann, Desk { ..ann, teacher: log_in("cora") }]
+    _ = ann.follow("+")
+    statuses =
+      simulate(only: [], () => tasks.map_index(2, i => desks[i].mark(6, "correct").status()))
+    expect statuses.sorted() == [200, 409] and ann.status().int_at("next.number") == 5
+  })
+}
+
+test "a mark and a correction at the same time are both kept" {
+  with_server(() => {
+    desk = Desk(hire("ann").0)
+    _ = desk.follow("++++--")
+    replies = simulate(only: [], () => tasks.map_index(2, i => {
+      if i == 0 { desk.mark(9, "incorrect") } else { desk.correct(7, "correct") }
+    }))
+
+    expect replies.all(reply => reply.status() == 200) and desk.status().int_at("next.number") == 10
+  })
+}
+
+test "whatever fails, an acknowledged mark is kept and a retry doesn't add another" {
+  with_server(() => {
+    desk = Desk(hire("ann").0)
+    _ = desk.follow("+")
+    keyed = desk.with_key("item-6")
+    reply = simulate(() => keyed.mark(6, "correct"))
+    if reply.end is :status(200) { expect desk.status().int_at("next.number") == 5 }
+
+    expect keyed.mark(6, "correct").status() == 200
+    expect desk.report().int_at("sittings.0.path.size") == 2
   })
 }

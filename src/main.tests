@@ -1,140 +1,13 @@
-// Tests of the whole server: races, failures, and who may send each request.
+// Tests across every route: who may send each request, what another teacher can learn from the
+// replies, and whether any sequence of requests breaks one of the store's rules.
 import json
-import tasks
 import server/access_test { Customer }
 import server/request_search
 import server/scenarios { anonymous, Reply }
 import server/two_worlds
-import ./school { after_the_sample, after_the_usual_run, Desk, hire, log_in, refusal, with_server }
+import ./school { Desk, hire, log_in, with_server }
 
 with scenarios
-
-test "when two people mark the same item at once, only one mark is taken" {
-  with_server(() => {
-    ann = Desk(hire("ann").0)
-    desks = [ann, Desk { ..ann, teacher: log_in("cora") }]
-    _ = ann.follow("+")
-    statuses =
-      simulate(only: [], () => tasks.map_index(2, i => desks[i].mark(6, "correct").status()))
-    expect statuses.sorted() == [200, 409] and ann.status().int_at("next.number") == 5
-  })
-}
-
-test "a mark and a correction at the same time are both kept" {
-  with_server(() => {
-    desk = Desk(hire("ann").0)
-    _ = desk.follow("++++--")
-    replies = simulate(only: [], () => tasks.map_index(2, i => {
-      if i == 0 { desk.mark(9, "incorrect") } else { desk.correct(7, "correct") }
-    }))
-
-    expect replies.all(reply => reply.status() == 200) and desk.status().int_at("next.number") == 10
-  })
-}
-
-test "a move and an amendment at the same time can't put a sitting before the birth" {
-  with_server(() => {
-    desk = after_the_usual_run()
-    replies = simulate(only: [], () => tasks.map_index(2, i => {
-      if i == 0 { desk.move("2026-03-02", "2026-02-01") } else { desk.amend_birth("2026-02-15") }
-    }))
-
-    expect replies.filter(reply => reply.status() != 200).map(refusal) == ["409 before_birth"]
-    expect desk.report().int_at("date_changes.size") == 1
-  })
-}
-
-test "a mark on a sitting that's being moved goes with it, or else begins a new one" {
-  with_server(() => {
-    desk = Desk { ..after_the_sample(), date: "2026-12-02" }
-    _ = desk.follow("+")
-    replies = simulate(only: [], () => tasks.map_index(2, i => {
-      if i == 0 { desk.mark(5, "correct") } else { desk.move("2026-12-02", "2026-03-02") }
-    }))
-
-    expect replies.all(reply => reply.status() == 200)
-    was_marked_first = replies[1].int_at("next.number") == 4
-    expect desk.report().int_at("sittings.0.path.size") == if was_marked_first { 3 } else { 2 }
-    expect desk.status().int_at("next.number") == 4
-  })
-}
-
-test "when an item is marked as the start is moved above it, only one of the two is taken" {
-  with_server(() => {
-    desk = after_the_sample()
-    replies = simulate(only: [], () => tasks.map_index(2, i => {
-      if i == 0 { desk.mark(6, "correct") } else { desk.change_start(8) }
-    }))
-
-    was_marked = replies[0].status() == 200
-    expect replies.filter(reply => reply.status() != 200).map(refusal)
-      == [if was_marked { "409 not_lower" } else { "409 not_next" }]
-    expect desk.status().int_at("next.number") == if was_marked { 5 } else { 8 }
-  })
-}
-
-test "two choices and an amendment at the same time leave an unbroken record of the start" {
-  with_server(() => {
-    desk = after_the_sample()
-    desks = [desk, Desk { ..desk, teacher: log_in("cora") }]
-    replies = simulate(only: [], () => tasks.map_index(3, i => {
-      if i < 2 { desks[i].change_start(2 + i) } else { desk.amend_birth("2020-03-01") }
-    }))
-
-    shown = desk.report()
-    expect replies.all(reply => reply.status() == 200) and shown.int_at("start_changes.size") == 2
-    expect shown.int_at("start_changes.1.from") == shown.int_at("start_changes.0.to")
-    expect shown.int_at("starting_item") == shown.int_at("start_changes.1.to")
-  })
-}
-
-test "whatever fails, a start and the record of its choice are saved together, and once" {
-  with_server(() => {
-    desk = after_the_sample()
-    keyed = desk.with_key("drop")
-    reply = simulate(() => keyed.change_start(3))
-    shown = desk.report()
-    is_saved = shown.int_at("starting_item") == 3
-    expect shown.int_at("start_changes.size") == if is_saved { 1 } else { 0 }
-    if reply.end is :status(200) { expect is_saved }
-
-    expect keyed.change_start(3).status() == 200
-    expect desk.report().int_at("start_changes.size") == 1
-  })
-}
-
-test "whatever fails, a date and the record of its change are saved together, and once" {
-  is_birth = each(true, false)
-  with_server(() => {
-    desk = after_the_usual_run()
-    keyed = desk.with_key("mend")
-    reply = simulate(() => make_younger(keyed, is_birth))
-    shown = desk.report()
-    is_saved = shown.int_at("age.years") == 6
-    expect shown.int_at("date_changes.size") == if is_saved { 1 } else { 0 }
-    if reply.end is :status(200) { expect is_saved }
-
-    expect make_younger(keyed, is_birth).status() == 200
-    expect desk.report().int_at("date_changes.size") == 1
-  })
-}
-
-fn make_younger(desk: Desk, is_birth: Bool) -> Reply {
-  if is_birth { desk.amend_birth("2020-03-01") } else { desk.move("2026-03-02", "2026-02-28") }
-}
-
-test "whatever fails, an acknowledged mark is kept and a retry doesn't add another" {
-  with_server(() => {
-    desk = Desk(hire("ann").0)
-    _ = desk.follow("+")
-    keyed = desk.with_key("item-6")
-    reply = simulate(() => keyed.mark(6, "correct"))
-    if reply.end is :status(200) { expect desk.status().int_at("next.number") == 5 }
-
-    expect keyed.mark(6, "correct").status() == 200
-    expect desk.report().int_at("sittings.0.path.size") == 2
-  })
-}
 
 // What the server keeps apart is teachers. The next three tests find each route by themselves.
 fn set_up_teacher(name: Str) -> Customer {

@@ -1,5 +1,5 @@
-// What a teacher would do with SPEC.md, NOTES.md and a paper form. It shares no code with the
-// service, and has to stay that way. model.tests compares the two.
+// The model of the service: what a teacher would do with the documents and a paper form. It shares
+// no code with the service, and has to stay that way. against_paper.tests compares the two.
 import json { Json }
 import time { Date }
 
@@ -169,17 +169,17 @@ fn Form.work_through(self) -> Summary {
 
   counted = @letters(floor, ceiling)
   raw = floor - 1 + counted.count("c")
-  is_spoiled = counted.count("s") >= 3 or counted.replace("s", "").is_empty()
-  if is_spoiled { known.warnings.push("too_many_spoiled") }
+  has_too_many_spoiled = counted.count("s") >= 3 or counted.replace("s", "").is_empty()
+  if has_too_many_spoiled { known.warnings.push("too_many_spoiled") }
   if @letters(ceiling + 1, @manual.items).contains("c") {
     known.warnings.push("correct_above_ceiling")
   }
 
-  if not is_spoiled and @letters(floor, @manual.items).contains("s") {
+  if not has_too_many_spoiled and @letters(floor, @manual.items).contains("s") {
     known.warnings.push("some_spoiled")
   }
 
-  is_scored = @manual.scored_ages.has(months) and not is_spoiled
+  is_scored = @manual.scored_ages.has(months) and not has_too_many_spoiled
   known.scores = Totals {
     credited: floor - 1,
     correct: counted.count("c"),

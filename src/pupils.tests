@@ -1,3 +1,5 @@
+// Tests of adding, listing, handing over and erasing pupils. Amendments are in dates.tests and
+// names.tests, and the check for duplicates is in duplicates.tests.
 import server/scenarios { anonymous, served_routes }
 import ./school { appoint, Desk, enroll, hire, invite, log_in, refusal, with_server }
 

@@ -1,3 +1,4 @@
+// Tests of a report's path, and of a pupil's list of assessments.
 import server/scenarios { day, Reply, wait }
 import ./report_lines { counted_path }
 import ./school { begin, Desk, hand_over, hire, log_in, publish_opposites, with_server }

@@ -1,5 +1,6 @@
 // Tests of choosing where to start, and of what a report then shows.
 import json
+import tasks
 import server/scenarios { kill, Reply, start }
 import ./report_lines { counted_path, start_changes }
 import ./school {
@@ -237,5 +238,49 @@ test "a correction that reopens the floor allows a drop back, and marks above it
     expect desk.change_start(3).status() == 200
     expect desk.follow("++").int_at("next.number") == 1
     expect outcome(desk.follow("+")) == (1, 9, 5)
+  })
+}
+
+test "when an item is marked as the start is moved above it, only one of the two is taken" {
+  with_server(() => {
+    desk = after_the_sample()
+    replies = simulate(only: [], () => tasks.map_index(2, i => {
+      if i == 0 { desk.mark(6, "correct") } else { desk.change_start(8) }
+    }))
+
+    was_marked = replies[0].status() == 200
+    expect replies.filter(reply => reply.status() != 200).map(refusal)
+      == [if was_marked { "409 not_lower" } else { "409 not_next" }]
+    expect desk.status().int_at("next.number") == if was_marked { 5 } else { 8 }
+  })
+}
+
+test "two choices and an amendment at the same time leave an unbroken record of the start" {
+  with_server(() => {
+    desk = after_the_sample()
+    desks = [desk, Desk { ..desk, teacher: log_in("cora") }]
+    replies = simulate(only: [], () => tasks.map_index(3, i => {
+      if i < 2 { desks[i].change_start(2 + i) } else { desk.amend_birth("2020-03-01") }
+    }))
+
+    shown = desk.report()
+    expect replies.all(reply => reply.status() == 200) and shown.int_at("start_changes.size") == 2
+    expect shown.int_at("start_changes.1.from") == shown.int_at("start_changes.0.to")
+    expect shown.int_at("starting_item") == shown.int_at("start_changes.1.to")
+  })
+}
+
+test "whatever fails, a start and the record of its choice are saved together, and once" {
+  with_server(() => {
+    desk = after_the_sample()
+    keyed = desk.with_key("drop")
+    reply = simulate(() => keyed.change_start(3))
+    shown = desk.report()
+    is_saved = shown.int_at("starting_item") == 3
+    expect shown.int_at("start_changes.size") == if is_saved { 1 } else { 0 }
+    if reply.end is :status(200) { expect is_saved }
+
+    expect keyed.change_start(3).status() == 200
+    expect desk.report().int_at("start_changes.size") == 1
   })
 }

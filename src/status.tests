@@ -1,3 +1,4 @@
+// Tests of the warnings, and of when a standard score is withheld.
 import server/scenarios
 import ./fixtures { opposites }
 import ./instrument { Ages, RawScores, ScoreRow, ScoringTable, StartingPoint }
