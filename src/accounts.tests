@@ -1,6 +1,6 @@
 // Tests of invitations, dismissals and passwords.
 import server/scenarios { anonymous, start }
-import ./school { accept, appoint, Desk, hire, refusal, with_server }
+import ./school { accept, appoint, assess, Desk, hand_over, hire, refusal, with_pip, with_server }
 
 with scenarios
 
@@ -29,6 +29,24 @@ test "only a coordinator invites and dismisses" {
     expect ann.delete("/teachers/{ann_id}").status() == 403
     expect school.log_in("cora").delete("/teachers/{ann_id}").status() == 204
     expect ann.post("/pupils", `{"name":"Pip","born":"2020-03-02"}`).status() == 401
+  })
+}
+
+test "a dismissed teacher keeps their account's name, and it stays on their marks" {
+  with_pip((ann, pip) => {
+    desk = assess(ann, pip, "2026-03-02")
+    _ = desk.follow("++++---")
+    (shown, cora) = (desk.report(), school.log_in("cora"))
+    expect shown.text_at("sittings.0.path.6.recorded.by") == "ann"
+
+    expect cora.delete("/teachers/{ann.get(pip).text_at("teacher_id")}").status() == 204
+    listed = cora.get("/teachers")
+    expect listed.text_at("items.1.name") == "ann" and listed.json_at("items.1.shut") == "true"
+    expect refusal(school.invite("ann")) == "409 taken"
+
+    (bo, bo_id) = hire("bo")
+    expect hand_over(cora, pip, bo_id).status() == 200
+    expect Desk { ..desk, teacher: bo }.report().body == shown.body
   })
 }
 

@@ -3,7 +3,8 @@ import tasks
 import server/scenarios { day, kill, move_clock, Reply, start, wait }
 import ./report_lines { date_changes }
 import ./school {
-  after_the_sample, after_the_usual_run, amend, begin, Desk, hire, log_in, refusal, with_server,
+  after_the_sample, after_the_usual_run, amend, assess, assess_from, begin, Desk, hire, log_in,
+  refusal, with_pip, with_server,
 }
 
 with scenarios
@@ -39,6 +40,37 @@ test "mending a birth date changes the scoring table, and not the path" {
     wait(day)
     unborn = desk.amend_birth("2027-03-02")
     expect refusal(unborn) == "409 before_birth"
+  })
+}
+
+test "a birth date can't be after the day that an unmarked assessment began, until it's discarded" {
+  with_pip((ann, pip) => {
+    desk = assess(ann, pip, "2026-03-02")
+    expect refusal(amend(ann, pip, "Pip Lee", "2026-03-03")) == "409 before_birth"
+    expect ann.delete(desk.path).status() == 204
+    expect amend(ann, pip, "Pip Lee", "2026-03-03").status() == 200
+  })
+}
+
+test "one amendment reaches each assessment, and moves only a start that still follows the age" {
+  with_pip((ann, pip) => {
+    date = "2026-03-02"
+    (waiting, under_way) = (assess(ann, pip, date), assess(ann, pip, date))
+    chosen = assess_from(ann, pip, 6, date)
+    for (desk, marks) in [(waiting, "+"), (under_way, "++"), (chosen, "+")] {
+      _ = desk.follow(marks)
+    }
+
+    expect amend(ann, pip, "Pippa Lee", "2020-03-01").status() == 200
+    for (shown, starting_item, warnings) in [
+      (waiting.report(), 4, "[]"),
+      (under_way.report(), 6, `["start_not_for_age"]`),
+      (chosen.report(), 6, `["start_not_for_age"]`),
+    ] {
+      expect shown.int_at("starting_item") == starting_item
+      expect shown.json_at("warnings") == warnings
+      expect shown.int_at("date_changes.size") == 1 and shown.int_at("name_changes.size") == 1
+    }
   })
 }
 
@@ -171,6 +203,23 @@ test "a gap is long from 31 days, and a step keeps its first date through every 
     expect shown.text_at("sittings.1.date") == "2026-04-02"
     expect shown.int_at("sittings.1.path.0.number") == 7
     expect shown.text_at("sittings.1.path.0.first_date") == "2026-03-04"
+  })
+}
+
+test "sittings that have been merged move as one, and each step keeps its own first date" {
+  with_server(() => {
+    desk = after_the_usual_run()
+    expect desk.move("2026-03-04", "2026-03-02").status() == 200
+    expect desk.move("2026-03-02", "2026-03-04").status() == 200
+
+    shown = desk.report()
+    expect shown.int_at("sittings.size") == 1 and shown.int_at("sittings.0.path.size") == 7
+    expect shown.text_at("sittings.0.date") == "2026-03-04"
+    expect shown.text_at("first_sitting") == "2026-03-04"
+    for at in 0..7 {
+      first_date = if at < 4 { "2026-03-02" } else { "2026-03-04" }
+      expect shown.text_at("sittings.0.path.{at}.first_date") == first_date
+    }
   })
 }
 

@@ -1,7 +1,10 @@
 // Tests of beginning an assessment, marking, correcting and discarding.
+import json
 import tasks
 import server/scenarios { day, wait }
-import ./school { Desk, enroll, hire, log_in, publish_opposites, refusal, with_server }
+import ./school {
+  after_the_sample, Desk, enroll, hire, log_in, publish_opposites, refusal, with_server,
+}
 
 with scenarios
 
@@ -56,6 +59,19 @@ test "an assessment needs a test that's in use, and a day on which the pupil was
     expect log_in("cora").post("/tests/{id}/retire", "").status() == 200
     expect refusal(school.begin(ann, pupil, id)) == "409 retired"
     expect desk.follow("++++---").text_at("stage") == "complete"
+  })
+}
+
+test "a mark's note may have 500 bytes" {
+  with_server(() => {
+    (desk, longest) = (after_the_sample(), "n".repeat(500))
+    mark = json.object().put("number", 6).put("mark", "correct").put("date", desk.date)
+    marks = "{desk.path}/marks"
+    expect desk.teacher.post(marks, mark.put("note", "{longest}n").finish()).status() == 400
+    expect desk.status().int_at("next.number") == 6
+
+    expect desk.teacher.post(marks, mark.put("note", longest).finish()).status() == 200
+    expect desk.report().text_at("sittings.0.path.1.note") == longest
   })
 }
 

@@ -51,6 +51,29 @@ test "a name may change 100 times, and the birth date after that" {
   })
 }
 
+test "changes from before an assessment use up both quotas, and aren't in its report" {
+  with_pip((ann, pip) => {
+    for i in 1..=100 {
+      expect amend(ann, pip, "Pip {i}", "2019-03-0{1 + i % 2}").status() == 200
+    }
+
+    shown = assess(ann, pip, date).report()
+    expect shown.json_at("name_changes") == "[]" and shown.json_at("date_changes") == "[]"
+
+    for (name, born, message) in [
+      ("Sam Roe", "2019-03-01", "a name can change at most 100 times"),
+      ("Pip 100", "2019-03-02", "a birth date can change at most 100 times"),
+      ("Sam Roe", "2019-03-02", "a birth date can change at most 100 times"),
+    ] {
+      refused = amend(ann, pip, name, born)
+      expect refusal(refused) == "409 too_many_corrections"
+      expect refused.text_at("message") == message
+    }
+
+    expect amend(ann, pip, "Pip 100", "2019-03-01").status() == 200
+  })
+}
+
 test "old names go with a pupil who's handed over, and are erased with them" {
   with_pip((ann, pip) => {
     desk = assess(ann, pip, date)

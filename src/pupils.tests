@@ -1,7 +1,7 @@
 // Tests of adding, listing, handing over and erasing pupils. Amendments are in dates.tests and
 // names.tests, and the check for duplicates is in duplicates.tests.
 import server/scenarios { anonymous, served_routes }
-import ./school { appoint, Desk, enroll, hire, invite, log_in, refusal, with_server }
+import ./school { add_pupil, appoint, Desk, enroll, hire, invite, log_in, refusal, with_server }
 
 with scenarios
 
@@ -24,6 +24,14 @@ test "a pupil needs a name and a real birth date, and both can be mended" {
     expect refusal(ann.put(pupil, `{"name":"Pip","born":"9999-12-31"}`)) == "400 future_date"
     expect log_in("cora").put(pupil, `{"name":"Pip","born":"2020-02-03"}`).status() == 200
     expect ann.get(pupil).text_at("born") == "2020-02-03"
+  })
+}
+
+test "a name may have 200 bytes" {
+  with_server(() => {
+    (ann, longest) = (hire("ann").0, "\u{e9}".repeat(100))
+    expect add_pupil(ann, longest).status() == 201
+    expect add_pupil(ann, "{longest}a").status() == 400
   })
 }
 

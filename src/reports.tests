@@ -1,7 +1,7 @@
 // Tests of a report's path, and of a pupil's list of assessments.
 import server/scenarios { day, Reply, wait }
 import ./report_lines { counted_path }
-import ./school { begin, Desk, hand_over, hire, log_in, publish_opposites, with_server }
+import ./school { begin, Desk, hand_over, hire, log_in, publish_opposites, with_pip, with_server }
 
 with scenarios
 
@@ -58,6 +58,32 @@ test "a pupil's list has their own assessments, oldest first" {
     listed = desk.teacher.get("{desk.pupil}/assessments")
     expect listed.int_at("items.size") == 2
     expect listed.int_at("items.0.scores.raw") == 6 and listed.text_at("items.1.stage") == "samples"
+  })
+}
+
+data Listed is Json { id: Text }
+
+fn listed_ids(page: Reply) -> List<Text> {
+  json.decode<List<Listed>>(page.json_at("items")).map(it => it.id)
+}
+
+test "a page has 50 assessments, unless it asks for 1 to 200" {
+  with_pip((ann, pip) => {
+    test_id = publish_opposites()
+    var ids = List<Text>()
+    for _ in 0..51 {
+      ids.push(begin(ann, pip, test_id, "2026-03-02").text_at("id"))
+    }
+
+    first = ann.get("{pip}/assessments")
+    last = ann.get("{pip}/assessments?from={first.text_at("next")}")
+    expect listed_ids(first) == ids[..50]
+    expect listed_ids(last) == ids[50..] and last.json_at("next") == "null"
+
+    expect listed_ids(ann.get("{pip}/assessments?limit=200")) == ids
+    for limit in [0, 201] {
+      expect ann.get("{pip}/assessments?limit={limit}").status() == 400
+    }
   })
 }
 

@@ -3,7 +3,7 @@ import server/scenarios
 import ./fixtures { opposites }
 import ./instrument { Ages, RawScores, ScoreRow, ScoringTable, StartingPoint }
 import ./school {
-  after_the_sample, after_the_usual_run, assess_from, begin, Desk, enroll, hire, log_in,
+  after_the_sample, after_the_usual_run, assess_from, begin, Desk, enroll, hire, log_in, with_pip,
   with_server,
 }
 
@@ -179,5 +179,19 @@ test "a child can outgrow the last table, but not one that they never had" {
     // The second of these grows into the first table.
     expect desk.amend_birth(each("2010-03-15", "2021-03-15")).status() == 200
     expect desk.status().json_at("warnings") == `["no_table","start_not_for_age"]`
+  })
+}
+
+test "the warnings that hold at any stage and those of a finished test are listed in one order" {
+  with_pip((ann, pip) => {
+    desk = assess_from(ann, pip, 11, "2026-02-01")
+    _ = desk.follow("++s")
+    expect desk.change_start(3).status() == 200
+
+    done = Desk { ..desk, date: "2026-03-05" }.follow("+++---")
+    expect done.int_at("floor.item") == 1 and done.int_at("ceiling.item") == 6
+    expect done.int_at("scores.raw") == 3 and done.int_at("scores.standard_score") == 85
+    expect done.json_at("warnings")
+      == `["long_gap","start_not_for_age","correct_above_ceiling","some_spoiled","outgrew_table"]`
   })
 }
