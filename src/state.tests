@@ -92,7 +92,7 @@ test "a teacher assesses only their own pupils" {
   expect not is_allowed("bo", state => put_assessment(edit state, "pip", further, "second"))
 }
 
-test "no mark is lost or rewritten" {
+test "no mark, date or start is lost or rewritten" {
   var corrected = marked([:correct])
   corrected.correct(
     Question { kind: :sample, number: 1 },
@@ -201,7 +201,7 @@ test "every change of birth date is recorded" {
 test "an assessment begins with the count of birth changes, and keeps it" {
   ahead = Assessment("opposites", day("2027-03-01"), 4, earlier_birth_changes: 1)
   expect broken_rule("ann", state => put_assessment(edit state, "pip", ahead, "second"))
-    == "an assessment begins with the count of birth changes"
+    == "an assessment begins with the counts of birth and name changes"
   expect not ahead.continues(marked([]))
 }
 
@@ -233,7 +233,7 @@ test "every change of name is recorded" {
 test "an assessment begins with the count of name changes, and keeps it" {
   ahead = Assessment("opposites", day("2027-03-01"), 4, earlier_name_changes: 1)
   expect broken_rule("ann", state => put_assessment(edit state, "pip", ahead, "second"))
-    == "an assessment begins with the count of name changes"
+    == "an assessment begins with the counts of birth and name changes"
   expect not ahead.continues(marked([]))
 }
 
