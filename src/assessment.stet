@@ -1,4 +1,7 @@
 // One child's way through one test: the samples, then the items, over one or more sittings.
+// assessment_record.stet says how its record is protected.
+part assessment_record
+
 import time { Date }
 import server/store
 import ./age
@@ -176,7 +179,9 @@ spec fn Assessment.mark_of(self, item: Int) -> Mark? {
   @path[at].mark()
 }
 
-fn Assessment.marks(self, item_count: Size) -> List<Mark?> {
+// The code for `sheet`.
+fn Assessment.build_sheet(self, item_count: Size) -> List<Mark?> {
+  claim result == @sheet(item_count)
   claim result.size == item_count
   claim every step in @path {
     if step.question.kind is :item {
@@ -187,8 +192,6 @@ fn Assessment.marks(self, item_count: Size) -> List<Mark?> {
   claim every at in 0..item_count {
     if result[at] is not none { @has_given(Question { kind: :item, number: at + 1 }) }
   }
-
-  claim result == @sheet(item_count)
 
   var marks = List<Mark?>.filled(item_count, none)
   for step in @path {
@@ -211,7 +214,7 @@ pub fn Assessment.progress(self, instrument: Instrument) -> Progress {
     ceiling_run: instrument.ceiling_run,
   }
 
-  routing.progress(@marks(instrument.items.size), rules)
+  routing.progress(@build_sheet(instrument.items.size), rules)
 }
 
 pub spec fn Assessment.has_given_samples(self, instrument: Instrument) -> Bool {
@@ -397,13 +400,17 @@ pub fn Assessment.correct_sitting(edit self, correction: SittingCorrection, born
   @sitting_corrections.push(correction)
 }
 
+// Whether every item that has been marked is above this one.
 pub spec fn Assessment.has_marked_only_above(self, item: Int) -> Bool {
   every step in @path {
     if step.question.kind is :item { item < step.question.number }
   }
 }
 
-fn Assessment.is_below_its_marks(self, item: Int) -> Bool {
+// The code for `has_marked_only_above`.
+fn Assessment.check_marked_only_above(self, item: Int) -> Bool {
+  claim result == @has_marked_only_above(item)
+
   @path.all(step => step.question.kind is :sample or item < step.question.number)
 }
 
@@ -447,108 +454,9 @@ pub fn Assessment.change_start(
   to = checked_start(instrument, item)
   if @progress(instrument) is not :seeking_floor(_) { fail Refusal.too_late }
   if to == @start { fail Refusal.same_start }
-  if not @is_below_its_marks(to) { fail Refusal.not_lower }
+  if not @check_marked_only_above(to) { fail Refusal.not_lower }
   @refuse_if_at_quota()
 
   @start_changes.push(StartChange { from: @start, to, after_steps: @path.size, reason, signed })
   @start = to
-}
-
-// Whether this is `earlier` with nothing but steps and corrections of marks added.
-pub spec fn Assessment.only_adds_to(self, earlier: Assessment) -> Bool {
-  @keeps_record_of(earlier)
-    and @start == earlier.start
-    and @sitting_corrections == earlier.sitting_corrections
-    and @start_changes == earlier.start_changes
-}
-
-// The same, except that the start may have moved as `keeps_starts_of` allows, and one sitting may
-// have moved if that's on record.
-pub spec fn Assessment.keeps_record_of(self, earlier: Assessment) -> Bool {
-  identical(self, Assessment {
-    ..earlier,
-    first_sitting: @first_sitting,
-    start: @start,
-    path: @path,
-    sitting_corrections: @sitting_corrections,
-    start_changes: @start_changes,
-  })
-    and earlier.sitting_corrections.is_prefix_of(@sitting_corrections)
-    and @sitting_corrections.size <= earlier.sitting_corrections.size + 1
-    and @first_sitting == @date_since(earlier, earlier.first_sitting)
-    and @keeps_starts_of(earlier)
-    and @path.size >= earlier.path.size
-    and every at, was in earlier.path {
-      step = @path[at]
-      was == Step {
-        ..step,
-        date: was.date,
-        original_date: was.original_date,
-        corrections: was.corrections,
-      }
-        and step.date == @date_since(earlier, was.date)
-        and step.first_date() == was.first_date()
-        and was.corrections.is_prefix_of(step.corrections)
-    }
-}
-
-// A start moves only with the age, or by one choice that's on record and below every marked item.
-spec fn Assessment.keeps_starts_of(self, earlier: Assessment) -> Bool {
-  earlier.start_changes.is_prefix_of(@start_changes)
-    and @start_changes.size <= earlier.start_changes.size + 1
-    and if @start_changes.get(earlier.start_changes.size) is some(made) {
-      made.from == earlier.start
-        and made.to == @start
-        and made.after_steps == earlier.path.size
-        and earlier.has_marked_only_above(@start)
-    } else {
-      @start == earlier.start or earlier.start_follows_age()
-    }
-}
-
-// What the record says has become of one of `earlier`'s dates.
-fn Assessment.date_since(self, earlier: Assessment, date: Date) -> Date {
-  correction = @sitting_corrections.get(earlier.sitting_corrections.size) else return date
-  if date == correction.from { correction.to } else { date }
-}
-
-pub fn Assessment.continues(self, earlier: Assessment) -> Bool {
-  claim result == @keeps_record_of(earlier)
-
-  @instrument_id == earlier.instrument_id
-    and @earlier_birth_changes == earlier.earlier_birth_changes
-    and @earlier_name_changes == earlier.earlier_name_changes
-    and @sitting_corrections.first_items(earlier.sitting_corrections.size)
-      == earlier.sitting_corrections
-    and @sitting_corrections.size <= earlier.sitting_corrections.size + 1
-    and @first_sitting == @date_since(earlier, earlier.first_sitting)
-    and @continues_starts(earlier)
-    and @path.size >= earlier.path.size
-    and every at, step in earlier.path {
-      @path[at].continues(step) and @path[at].date == @date_since(earlier, step.date)
-    }
-}
-
-fn Assessment.continues_starts(self, earlier: Assessment) -> Bool {
-  known = earlier.start_changes.size
-  if @start_changes.first_items(known) != earlier.start_changes { return false }
-
-  match @start_changes[known..] {
-    [] => @start == earlier.start or earlier.start_follows_age()
-    [made] => made.from == earlier.start
-      and made.to == @start
-      and made.after_steps == earlier.path.size
-      and earlier.is_below_its_marks(@start)
-    else => false
-  }
-}
-
-fn Step.continues(self, earlier: Step) -> Bool {
-  @first_date() == earlier.first_date()
-    and earlier == Step {
-      ..self,
-      date: earlier.date,
-      original_date: earlier.original_date,
-      corrections: @corrections.first_items(earlier.corrections.size),
-    }
 }

@@ -146,9 +146,9 @@ test "each run has its own length, and a test needn't have samples" {
 test "the start is part of the record once an item is given" {
   var taken = fresh()
   taken.follow([:correct])
-  expect Assessment { ..taken, start: 4 }.continues(taken)
+  expect Assessment { ..taken, start: 4 }.check_keeps_record_of(taken)
   taken.follow([:spoiled])
-  expect not Assessment { ..taken, start: 4 }.continues(taken)
+  expect not Assessment { ..taken, start: 4 }.check_keeps_record_of(taken)
 }
 
 fn Assessment.move(edit self, from: Str, to: Str) {
@@ -205,7 +205,7 @@ test "a date moves only as the record says" {
   before = in_three_sittings()
   var moved = copy before
   moved.move("2027-03-04", "2027-03-05")
-  expect moved.continues(before) and not before.continues(moved)
+  expect moved.check_keeps_record_of(before) and not before.check_keeps_record_of(moved)
 
   unrecorded = Assessment { ..moved, sitting_corrections: [] }
   unmoved = Assessment { ..moved, path: before.path }
@@ -214,10 +214,12 @@ test "a date moves only as the record says" {
     path: moved.path.map(step => Step { ..step, original_date: none }),
   }
 
-  for untrue in [unrecorded, unmoved, forgetful] { expect not untrue.continues(before) }
+  for untrue in [unrecorded, unmoved, forgetful] { expect not untrue.check_keeps_record_of(before) }
 
-  expect not unrecorded.continues(moved)
-  expect not Assessment { ..fresh(), first_sitting: day("2027-03-02") }.continues(fresh())
+  expect not unrecorded.check_keeps_record_of(moved)
+  expect not Assessment { ..fresh(), first_sitting: day("2027-03-02") }.check_keeps_record_of(
+    fresh()
+  )
 }
 
 fn Assessment.start_at(edit self, item: Int) {
@@ -244,7 +246,7 @@ test "a start changes only as the record says" {
   before.follow([:correct, :incorrect])
   var dropped = copy before
   dropped.start_at(3)
-  expect dropped.continues(before) and not before.continues(dropped)
+  expect dropped.check_keeps_record_of(before) and not before.check_keeps_record_of(dropped)
 
   made = dropped.start_changes[0]
   for start_changes in [
@@ -253,12 +255,12 @@ test "a start changes only as the record says" {
     [StartChange { ..made, after_steps: 1 }],
     [made, made],
   ] {
-    expect not Assessment { ..dropped, start_changes }.continues(before)
+    expect not Assessment { ..dropped, start_changes }.check_keeps_record_of(before)
   }
 
   raised = Assessment { ..before, start: 7, start_changes: [StartChange { ..made, to: 7 }] }
-  expect not raised.continues(before)
+  expect not raised.check_keeps_record_of(before)
 
   reworded = Assessment { ..dropped, start_changes: [StartChange { ..made, reason: "absent" }] }
-  expect not reworded.continues(dropped)
+  expect not reworded.check_keeps_record_of(dropped)
 }

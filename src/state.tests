@@ -99,7 +99,7 @@ test "no mark, date or start is lost or rewritten" {
     Correction { mark: :spoiled, reason: none, signed },
   )
   expect is_allowed("ann", state => put_assessment(edit state, "pip", corrected))
-  expect not marked([:correct]).continues(corrected)
+  expect not marked([:correct]).check_keeps_record_of(corrected)
 
   expect not is_allowed("cora", state => put_assessment(edit state, "pip", marked([:spoiled])))
   expect not is_allowed("cora", state => put_assessment(edit state, "pip", marked([])))
@@ -202,7 +202,7 @@ test "an assessment begins with the count of birth changes, and keeps it" {
   ahead = Assessment("opposites", day("2027-03-01"), 4, earlier_birth_changes: 1)
   expect broken_rule("ann", state => put_assessment(edit state, "pip", ahead, "second"))
     == "an assessment begins with the counts of birth and name changes"
-  expect not ahead.continues(marked([]))
+  expect not ahead.check_keeps_record_of(marked([]))
 }
 
 fn rename_pip(edit state: State, name: Name, name_changes: List<NameChange>, id: Str = "pip") {
@@ -234,7 +234,7 @@ test "an assessment begins with the count of name changes, and keeps it" {
   ahead = Assessment("opposites", day("2027-03-01"), 4, earlier_name_changes: 1)
   expect broken_rule("ann", state => put_assessment(edit state, "pip", ahead, "second"))
     == "an assessment begins with the counts of birth and name changes"
-  expect not ahead.continues(marked([]))
+  expect not ahead.check_keeps_record_of(marked([]))
 }
 
 fn move_to(date: Str) -> SittingCorrection {

@@ -60,7 +60,7 @@ fn record_rules(before: State, after: State, edit tx: Tx) {
   nothing_lost = assessments.all_changes(before.assessments, (_, was, now) => {
     row = was else return true
     kept = now else return contents(row).path.is_empty() or not pupils.has(row.owner)
-    kept.owner == row.owner and contents(kept).continues(contents(row))
+    kept.owner == row.owner and contents(kept).check_keeps_record_of(contents(row))
   })
 
   kept_nothing_lost = tx.keeps_rule("no mark, date or start is lost or rewritten", nothing_lost)
