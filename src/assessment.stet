@@ -100,30 +100,28 @@ pub type Assessment {
 
 pub Assessment is store.Row
 
+// Where an assessment begins.
+pub type Start = for_age(Positive) | chosen(StartChange)
+
+// How often a pupil's birth date and name have changed so far.
+pub data ChangeCounts { births: Size = 0, names: Size = 0 }
+
 pub fn Assessment.new(
   instrument_id: Str,
   first_sitting: Date,
-  start: Positive,
-  earlier_birth_changes: Size = 0,
-  earlier_name_changes: Size = 0,
-) -> Assessment {
-  Assessment { instrument_id, first_sitting, start, earlier_birth_changes, earlier_name_changes }
-}
-
-pub fn Assessment.with_chosen_start(
-  instrument_id: Str,
-  first_sitting: Date,
-  choice: StartChange,
-  earlier_birth_changes: Size = 0,
-  earlier_name_changes: Size = 0,
+  start: Start,
+  earlier: ChangeCounts = ChangeCounts {},
 ) -> Assessment {
   Assessment {
     instrument_id,
     first_sitting,
-    start: choice.to,
-    earlier_birth_changes,
-    earlier_name_changes,
-    start_changes: [choice],
+    start: match start {
+      :for_age(item) => item
+      :chosen(choice) => choice.to
+    },
+    start_changes: if start is :chosen(choice) { [choice] } else { [] },
+    earlier_birth_changes: earlier.births,
+    earlier_name_changes: earlier.names,
   }
 }
 

@@ -6,7 +6,7 @@ fn item(number: Int) -> Question { Question { kind: :item, number } }
 
 fn by_ann() -> Signature { Signature { by: "ann", at: Moment.epoch() } }
 
-fn fresh() -> Assessment { Assessment("opposites", day("2027-03-01"), 6) }
+fn fresh() -> Assessment { Assessment("opposites", day("2027-03-01"), :for_age(6)) }
 
 fn Assessment.give(edit self, question: Question, mark: Mark, date: Str = "2027-03-01") {
   @record(opposites(), Step {
@@ -104,7 +104,7 @@ test "a correction that completes a run of misses ends testing" {
 }
 
 test "a broken ceiling needs no more items if those already given make another" {
-  var taken = Assessment("opposites", day("2027-03-01"), 8)
+  var taken = Assessment("opposites", day("2027-03-01"), :for_age(8))
   taken.follow([
     :correct,
     :incorrect,
@@ -228,7 +228,7 @@ fn Assessment.start_at(edit self, item: Int) {
 
 test "every choice of start counts toward the quota, which is the last refusal tried" {
   choice = StartChange { from: 6, to: 6, after_steps: 0, reason: "usual", signed: by_ann() }
-  var taken = Assessment.with_chosen_start("opposites", day("2027-03-01"), choice)
+  var taken = Assessment("opposites", day("2027-03-01"), :chosen(choice))
   taken.follow([:correct, :spoiled])
   taken.change(sample, :incorrect)
   taken.move("2027-03-01", "2027-03-02")

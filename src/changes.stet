@@ -8,10 +8,10 @@ import server/private_rows { Private }
 import ./access { AssessmentFile, file_of, may_see_assessment, may_see_pupil, sees_match, Viewer }
 import ./age
 import ./assessment {
-  Assessment, Correction, Kind, max_corrections, Question, Refusal, Signature, SittingCorrection,
-  StartChange, Step,
+  Assessment, ChangeCounts, Correction, Kind, max_corrections, Question, Refusal, Signature,
+  SittingCorrection, Start, StartChange, Step,
 }
-import ./instrument { Positive }
+import ./instrument { Instrument, Positive }
 import ./reopening
 import ./routing { Mark }
 import ./state { BirthChange, NameChange, Pupil, State }
@@ -98,23 +98,31 @@ pub fn begin(
   refuse_future(form.date, now)
   months = age.in_months(file.pupil.born, form.date)
     else fail error.conflict("the pupil wasn't born yet", code: "before_birth")
-  from = published.instrument.value.starting_item(months)
-  (births, names) = (file.pupil.birth_changes.size, file.pupil.name_changes.size)
-  begun = if form.starting_item is some(item) and form.reason is some(reason) {
-    to = assessment.checked_start(published.instrument.value, item) catch why { fail explain(why) }
-    signed = Signature { by: viewer.id, at: now }
-    choice = StartChange { from, to, after_steps: 0, reason, signed }
-    Assessment.with_chosen_start(form.test_id, form.date, choice, births, names)
-  } else {
-    start = from else fail error.conflict(
-      "that test has no starting point for {months} months",
-      code: "age_out_of_range",
-    )
-    Assessment(form.test_id, form.date, start, births, names)
+  start =
+    first_start(published.instrument.value, months, form, Signature { by: viewer.id, at: now })
+  earlier = ChangeCounts {
+    births: file.pupil.birth_changes.size,
+    names: file.pupil.name_changes.size,
   }
 
+  begun = Assessment(form.test_id, form.date, start, earlier)
   state.assessments.insert(new_id, Private(pupil_id, begun))
   Status.of(access.assessment_file(state, viewer, new_id))
+}
+
+// The item that the form chooses, or else the test's own for an age of that many months.
+fn first_start(instrument: Instrument, months: Int, form: Opening, signed: Signature) -> Start {
+  for_age = instrument.starting_item(months)
+  if form.starting_item is some(item) and form.reason is some(reason) {
+    to = assessment.checked_start(instrument, item) catch why { fail explain(why) }
+    return :chosen(StartChange { from: for_age, to, after_steps: 0, reason, signed })
+  }
+
+  usual = for_age else fail error.conflict(
+    "that test has no starting point for {months} months",
+    code: "age_out_of_range",
+  )
+  :for_age(usual)
 }
 
 // A mark names its question, so one that's sent twice can't land on the question after.

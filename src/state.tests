@@ -1,6 +1,8 @@
 // These tests break each rule in `State.rules` on purpose. The routes never do, so nothing else
 // would notice if a rule were weakened or removed.
-import ./assessment { Correction, Question, Signature, SittingCorrection, StartChange, Step }
+import ./assessment {
+  ChangeCounts, Correction, Question, Signature, SittingCorrection, StartChange, Step,
+}
 import ./fixtures { day, opposites }
 import ./instrument { Positive }
 import ./routing { Mark }
@@ -47,7 +49,7 @@ const signed = Signature { by: "ann", at: day("2027-03-02").start_of_day() }
 
 fn marked(marks: [Mark], start: Positive = 4) -> Assessment {
   date = day("2027-03-01")
-  var taken = Assessment("opposites", date, start)
+  var taken = Assessment("opposites", date, :for_age(start))
   for first_mark in marks {
     question = taken.next(opposites()) else panic("testing is over")
     taken.record(opposites(), Step { question, date, first_mark, note: none, signed })
@@ -141,11 +143,11 @@ test "an assessment starts at the item for the age" {
   // Pip turns seven on 2 March.
   (date, right, wrong) = each(("2027-03-01", 4, 6), ("2027-03-02", 6, 4))
   expect is_allowed("ann", state => {
-    put_assessment(edit state, "pip", Assessment("opposites", day(date), right), "second")
+    put_assessment(edit state, "pip", Assessment("opposites", day(date), :for_age(right)), "second")
   })
 
   expect broken_rule("ann", state => {
-    put_assessment(edit state, "pip", Assessment("opposites", day(date), wrong), "second")
+    put_assessment(edit state, "pip", Assessment("opposites", day(date), :for_age(wrong)), "second")
   }) == "an assessment starts at the item for the age"
 }
 
@@ -199,7 +201,7 @@ test "every change of birth date is recorded" {
 }
 
 test "an assessment begins with the count of birth changes, and keeps it" {
-  ahead = Assessment("opposites", day("2027-03-01"), 4, earlier_birth_changes: 1)
+  ahead = Assessment("opposites", day("2027-03-01"), :for_age(4), ChangeCounts { births: 1 })
   expect broken_rule("ann", state => put_assessment(edit state, "pip", ahead, "second"))
     == "an assessment begins with the counts of birth and name changes"
   expect not ahead.check_keeps_record_of(marked([]))
@@ -231,7 +233,7 @@ test "every change of name is recorded" {
 }
 
 test "an assessment begins with the count of name changes, and keeps it" {
-  ahead = Assessment("opposites", day("2027-03-01"), 4, earlier_name_changes: 1)
+  ahead = Assessment("opposites", day("2027-03-01"), :for_age(4), ChangeCounts { names: 1 })
   expect broken_rule("ann", state => put_assessment(edit state, "pip", ahead, "second"))
     == "an assessment begins with the counts of birth and name changes"
   expect not ahead.check_keeps_record_of(marked([]))
@@ -279,7 +281,7 @@ test "a start follows the first sitting until an item is given" {
 const choice = StartChange { from: 4, to: 2, after_steps: 0, reason: "speech delay", signed }
 
 fn begin_at(edit state: State, made: StartChange, test_id: Str = "opposites") {
-  begun = Assessment.with_chosen_start(test_id, day("2027-03-01"), made)
+  begun = Assessment(test_id, day("2027-03-01"), :chosen(made))
   put_assessment(edit state, "pip", begun, "second")
 }
 
