@@ -3,7 +3,9 @@ import error
 import server/http { Request, Response, SignedIn }
 import server/verbs { Verbs }
 import ./access
-import ./changes { NewCorrection, NewMark, NewSittingCorrection, NewStart, Opening }
+import ./assessment_changes as changes {
+  NewCorrection, NewMark, NewSittingCorrection, NewStart, Opening,
+}
 import ./state { database }
 import ./status { Status }
 

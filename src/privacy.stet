@@ -2,7 +2,10 @@
 // refusal, doesn't depend on other teachers' records. Nothing calls this code.
 import error
 import ./access { AssessmentFile, Viewer }
-import ./changes { NewCorrection, NewMark, NewSittingCorrection, NewStart, Opening, PupilForm }
+import ./assessment_changes as changes {
+  NewCorrection, NewMark, NewSittingCorrection, NewStart, Opening,
+}
+import ./pupil_changes { PupilForm }
 import ./state { Pupil, State }
 import ./status { Status }
 
@@ -29,11 +32,11 @@ fn reply_to(edit state: State, viewer: Viewer, now: Moment, id: Str, ask: Ask) -
     :correct_sitting(form) => :status(changes.correct_sitting(edit state, viewer, now, id, form))
     :change_start(form) => :status(changes.change_start(edit state, viewer, now, id, form))
     :add(form) => {
-      changes.add_pupil(edit state, viewer, now, id, form)
+      pupil_changes.add_pupil(edit state, viewer, now, id, form)
       :pupil(access.pupil_file(state, viewer, id).pupil)
     }
     :amend(form) => {
-      changes.amend_pupil(edit state, viewer, now, id, form)
+      pupil_changes.amend_pupil(edit state, viewer, now, id, form)
       :pupil(access.pupil_file(state, viewer, id).pupil)
     }
   }

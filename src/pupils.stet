@@ -6,8 +6,8 @@ import server/http { Request, Response, SignedIn, Staff }
 import server/private_rows { Private }
 import server/verbs { Verbs }
 import ./access { Viewer }
-import ./changes { PupilForm }
 import ./paging { Page, PageWanted }
+import ./pupil_changes { PupilForm }
 import ./state { coordinator_role, database, State }
 
 pub fn add_routes(edit router: http.Router<Text>) {
@@ -47,7 +47,7 @@ fn show(caller: SignedIn<Text>, request: Request, id: Str) -> PupilView {
 fn add(caller: SignedIn<Text>, request: Request, form: PupilForm) -> Response {
   database.write(request, caller, (state, tx) => {
     (viewer, id) = (access.writer_for(tx), tx.new_id())
-    changes.add_pupil(edit state, viewer, tx.now, id, form)
+    pupil_changes.add_pupil(edit state, viewer, tx.now, id, form)
     http.json_of(201, view_of(state, viewer, id))
   })
 }
@@ -55,7 +55,7 @@ fn add(caller: SignedIn<Text>, request: Request, form: PupilForm) -> Response {
 fn amend(caller: SignedIn<Text>, request: Request, id: Str, form: PupilForm) -> Response {
   database.write(request, caller, (state, tx) => {
     viewer = access.writer_for(tx)
-    changes.amend_pupil(edit state, viewer, tx.now, id, form)
+    pupil_changes.amend_pupil(edit state, viewer, tx.now, id, form)
     http.json_of(200, view_of(state, viewer, id))
   })
 }

@@ -1,4 +1,5 @@
-// What it means for a correction to reopen testing. `changes.correct` claims this of its reply.
+// What it means for a correction to reopen testing. `assessment_changes.correct` claims this of its
+// reply.
 import ./access { AssessmentFile }
 import ./assessment { Correction, Question }
 import ./routing { breaks_ceiling, breaks_floor, Mark }
