@@ -19,10 +19,6 @@ import ./state { State }
 import ./status { Status }
 import ./text { Remark }
 
-fn refuse_future(date: Date, now: Moment) {
-  error.check(not age.is_in_future(date, now), "that date is in the future", code: "future_date")
-}
-
 spec fn changes_only_assessment(state: State, earlier: State, id: Str) -> Bool {
   identical(state, State { ..earlier, assessments: state.assessments })
     and state.assessments.differs_only_at(earlier.assessments, id)
@@ -96,9 +92,8 @@ pub fn begin(
     fail error.conflict("that test has been retired", code: "retired")
   }
 
-  refuse_future(form.date, now)
-  months = age.in_months(file.pupil.born, form.date)
-    else fail error.conflict("the pupil wasn't born yet", code: "before_birth")
+  if age.is_in_future(form.date, now) { fail explain(:future_date) }
+  months = age.in_months(file.pupil.born, form.date) else fail explain(:before_birth)
   start =
     first_start(published.instrument.value, months, form, Signature { by: viewer.id, at: now })
   earlier = ChangeCounts {
@@ -161,7 +156,7 @@ pub fn add_mark(edit state: State, viewer: Viewer, now: Moment, id: Str, form: N
 
   NewMark { kind, number, mark, date, note } = form
   var file = access.assessment_file(state, viewer, id)
-  refuse_future(date, now)
+  if age.is_in_future(date, now) { fail explain(:future_date) }
   signed = Signature { by: viewer.id, at: now }
   step = Step { question: Question { kind, number }, date, first_mark: mark, note, signed }
   file.assessment.record(file.instrument.value, step) catch why { fail explain(why) }

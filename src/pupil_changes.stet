@@ -11,8 +11,7 @@ import ./start_by_age
 import ./state { BirthChange, NameChange, Pupil, State }
 import ./text { Name }
 
-const max_birth_changes = 100
-const max_name_changes = 100
+const max_changes = 100
 
 pub data PupilForm is Json { name: Name, born: Date, is_namesake: Bool = false }
 
@@ -130,28 +129,26 @@ fn amended(was: Pupil, name: Name, born: Date, signed: Signature) -> Pupil {
 
   var pupil = Pupil { ..was, name, born }
   if born != was.born {
-    if was.birth_changes.size >= max_birth_changes {
-      fail error.conflict(
-        "a birth date can change at most {max_birth_changes} times",
-        code: "too_many_corrections",
-      )
-    }
-
+    refuse_if_at_quota("a birth date", was.birth_changes.size)
     pupil.birth_changes.push(BirthChange { from: was.born, to: born, signed })
   }
 
   if name != was.name {
-    if was.name_changes.size >= max_name_changes {
-      fail error.conflict(
-        "a name can change at most {max_name_changes} times",
-        code: "too_many_corrections",
-      )
-    }
-
+    refuse_if_at_quota("a name", was.name_changes.size)
     pupil.name_changes.push(NameChange { from: was.name, to: name, signed })
   }
 
   pupil
+}
+
+// A pupil's birth date and their name each have a quota of their own.
+fn refuse_if_at_quota(detail: Literal, changes_made: Size) {
+  if changes_made >= max_changes {
+    fail error.conflict(
+      "{detail} can change at most {max_changes} times",
+      code: "too_many_corrections",
+    )
+  }
 }
 
 fn was_assessed_before(state: State, viewer: Viewer, pupil_id: Str, date: Date) -> Bool {
