@@ -5,7 +5,8 @@ import ./access { AssessmentFile }
 import ./age
 import ./assessment { Assessment, Kind, Question }
 import ./instrument { Instrument, Percentile, table_has_every_score, tables_for }
-import ./routing { Boundary, Mark, Score }
+import ./routing { Boundary, Mark, Progress, Score }
+import ./state { Pupil }
 
 pub type Stage = samples | seeking_floor | seeking_ceiling | complete
 pub data Age { years: Int, months: Int }
@@ -34,7 +35,8 @@ pub data Scores {
 
 pub Scores is Json { writes_null = true }
 
-// Why a score may mislead, or is missing. A warning changes nothing else.
+// Why a score may mislead, or is missing. A warning changes nothing else. A reply lists them in
+// this order.
 pub type Warning =
   | long_gap
   | no_table
@@ -64,7 +66,7 @@ pub Status is Json { writes_null = true }
 
 // Whether testing is over, and three or more of the items from floor to ceiling are spoiled, or
 // all.
-spec fn Status.is_spoiled(self) -> Bool {
+spec fn Status.has_too_many_spoiled(self) -> Bool {
   @scores is some(scores)
     and @floor is some(floor)
     and @ceiling is some(ceiling)
@@ -110,7 +112,12 @@ pub fn Status.of(file: AssessmentFile) -> Status {
     and 0 <= result.age.months < 12
   claim if result.scores is some(scores)
       and age.in_months(file.pupil.born, file.assessment.first_sitting) is some(whole) {
-    row = if result.is_spoiled() { none } else { file.instrument.value.look_up(whole, scores.raw) }
+    row = if result.has_too_many_spoiled() {
+      none
+    } else {
+      file.instrument.value.look_up(whole, scores.raw)
+    }
+
     scores.standard_score == row?.standard_score and scores.percentile == row?.percentile
   }
 
@@ -130,7 +137,7 @@ pub fn Status.of(file: AssessmentFile) -> Status {
         == (file.instrument.value.starting_item(whole) != result.starting_item)
   }
 
-  claim result.warnings.has(:too_many_spoiled) == result.is_spoiled()
+  claim result.warnings.has(:too_many_spoiled) == result.has_too_many_spoiled()
   claim result.warnings.has(:correct_above_ceiling)
     == (result.ceiling is some(ceiling) and any step in file.assessment.path {
       step.question.kind is :item
@@ -167,10 +174,15 @@ pub fn Status.of(file: AssessmentFile) -> Status {
   }
 
   AssessmentFile { assessment, instrument, .. } = file
-  months = age.in_months(file.pupil.born, assessment.first_sitting)
-    else panic("no pupil is born after a sitting")
+  months = months_old(file.pupil, assessment.first_sitting)
   next = assessment.next(instrument.value)
-  var status = Status {
+  reached = assessment.progress(instrument.value)
+  score = if reached is :complete(it) { some(it) } else { none }
+  if score is some(it) {
+    proof table_has_every_score(instrument.value, months, it.raw)
+  }
+
+  Status {
     id: file.id,
     pupil_id: file.pupil_id,
     test_id: assessment.instrument_id,
@@ -178,55 +190,45 @@ pub fn Status.of(file: AssessmentFile) -> Status {
     age: Age { years: months / 12, months: months % 12 },
     starting_item: assessment.start,
     is_start_chosen: assessment.is_start_chosen(),
-    stage: :seeking_floor,
+    stage: stage_of(next, reached),
     next: next.map(question => prompt_for(instrument.value, question)),
-    floor: none,
-    ceiling: none,
-    scores: none,
-    warnings: warnings_for(assessment, instrument.value, months),
+    floor: if reached is :seeking_ceiling(floor, _) { floor } else { score?.floor },
+    ceiling: score?.ceiling,
+    scores: score.map(it => scores_for(instrument.value, months, it)),
+    warnings: Warning.all.filter(warning => warning.holds(file, months, score)),
   }
-
-  match assessment.progress(instrument.value) {
-    :seeking_floor(_) => {}
-    :seeking_ceiling(floor, _) => {
-      status.stage = :seeking_ceiling
-      status.floor = floor
-    }
-    :complete(score) => {
-      status.stage = :complete
-      status.floor = score.floor
-      status.ceiling = score.ceiling
-      status.scores = scores_for(instrument.value, months, score)
-      proof table_has_every_score(instrument.value, months, score.raw)
-      if has_too_many_spoiled(score) { status.warnings.push(:too_many_spoiled) }
-      if has_mark_above(assessment, :correct, score.ceiling.item) {
-        status.warnings.push(:correct_above_ceiling)
-      }
-
-      if not has_too_many_spoiled(score) and has_mark_above(assessment, :spoiled, score.credited) {
-        status.warnings.push(:some_spoiled)
-      }
-    }
-  }
-
-  at_last = age.in_months(file.pupil.born, assessment.last_sitting())
-    else panic("no pupil is born after a sitting")
-  if instrument.value.is_table_outgrown(months, at_last) { status.warnings.push(:outgrew_table) }
-
-  if next?.kind == :sample { status.stage = :samples }
-  status
 }
 
-// The warnings that are listed first, which can hold at any stage.
-fn warnings_for(assessment: Assessment, instrument: Instrument, months: Int) -> List<Warning> {
-  var warnings = List<Warning>()
-  if assessment.last_sitting().day_number() - assessment.first_sitting.day_number() > 30 {
-    warnings.push(:long_gap)
-  }
+fn months_old(pupil: Pupil, sitting: Date) -> Int {
+  age.in_months(pupil.born, sitting) else panic("no pupil is born after a sitting")
+}
 
-  if not instrument.has_table(months) { warnings.push(:no_table) }
-  if instrument.starting_item(months) != assessment.start { warnings.push(:start_not_for_age) }
-  warnings
+fn stage_of(next: Question?, progress: Progress) -> Stage {
+  if next?.kind == :sample { return :samples }
+
+  match progress {
+    :seeking_floor(_) => :seeking_floor
+    :seeking_ceiling(_, _) => :seeking_ceiling
+    :complete(_) => :complete
+  }
+}
+
+// `months` is the age at the first sitting, and `final_score` is none until testing is complete.
+fn Warning.holds(self, file: AssessmentFile, months: Int, final_score: Score?) -> Bool {
+  AssessmentFile { assessment, pupil, instrument, .. } = file
+  match self {
+    :long_gap => assessment.last_sitting().day_number() - assessment.first_sitting.day_number() > 30
+    :no_table => not instrument.value.has_table(months)
+    :start_not_for_age => instrument.value.starting_item(months) != assessment.start
+    :too_many_spoiled => final_score is some(score) and has_too_many_spoiled(score)
+    :correct_above_ceiling => final_score is some(score)
+      and has_mark(assessment, :correct, item => item > score.ceiling.item)
+    :some_spoiled => final_score is some(score)
+      and not has_too_many_spoiled(score)
+      and has_mark(assessment, :spoiled, item => item >= score.floor.item)
+    :outgrew_table =>
+      instrument.value.is_table_outgrown(months, months_old(pupil, assessment.last_sitting()))
+  }
 }
 
 fn prompt_for(instrument: Instrument, question: Question) -> Prompt {
@@ -239,14 +241,16 @@ fn prompt_for(instrument: Instrument, question: Question) -> Prompt {
   Prompt { kind, number, prompt: item.prompt, answer: item.answer }
 }
 
-// A spoiled item earns no point, so with this many the raw score understates the child.
+// The code for `Status.has_too_many_spoiled`. A spoiled item earns no point, so with this many the
+// raw score understates the child.
 fn has_too_many_spoiled(score: Score) -> Bool {
-  score.spoiled >= min(3, score.ceiling.item - score.credited)
+  score.spoiled >= min(3, score.ceiling.item - score.floor.item + 1)
 }
 
-fn has_mark_above(assessment: Assessment, mark: Mark, item: Int) -> Bool {
+// Whether any item whose number passes `is_in_range` has that mark.
+fn has_mark(assessment: Assessment, mark: Mark, is_in_range: fn(Int) -> Bool) -> Bool {
   assessment.path.any(step => {
-    step.question.kind is :item and step.question.number > item and step.mark() == mark
+    step.question.kind is :item and is_in_range(step.question.number) and step.mark() == mark
   })
 }
 
