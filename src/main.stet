@@ -16,11 +16,16 @@ import ./access
 import ./accounts
 import ./catalog
 import ./examining
-import ./privacy
 import ./pupils
 import ./reports
-import ./same_answers
 import ./state { coordinator_role, database }
+
+// These hold only proofs, and nothing calls them. They're imported so that their claims count among
+// this program's, and are proved whenever it is.
+import ./guarantees/changed_start
+import ./guarantees/day_of_sitting
+import ./guarantees/privacy
+import ./guarantees/spoiled_items
 
 // Handlers can only read a pupil's records through access.stet, whose claims say for whom.
 claim never uses private_rows.read_as except [

@@ -1,13 +1,13 @@
 // Proves that what a teacher is told about a pupil or an assessment, whether it's a reply or a
-// refusal, doesn't depend on other teachers' records. Nothing calls this code.
+// refusal, doesn't depend on other teachers' records.
 import error
-import ./access { AssessmentFile, Viewer }
-import ./assessment_changes as changes {
+import ../access { AssessmentFile, Viewer }
+import ../assessment_changes as changes {
   NewCorrection, NewMark, NewSittingCorrection, NewStart, Opening,
 }
-import ./pupil_changes { PupilForm }
-import ./state { Pupil, State }
-import ./status { Status }
+import ../pupil_changes { PupilForm }
+import ../state { Pupil, State }
+import ../status { Status }
 
 pub type Ask =
   | pupil
