@@ -136,7 +136,8 @@ pub spec fn never_falls(rows: [ScoreRow]) -> Bool {
   }
 }
 
-// Every published test is sound. It leaves out `never_falls`, which an older one may break.
+// Every published test is sound. This leaves out `never_falls`, since saved data may have a test
+// that was published before tables were checked for that.
 pub spec fn Instrument.is_sound(self) -> Bool {
   @floor_run <= @items.size
     and @ceiling_run <= @items.size

@@ -91,7 +91,7 @@ test "the warnings follow an amended birth date" {
   })
 }
 
-test "the first four warnings can hold at once, and none stops the test" {
+test "four warnings can hold at once, and none stops the test" {
   with_server(() => {
     desk = Desk { ..after_the_sample(), date: "2026-04-02" }
     expect desk.amend_birth("2010-03-01").status() == 200

@@ -1,6 +1,10 @@
-// Tests of data that an earlier build saved. earlier_data/ was written by that of commit a1c6adc.
-// It has the example test with 170 typed for 70, and four pupils born on 2019-03-01. The first was
-// assessed as "Pip Lea", with item 3 spoiled and a birthday after the sample, and then renamed.
+// Tests that the service can use data that an earlier build saved, though no route would save the
+// same today. That build, of commit a1c6adc, wrote earlier_data/. It accepted a table whose scores
+// fall, kept no record of a change of name, and told İ from i. The data has:
+// - The example test, with a standard score of 170 typed for 70.
+// - Four pupils born on 2019-03-01: Pip Lee, Aydın, İpek and ipek.
+// - An assessment of Pip, with item 3 spoiled and a birthday after the sample. Pip's name was
+//   "Pip Lea" at the time.
 import json { Json }
 import server/scenarios { TestClient, write_file }
 import ./main as service
@@ -36,7 +40,7 @@ test "a test that was published with a table that falls can still be used and re
   })
 }
 
-test "a saved assessment keeps its scores, gains the new warnings and lists later changes of name" {
+test "a saved assessment has its scores and warnings, and lists only later changes of name" {
   with_earlier_data(cora => {
     desk = pips_desk(cora)
     shown = desk.report()
@@ -51,7 +55,7 @@ test "a saved assessment keeps its scores, gains the new warnings and lists late
 
 data Pupil is Json { id: Text, name: Text }
 
-test "saved pupils stay, even if they now match, and are matched the new way" {
+test "saved pupils who match both stay, and a duplicate of a saved pupil is refused" {
   with_earlier_data(cora => {
     pupils = json.decode<List<Pupil>>(cora.get("/pupils").json_at("items"))
     expect pupils.map(it => it.name) == ["Pip Lee", "Aydın", "İpek", "ipek"]
