@@ -15,10 +15,10 @@ pub type Remark = Text
 // invisible characters, the dot on an i or the curl of an apostrophe. Other accents and punctuation
 // count.
 pub fn name_key(name: Str) -> Text {
-  // The library's key is in lower case, is trimmed, and is the same however an accent was typed.
-  folded = unicode.name_key(name)
+  // The library's `unicode.name_key` does the first part. It lowers the case, trims the ends, and
+  // gives an accented letter one form, however it was typed.
   var visible = ""
-  for c in folded.chars {
+  for c in unicode.name_key(name).chars {
     if not is_invisible(c) { visible.push_char(c) }
   }
 
