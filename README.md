@@ -1,174 +1,230 @@
 # Oral Assessment Examiner's Guide
 
-An HTTP service for one school or district, which tells a teacher which test item to give next. After the samples, it starts at the item for the child's age, or one that the teacher chooses, and steps backward until there's a run of successes, the **floor**. It then goes forward until there's a run of misses, the **ceiling**, and reports the scores with the exact path taken. NOTES.md has the finer rules.
+This is an HTTP service for the special education teachers of one school or district. An oral test has many items of increasing difficulty, and only a slice of them suits each child. The service tells the teacher which item to give next, and then reports the scores with the exact path taken.
 
-## Running it
+After the sample items, testing starts at the item for the child's age. It steps backward until there's a run of successes, the **floor**, and then forward until there's a run of misses, the **ceiling**. The **raw score** is the items below the floor plus the correct answers from floor to ceiling. The table for the child's age turns that into a standard score and a percentile.
 
-    stet build
-    COORDINATOR_NAME=cora COORDINATOR_PASSWORD='a long password' tmp/main
+A **coordinator** publishes tests, invites teachers and can work with every pupil. A **teacher** works only with their own pupils.
 
-Those two settings add a coordinator, once for each name. A coordinator can only be shut out by one of higher rank. So if one leaves, restart with a new name and `COORDINATOR_RANK=2` (the default is 1), and have the newcomer dismiss them. The teachers whom they invited stay, so check that list too.
+[NOTES.md](NOTES.md) has the finer rules, and [AGENTS.md](AGENTS.md) is a guide to the code.
 
-Data from an earlier build opens as it is, but that build may refuse what this one saves. So back up before you upgrade.
+## Assess a child
 
-The server listens on `HOST` and `PORT` (127.0.0.1:8080), and saves in `DATA` (data/). In another terminal:
+Build the server, and start it with a first coordinator. It listens on `HOST` and `PORT` (127.0.0.1:8080), and saves in `DATA` (data/).
 
 ```sh
-api() { curl -s "127.0.0.1:8080$1" -H "Authorization: Bearer $token" --json "$2"; echo; }
-field() { sed -E "s/.*\"$1\":\"([^\"]*)\".*/\1/"; }
-
-token=$(curl -s 127.0.0.1:8080/login --json '{"name":"cora","password":"a long password"}' | field token)
-test=$(api /tests @examples/opposites.json | field id)
-pupil=$(api /pupils '{"name":"Pip","born":"2019-03-01"}' | field id)
-id=$(api /pupils/$pupil/assessments '{"test_id":"'$test'","date":"2026-03-02"}' | field id)
-
-# Each reply's "next" says what to give.
-api /assessments/$id/marks '{"kind":"sample","number":1,"mark":"correct","date":"2026-03-02"}'
-for n in 6 5 4; do api /assessments/$id/marks '{"number":'$n',"mark":"correct","date":"2026-03-02"}'; done
-
-# A second sitting reaches the ceiling, for a raw score of 6 and a standard score of 85.
-for n in 7 8 9; do api /assessments/$id/marks '{"number":'$n',"mark":"incorrect","date":"2026-03-04"}'; done
-curl -s 127.0.0.1:8080/assessments/$id/report -H "Authorization: Bearer $token"; echo
-
-# This breaks the ceiling, so item 10 comes next.
-api /assessments/$id/corrections '{"number":7,"mark":"correct","reason":"misheard"}'
+stet build
+COORDINATOR_NAME=cora COORDINATOR_PASSWORD='a long password' tmp/main
 ```
 
-## Routes
+Run the rest in another terminal, from the same folder. It needs curl 7.82 or later.
 
-A star marks those for coordinators, and `?` an optional field.
+```sh
+get() { curl -s "127.0.0.1:8080$1" -H "Authorization: Bearer $token"; echo; }
+post() { curl -s "127.0.0.1:8080$1" -H "Authorization: Bearer $token" --json "$2"; echo; }
+field() { sed -E "s/.*\"$1\":\"([^\"]*)\".*/\1/"; }
+
+# Log in, publish the example test, add a pupil and begin an assessment.
+token=$(curl -s 127.0.0.1:8080/login --json '{"name":"cora","password":"a long password"}' | field token)
+test=$(post /tests @examples/opposites.json | field id)
+pupil=$(post /pupils '{"name":"Pip","born":"2019-03-01"}' | field id)
+id=$(post /pupils/$pupil/assessments '{"test_id":"'$test'","date":"2026-03-02"}' | field id)
+
+# Each reply's "next" says what to give. Pip is seven, so item 6 follows the sample.
+post /assessments/$id/marks '{"kind":"sample","number":1,"mark":"correct","date":"2026-03-02"}'
+
+# Three successes make the floor.
+for n in 6 5 4; do post /assessments/$id/marks '{"number":'$n',"mark":"correct","date":"2026-03-02"}'; done
+
+# Two days later, three misses make the ceiling. The raw score is 6, and the standard score 85.
+for n in 7 8 9; do post /assessments/$id/marks '{"number":'$n',"mark":"incorrect","date":"2026-03-04"}'; done
+get /assessments/$id/report
+
+# This correction breaks the ceiling, so testing reopens at item 10.
+post /assessments/$id/corrections '{"number":7,"mark":"correct","reason":"misheard"}'
+```
+
+## Reference
+
+A star marks a route for coordinators, and `?` an optional field. An error is `{"error", "message"}`. A list is `{"items", "next"}`, and takes `?from=NEXT` and a `?limit=` of 1 to 200, which is 50 by default. To retry a change to tests, pupils or assessments safely, send an `Idempotency-Key` header.
+
+### Managing accounts
 
 | Route | Body | What it does |
 |-|-|-|
 | `POST /teachers` ★ | `name` | Invites a teacher. Hand them the `code`, which lasts a week |
-| `GET /teachers` ★, `DELETE /teachers/:id` ★ | | Lists accounts, or shuts out a teacher, or a coordinator of lower rank |
 | `POST /join` | `code`, `password` | Accepts an invitation |
 | `POST /login` | `name`, `password` | Gives a bearer `token`, which `POST /logout` ends |
 | `PUT /password` | `old_password`, `new_password` | Changes your password, and gives a new `token` |
-| `POST /tests` ★ | as in [opposites.json](examples/opposites.json) | Publishes a test. Ages are in months, and ranges include both ends. Add `fixed_start: true` to forbid choosing a start |
+| `GET /teachers` ★ | | Lists accounts |
+| `DELETE /teachers/:id` ★ | | Dismisses a teacher, or a coordinator of lower rank |
+
+To add a coordinator, restart the server with a new `COORDINATOR_NAME` and `COORDINATOR_PASSWORD`. To replace one who has left, also set `COORDINATOR_RANK=2` (the default is 1), and have the newcomer dismiss them.
+
+### Publishing a test
+
+| Route | Body | What it does |
+|-|-|-|
+| `POST /tests` ★ | as in [opposites.json](examples/opposites.json) | Publishes a test |
 | `GET /tests`, `GET /tests/:id` | | Lists tests, or shows one with its `definition` |
-| `POST /tests/:id/retire` ★ | | Stops new assessments with a test |
-| `POST /pupils`, `PUT /pupils/:id` | `name`, `born`, `is_namesake?` | Adds a pupil of your own, or amends one, unless that makes a duplicate |
+| `POST /tests/:id/retire` ★ | | Stops new assessments with a test. Those under way can be finished |
+
+Ages are in months, and ranges include both ends. Add `fixed_start: true` to forbid choosing a start. A published test never changes, so to mend one, publish another and retire the first.
+
+A test gets 400 `flawed_test`, with a message that names the flaw, unless all of these hold:
+- It has a starting point, and its runs and starting points fit its items.
+- No age has two starting points or two tables, and each age with a starting point has a table.
+- Each table has just one row for every raw score from 0 to the number of items.
+- Within a table, a higher raw score never has a lower standard score or percentile.
+
+### Keeping a list of pupils
+
+| Route | Body | What it does |
+|-|-|-|
+| `POST /pupils` | `name`, `born`, `is_namesake?` | Adds a pupil of your own |
+| `PUT /pupils/:id` | `name`, `born`, `is_namesake?` | Amends a pupil |
 | `GET /pupils`, `GET /pupils/:id` | | Lists pupils, or shows one |
 | `PUT /pupils/:id/teacher` ★ | `teacher_id` | Hands a pupil over, with their assessments |
 | `DELETE /pupils/:id` ★ | | Erases a pupil, with their assessments |
-| `POST /pupils/:id/assessments` | `test_id`, `date`, `starting_item?`, `reason?` | Begins an assessment. The last two go together |
+
+Two pupils match if they have the same birth date and the same name, apart from capitals, spacing and a few other ways of typing it. If an addition or an amendment makes a new match with someone in your list, it gets 409 `duplicate_pupil`, and the message has the first such pupil's id. For a real namesake, send `is_namesake: true`.
+
+### Giving a test
+
+| Route | Body | What it does |
+|-|-|-|
+| `POST /pupils/:id/assessments` | `test_id`, `date`, `starting_item?`, `reason?` | Begins an assessment |
 | `GET /pupils/:id/assessments`, `GET /assessments/:id` | | Shows the `stage`, and what's `next` or else the `scores` |
-| `POST /assessments/:id/marks` | `kind?`, `number`, `mark`, `date`, `note?` | Marks what was next |
-| `POST /assessments/:id/corrections` | `kind?`, `number`, `mark`, `reason?` | Corrects a mark |
-| `POST /assessments/:id/sitting_corrections` | `date`, `new_date`, `reason?` | Moves a whole sitting to another date |
-| `POST /assessments/:id/start_changes` | `starting_item`, `reason` | Changes where to start, or drops back |
-| `GET /assessments/:id/report` | | Shows the scores, each sitting's path, every correction, the `date_changes`, the `start_changes` and the `name_changes` |
+| `POST /assessments/:id/marks` | `kind?`, `number`, `mark`, `date`, `note?` | Marks what was next, and nothing else |
 | `DELETE /assessments/:id` | | Discards an assessment that has no marks |
 
-A `kind` is `item` (the default) or `sample`, and a `mark` is `correct`, `incorrect` or `spoiled`. A `stage` is `samples`, `seeking_floor`, `seeking_ceiling` or `complete`. A list is `{"items", "next"}`, and takes `?limit=` and `?from=NEXT`. An error is `{"error", "message"}`. To retry a change to tests, pupils or assessments safely, send an `Idempotency-Key` header.
+A `stage` is `samples`, `seeking_floor`, `seeking_ceiling` or `complete`. A `kind` is `item` (the default) or `sample`, and a `mark` is `correct`, `incorrect` or `spoiled`. A spoiled item isn't given again, and neither adds to a run nor breaks it. It earns no point unless it's below the floor.
 
-A test gets 400 `flawed_test` if, within one table, a higher raw score has a lower standard score or a lower percentile. Equal values are fine, rows may come in any order, and percentiles are compared among all the rows that have one. The message names the table and the raw score where it first falls, unless the test has another flaw. **A typo that keeps the order isn't caught,** such as 7 for 70 in the lowest row. Tests that were published before this check stay usable, even if a table falls.
+A **sitting** is the marks that share a date. The first mark needs the date that the assessment began with, and later dates can't go backward or be in the future. The child's age is that at the `first_sitting`.
 
-Two pupils match if they have the same birth date and the same name, apart from capitals, white space at either end, and how much of it lies between words. I, i, İ and ı are one letter, the apostrophes U+0027 and U+2019 are one, and U+00AD, U+200B to U+200F, U+2060 and U+FEFF are ignored wherever they are. **Other accents, punctuation and invisible characters still matter,** so "Isik" doesn't match "Işık", nor "ONeil" "O'Neil". Names are saved as typed. Pupils who are already saved are matched in the same way, and two of them who match both stay.
+### Choosing where to start
 
-Adding a pupil who matches one in your `GET /pupils` gets 409 `duplicate_pupil`, and the message has the id of the first who's listed. So does an amendment, unless the two matched already. **A teacher isn't warned about another teacher's pupil,** whom they may not see, but a coordinator is warned about anyone's. For a real namesake, send `is_namesake: true`, which skips the check for that request and isn't saved. The other refusals come first, except for the quota of pupils.
+To begin at any item, send both `starting_item` and `reason`. That works even if the test has no starting point for the child's age. To change the start before the floor is found, send the same two fields to `POST /assessments/:id/start_changes`. Any remaining samples come first, and the search then goes backward from the new start. A reply's `starting_item` is the start as it stands, and `is_start_chosen` says whether someone chose it.
 
-Wherever there's a `stage`, there are `warnings`. They refuse nothing, and don't change what's next. Those that hold now are listed, in this order:
-
-| Warning | It holds when |
-|-|-|
-| `long_gap` | The last sitting is more than 30 days after the first |
-| `no_table` | The test has no scoring table for the age, so there's no standard score or percentile |
-| `start_not_for_age` | The starting item isn't the test's for the age, or the test has none for it |
-| `too_many_spoiled` | Testing is complete, and three or more items from floor to ceiling are spoiled, or all are. There's a raw score, but no standard score or percentile |
-| `correct_above_ceiling` | Testing is complete, and an item above the ceiling is marked correct. That answer earns nothing |
-| `some_spoiled` | Testing is complete, an item at or above the floor is spoiled, even above the ceiling, and `too_many_spoiled` doesn't hold. The scores may understate the child. Samples never count |
-| `outgrew_table` | The test has a table for the age, and the child's age at the last sitting is past that table's ages. The age is still that at the first sitting |
-
-A sitting can be moved whether or not testing is over. Moving it onto its neighbor's date merges them, and moving the first changes `first_sitting` and the age. Each step in the report keeps the date that it was sent with, as `first_date`. A move is refused with the first of these that applies:
-
-| Refusal | Why |
-|-|-|
-| 409 `no_such_sitting` | No mark now has `date` |
-| 409 `same_date` | The two dates are equal |
-| 400 `future_date` | `new_date` hasn't begun in any time zone |
-| 409 `before_birth` | `new_date` is before the pupil's birth |
-| 409 `wrong_date` | It would pass another sitting |
-| 409 `too_many_corrections` | The assessment has used its quota |
-
-A report's `date_changes` has the assessment's sitting corrections, and each change of birth date since it was begun, oldest first. Each has `kind` (`birth` or `sitting`), `from`, `to`, `reason` and `recorded`, which says who and when. **Amendments made before the service kept this record can't be listed,** so an empty list doesn't rule one out.
-
-A report's `name_changes` has each change of the pupil's name since the assessment was begun, oldest first, with `from`, `to` and `recorded`. Any difference in the name as typed is a change. After 100, another gets 409 `too_many_corrections`. An old name matches nobody, and is erased with the pupil. **Changes of name made before the service kept this record can't be listed.**
-
-A teacher may begin at any item, even for a child whose age has no starting point, and may change the start until the floor is found. Any samples that remain come first, and the search then goes backward from the new start. Wherever there's a `stage`, `starting_item` is the start as it stands, and `is_start_chosen` says whether someone chose it. A mended date never moves a chosen start. A change is refused with 409 and the first of these that applies. At the beginning, the first two come after the usual refusals.
+A choice is refused with 409 and the first of these that applies:
 
 | Refusal | Why |
 |-|-|
 | `fixed_start` | The test forbids it |
 | `no_such_item` | The test has no item of that number |
-| `too_late` | The stage is `seeking_ceiling` or `complete`. A correction that reopens the search for the floor lifts this |
+| `too_late` | The floor has been found, and no correction has broken it |
 | `same_start` | That's the starting item already |
 | `not_lower` | It isn't below every item that has been marked |
 | `too_many_corrections` | The assessment has used its quota |
 
-A report's `start_changes` has every choice, oldest first. Each has `from`, `to`, `after_steps` (how many samples and items had been marked), `reason` and `recorded`. For a choice at the beginning, `from` is the item for the age, or null if there was none.
+### Mending a mark or a date
 
-Each step in a report has `counts_as`, which is `credited` below the floor, `scored` from floor to ceiling, or `above_ceiling`. It's null for samples, and until testing is complete.
+| Route | Body | What it does |
+|-|-|-|
+| `POST /assessments/:id/corrections` | `kind?`, `number`, `mark`, `reason?` | Corrects a mark |
+| `POST /assessments/:id/sitting_corrections` | `date`, `new_date`, `reason?` | Moves a whole sitting to another date |
 
-A test may have 1,000 items and 100 samples, in 4 MiB. A teacher may have 10,000 pupils, a pupil 1,000 assessments, 100 changes of birth date and 100 of name, and an assessment 1,000 corrections, counting those of marks, those of sittings and every choice of start.
+Both work even after testing is over, and a correction that breaks a run reopens it. Moving the first sitting, or amending the birth date, rescores the assessment for the new age and keeps its path. Until an item is marked or a start is chosen, it also moves the start to the item for that age, if the test has one.
 
-## What's proved, and what isn't
+A move is refused with the first of these that applies:
 
-**Proved:**
+| Refusal | Why |
+|-|-|
+| 409 `no_such_sitting` | No mark has `date` |
+| 409 `same_date` | The two dates are equal |
+| 400 `future_date` | `new_date` is in the future |
+| 409 `before_birth` | `new_date` is before the pupil's birth |
+| 409 `wrong_date` | It would pass another sitting |
+| 409 `too_many_corrections` | The assessment has used its quota |
 
-*Tests*
-- A test is accepted exactly when it has a starting point, its runs and starting points fit its items, no age has two starting points or two tables, each age with a starting point has a table, each table has just one row for every raw score, and no table's standard scores or percentiles fall. So on an accepted test, a higher raw score never gets a lower one at the same age.
-- No route publishes any other test, or changes a published one except to retire it. One that an earlier build published may have a table that falls.
+### Reading a report
 
-*What to give next*
-- An age is the whole months completed by the first sitting, never rounded up.
-- An assessment begins at the item that was chosen, or else at its test's item for the child's age. Until an item is marked or a start is chosen, mending the birth date or the first sitting moves the start to the item for the new age, if the test has one.
+`GET /assessments/:id/report` shows the scores and these four lists, oldest first. Each step, correction and change has `recorded`, which says who made it and when.
+
+| List | What it has |
+|-|-|
+| `sittings` | Each sitting's `path`. A step has its `mark`, its `corrections`, and the `first_mark` and `first_date` that it was sent with. Once testing is complete, an item's `counts_as` is `credited` (below the floor), `scored` or `above_ceiling` |
+| `date_changes` | Each move of a sitting, and each change of birth date since the assessment was begun, with `kind` (`sitting` or `birth`), `from`, `to` and `reason` |
+| `start_changes` | Each choice of start, with `from`, `to`, `reason` and `after_steps`, which is how many samples and items had been marked |
+| `name_changes` | Each change of the pupil's name since the assessment was begun, with `from` and `to` |
+
+Every reply that has a `stage` also has `warnings`. They refuse nothing, and don't change what's next. Those that hold are listed in this order:
+
+| Warning | It holds when |
+|-|-|
+| `long_gap` | The last sitting is more than 30 days after the first |
+| `no_table` | The test has no table for the age, so there's no standard score or percentile |
+| `start_not_for_age` | The starting item isn't the test's for the age, or the test has none for it |
+| `too_many_spoiled` | Testing is complete, and three or more items from floor to ceiling are spoiled, or all are. There's no standard score or percentile |
+| `correct_above_ceiling` | Testing is complete, and an item above the ceiling is correct. It earns nothing |
+| `some_spoiled` | Testing is complete, an item at or above the floor is spoiled, and `too_many_spoiled` doesn't hold. The scores may understate the child |
+| `outgrew_table` | By the last sitting, the child was too old for the table that scores them |
+
+## Limits
+
+**Sizes.** A test may have 1,000 items and 100 samples, in 4 MiB. A teacher may have 10,000 pupils. A pupil may have 1,000 assessments, 100 changes of birth date and 100 of name. An assessment's quota is 1,000 corrections, moves and choices of start together. A name may have 200 bytes, a note or a reason 500, and a prompt or an answer 2,000.
+
+**Some things can't be undone.**
+- An assessment that has marks can't be voided, or moved to another pupil.
+- Moving a sitting onto its neighbor's date merges them, and they can't be split again.
+- A dismissal can't be undone, and a dismissed coordinator's open invitations still work. The teachers whom they invited stay too, so check the list.
+- There's no password reset, so a teacher who forgets theirs has to be invited under a new name.
+
+**Some things aren't caught, or aren't shown.**
+- A typo that keeps a scoring table in order isn't caught, such as 7 for 70 in the lowest row.
+- A report doesn't say that its test was retired.
+- Most accents, punctuation and invisible characters make a name different, so "Isik" doesn't match "Işık", nor "ONeil" "O'Neil".
+- A teacher isn't warned about a match with another teacher's pupil, so two teachers can each add the same child.
+- An erased pupil's records can stay in the data folder for a day or two.
+
+**Back up before you upgrade.** Data from an earlier build opens as it is, but that build may refuse what this one saves. A report can't list a change of name or birth date that an earlier build didn't record. A test that such a build accepted stays usable, even if a table's scores fall.
+
+## What's proved, and what's only tested
+
+`stet prove` checks the proofs, which cover every input. `stet test --scripts` runs the tests.
+
+### Proved
+
+**Tests**
+- A test is accepted exactly when it meets the four conditions above. No route publishes any other, or changes a published one except to retire it.
+
+**What to give next**
+- An age is the whole months completed, never rounded up. The start is the chosen item, or else the one for the age, and it follows a mended date as described above.
 - The samples come first, in order, and never count. Nothing is given twice in an assessment.
-- The next item is the nearest one not yet given, backward from the start until there's a floor, and then forward until there's a ceiling. Each is the first run of the length that the test sets, or the end of the test if there's none.
-- If a correction leaves no floor or no ceiling, testing reopens: the reply has no scores, and names the nearest item not yet given in that direction. Misses below the floor don't prevent that. If every item in that direction has been given, the end of the test stands in.
+- The next item is the nearest one not yet given, backward until there's a floor, and then forward until there's a ceiling. Each is the first run that's long enough, or else the end of the test.
+- If a correction leaves no floor or no ceiling, the scores are withdrawn, and testing reopens at the nearest item not yet given in that direction, if there is one.
 
-*Scores*
-- The raw score is the items below the floor plus the correct answers from floor to ceiling. There's no score while an item is still needed.
-- The standard score and percentile come from the table for the child's age, and the row for their raw score. Both are withheld if three or more items from floor to ceiling are spoiled, or all are, so nobody gets them without answering an item.
-- A reply has the right stage, age, start, `is_start_chosen`, floor, ceiling and scores, and the prompt and answer of the question that it names.
-- A reply has each warning exactly when it holds, in order. A finished assessment has no standard score exactly when it has the warning `no_table` or `too_many_spoiled`.
-- If a finished assessment has neither `some_spoiled` nor `too_many_spoiled`, other answers in place of its spoiled items would give the same raw score.
-- If it has a standard score and no `outgrew_table`, the child's age on any day from the first sitting to the last would give the same standard score and percentile for that raw score.
-- If a child gives the same answers, they finish with the same floor, ceiling and raw score as if they had begun at the last start chosen.
-- With the same answers, their raw score after a change of start is no higher than it would have been from any start that an item was given from. Raising the start before any item is marked can raise the score.
+**Scores**
+- A reply has the right stage, age, start, question, floor, ceiling and raw score, and no score while an item is still needed. It has each warning exactly when it holds, in order.
+- The standard score and percentile come from the table for the age and the row for the raw score. A finished assessment lacks a standard score exactly when it has `no_table` or `too_many_spoiled`.
+- Unless a finished assessment has a warning about spoiled items, other answers in their place would give the same raw score. If it has a standard score and no `outgrew_table`, the age on any day from the first sitting to the last would give the same standard score and percentile for that raw score.
+- With the same answers, a child gets the same floor, ceiling and raw score as if they had begun at the last start chosen. A change of start never gives a higher raw score than a start that an item was given from. Raising the start before any item is marked can raise the score.
 
-*Changing an assessment,* which only the pupil's teacher or a coordinator may do
-- A mark is accepted exactly when it names what's next, and its date is in order and not in the future. The first mark needs the date that the assessment began with.
-- A correction is accepted exactly when it changes a mark that was given, up to the quota. The latest correction counts.
-- Each mark and correction is saved as it was sent, in that assessment alone. No route rewrites one, or loses one unless a coordinator erases the pupil.
-- Moving a sitting is accepted exactly when none of its refusals above applies. It gives that sitting's steps the new date, and changes no other step's date, no mark and nothing in the order of the path.
-- Sittings are in order, and begin on `first_sitting`. No route puts one before the child's birth, or the birth after one.
-- A change of start is accepted exactly when none of its refusals above applies. It changes no step. No route saves a choice that the test forbids, or moves a chosen start except by another choice.
+**Changes and the record**
+- A mark is accepted exactly when it names what's next and its date is allowed. A correction is accepted exactly when it changes a mark that was given, up to the quota. A move or a change of start is accepted exactly when none of its refusals applies.
+- Each is saved as it was sent, in that assessment alone, and the latest correction counts. A move changes no mark and nothing in the order of the path, and a change of start changes no step.
+- No route rewrites a mark or a correction, or loses one unless a coordinator erases the pupil. None changes a name, a birth date, a sitting's date or a chosen start without saving the old value, the new one, the caller and the time, or rewrites that record.
+- Sittings stay in order. No route puts one before the child's birth or the birth after one, or saves a choice of start that the test forbids.
+- A report's four lists have just the steps, corrections and changes described above. Who made each, and the order of the date changes, are only tested.
 
-*The record*
-- Each choice of start, at the beginning too, is saved with the old start, the new one, the count of steps, the reason, the caller and the time. No route rewrites it, and it's lost only with the assessment.
-- No route changes a pupil's name, a birth date or a sitting's date without saving the old one, the new one, the caller and the time, and none rewrites that record.
-- A report's `sittings` have each mark, first date, note and correction, in order, and what each step counts as. Its `start_changes` have every choice, in order. Its `date_changes` have every move of a sitting, every change of birth date recorded since the assessment was begun, and nothing else. Its `name_changes` have just the changes of name recorded since then, in order. Putting those lists together into the report is only tested.
+**Pupils and privacy**
+- A new pupil is accepted exactly when their birth date isn't in the future and they aren't a duplicate, up to the quota. An amendment that's otherwise in order is accepted exactly when it makes no new duplicate. Nobody is refused as a duplicate unless both the name and the birth date match, and that refusal saves nothing.
+- Only a pupil's teacher or a coordinator can fetch or change that pupil or their assessments.
+- Other teachers' records make no difference to what a teacher is told, even in a refusal, when they fetch, add or amend a pupil, or fetch, begin, mark or mend an assessment or change its start. That doesn't cover lists, the other routes that write, the choice of a new id, or timing.
 
-*Pupils*
-- A new pupil is accepted exactly when their birth date isn't in the future and they aren't a duplicate, up to the quota. An amendment that's otherwise in order is accepted exactly when it makes no new duplicate. A duplicate is a match with a pupil whom the caller may see, unless `is_namesake` is set.
-- Nobody is refused as a duplicate unless both the name and the birth date match, and that refusal changes no record. How two names are compared is only tested.
-- A pupil or an assessment can be fetched by that pupil's teacher or a coordinator, and nobody else. No route lets a teacher change another's pupils.
-- Other teachers' records make no difference to what a teacher is told, even in a refusal, when they fetch a pupil or an assessment, add or amend a pupil, begin an assessment, mark, correct, move a sitting or change a start. That doesn't cover lists, the other routes that write, the choice of a new id, or timing.
+The proofs trust the server library. They leave out JSON, sign-in, and the few lines in each handler that pass the caller in and the answer out, so "accepted exactly when" is about a request that's well formed. They say nothing of a request that panics, which gets 500 and saves nothing.
 
-**Where the proofs stop.** They trust the server library, and leave out JSON, sign-in, and the few lines in each handler that pass the caller in and the answer out. So "accepted exactly when" is about a request that's well formed: a mark whose `note` is blank or over 500 bytes, say, gets 400 first. They also say nothing of a request that panics, which gets 500 and saves nothing.
+### Checked on every change
 
-**Checked on every change,** which saves nothing if a check fails: the quotas of pupils and assessments. Each rule above that says "no route" is checked then too, as well as proved.
+The quotas of pupils and assessments aren't proved. They're checked on every change, which saves nothing if a check fails. Each rule above about what no route does is checked then too.
 
-**Only tested:**
-- That the whole server agrees with a paper form, after each of a drawn sequence of marks, corrections, choices of start, moved sittings and amended names and birth dates, on drawn tests of up to 14 items. A script takes the largest test, with the most changes of date and name and the most choices of start, through the built server.
-- That the server agrees with a plain register, after each of a drawn sequence of additions, amendments, handovers and erasures, and that a duplicate's message has the right id. The script also tries a duplicate among 9,998 namesakes.
-- That no route tells another teacher of a new pupil, an assessment, a mark, a correction, a move or a change of start, and that a repeated request doesn't show a teacher a pupil whom they've lost, or anyone a pupil who's been erased. Timing isn't tested.
-- That a right answer in place of any other never lowers the raw score, on tests of seven items with runs of two.
-- Which dates are in the future, which code a refusal has, and which flaw a refused test's message names.
-- That a test, an assessment and pupils saved by an earlier build follow today's rules.
-- A report's `pupil_name`, `test_name` and `born`, who it says did each thing, and the order of its date changes.
-- Lists and accounts.
-- That an erased pupil's names, old ones too, leave the data folder.
-- That marks and changes of date, name and start survive races, crashes and a full disk, and that none of those lets a duplicate in.
+### Only tested
+
+- The whole server agrees with a paper form through drawn assessments of up to 14 items, and with a plain register through drawn changes to pupils. A script takes the built server through the largest test, the most changes and a full list of pupils.
+- Names are compared as described, and a duplicate's message has the right id.
+- The right dates count as future ones, each refusal has the right code, and a refused test's message names the right flaw.
+- A report's parts are put together correctly, with the right names and birth date.
+- A right answer in place of any other never lowers the raw score, on tests of seven items with runs of two.
+- No route tells another teacher of a new pupil or of work on an assessment, and a repeated request doesn't show a teacher a pupil whom they've lost, or anyone a pupil who's been erased. Timing isn't tested.
+- Marks and changes survive races, crashes and a full disk, and none of those lets a duplicate in.
+- Lists and accounts work, an erased pupil's names leave the data folder, and an earlier build's data follows today's rules.
